@@ -1,0 +1,2 @@
+# ballpivot
+A Stet package that builds a triangle surface over a cloud of points, by rolling a ball over them.
