@@ -1,0 +1,114 @@
+// The faces that have been made so far, and how they join. This module knows nothing of positions.
+
+import ./geometry { Face }
+
+// outgoing[from] lists each point that a face's edge runs to from that one.
+pub type Mesh { pub readonly faces: List<Face>, outgoing: List<List<Int>> }
+  claim every face in @faces { face.is_within(@outgoing.size) }
+  claim every from: Int, to: Int {
+    @has_edge(from, to) == any face in @faces { face.has_edge(from, to) }
+  }
+  claim runs_each_edge_once(@faces)
+
+// No two faces run along an edge in the same direction. An edge has only two directions, so it has
+// at most two faces, and those run opposite ways, which means that they agree on their outside.
+pub spec fn runs_each_edge_once(faces: [Face]) -> Bool {
+  every i in 0..faces.size {
+    every j in 0..i { not have_same_edge(faces[i], faces[j]) }
+  }
+}
+
+spec fn have_same_edge(one: Face, other: Face) -> Bool {
+  other.has_edge(one.a, one.b) or other.has_edge(one.b, one.c) or other.has_edge(one.c, one.a)
+}
+
+pub fn Mesh.new(point_count: Size) -> Mesh {
+  claim result.faces.is_empty() and result.point_count() == point_count
+
+  Mesh { faces: [], outgoing: List.filled(point_count, List<Int>()) }
+}
+
+pub fn Mesh.point_count(self) -> Size { @outgoing.size }
+
+pub fn Mesh.has_edge(self, from: Int, to: Int) -> Bool {
+  0 <= from < @outgoing.size and @outgoing[from].has(to)
+}
+
+pub fn Mesh.is_reached(self, point: Int) -> Bool { not @outgoing[point].is_empty() }
+
+// Whether faces surround the point, so that there's no room for another.
+pub fn Mesh.is_enclosed(self, point: Int) -> Bool {
+  @is_reached(point) and @outgoing[point].all(to => @has_edge(to, point))
+}
+
+// Adds the face, unless another already runs along one of its edges in the same direction.
+pub fn Mesh.add(edit self, face: Face) -> Bool {
+  require face.is_within(@point_count())
+
+  claim result == (every other in old @faces { not have_same_edge(face, other) })
+  claim @faces == if result { old @faces + [face] } else { old @faces }
+  claim @point_count() == (old self).point_count()
+
+  Face { a, b, c } = face
+  if @has_edge(a, b) or @has_edge(b, c) or @has_edge(c, a) { return false }
+  @faces.push(face)
+  @outgoing[a].push(b)
+  @outgoing[b].push(c)
+  @outgoing[c].push(a)
+  true
+}
+
+// Returns the points that are in no face, in increasing order.
+pub fn Mesh.unreached(self) -> List<Int> {
+  claim every point: Int {
+    result.has(point)
+      == (0 <= point < @point_count() and every face in @faces { not face.has_corner(point) })
+  }
+
+  var points = List<Int>()
+  for point in 0..@outgoing.size {
+    invariant every done: Int {
+      points.has(done) == (0 <= done < point and not @is_reached(done))
+    }
+
+    if not @is_reached(point) { points.push(point) }
+  }
+
+  prove every point in 0..@outgoing.size {
+    if @is_reached(point) { @has_edge(point, @outgoing[point][0]) }
+  }
+
+  prove every face in @faces {
+    @has_edge(face.a, face.b) and @has_edge(face.b, face.c) and @has_edge(face.c, face.a)
+  }
+
+  points
+}
+
+// Whether the edge has one face, which runs along it the other way.
+fn Mesh.is_missing(self, from: Int, to: Int) -> Bool {
+  @has_edge(to, from) and not @has_edge(from, to)
+}
+
+// Returns each edge that has only one face, in the direction that the missing face would run.
+pub fn Mesh.missing_edges(self) -> List<(Int, Int)> {
+  claim every from: Int, to: Int { result.has((from, to)) == @is_missing(from, to) }
+
+  var edges = List<(Int, Int)>()
+  for point, neighbors in @outgoing {
+    invariant every from: Int, to: Int {
+      edges.has((from, to)) == (to < point and @is_missing(from, to))
+    }
+
+    for at, neighbor in neighbors {
+      invariant every from: Int, to: Int {
+        edges.has((from, to))
+          == ((to < point or (to == point and neighbors[..at].has(from))) and @is_missing(from, to))
+      }
+
+      if not @has_edge(neighbor, point) { edges.push((neighbor, point)) }
+    }
+  }
+
+  edges
+}
