@@ -1,0 +1,105 @@
+// Finds the points near a place. It's a tree and not a grid, so that one index serves every radius,
+// however unevenly the points are spread.
+
+import ./geometry { Vector }
+
+const leaf_size = 16
+
+pub data Entry { index: Int, position: Vector }
+
+// A node holds entries[start..end], which lie in the box from low to high. Its descendants follow
+// it directly, and `after` is the first node past them.
+type Node { low: Vector, high: Vector, start: Int, end: Int, after: Int }
+
+// Entries that are close in space tend to be close in the list.
+pub type KdTree { pub readonly entries: List<Entry>, nodes: List<Node> }
+
+pub fn KdTree.new(take entries: List<Entry>) -> KdTree {
+  var tree = KdTree { entries, nodes: [] }
+  if not tree.entries.is_empty() { tree.add_subtree(0, tree.entries.size) }
+  tree
+}
+
+// Each level halves a side of the box, so the range of an F64 bounds the depth.
+fn KdTree.add_subtree(edit self, start: Int, end: Int) {
+  var low = @entries[start].position, high = low
+  for entry in @entries[start..end] {
+    low = low.min(entry.position)
+    high = high.max(entry.position)
+  }
+
+  at = @nodes.size
+  @nodes.push(Node { low, high, start, end, after: at + 1 })
+  if end - start <= leaf_size { return }
+
+  axis = (high - low).dominant_axis()
+  middle = (low.component(axis) + high.component(axis)) / 2.0
+  var split = start
+  for i in start..end {
+    if @entries[i].position.component(axis) < middle {
+      @entries.swap(i, split)
+      split += 1
+    }
+  }
+
+  // Entries that are all at one place can't be split.
+  if split == start or split == end { return }
+  @add_subtree(start, split)
+  @add_subtree(split, end)
+  @nodes[at].after = @nodes.size
+}
+
+// Returns the length of the diagonal of the box around all the entries.
+pub fn KdTree.extent(self) -> F64 {
+  root = @nodes.first() else return 0.0
+  (root.high - root.low).length()
+}
+
+// Visits each entry that's at most `radius` from the center.
+pub fn KdTree.each_within(self, center: Vector, radius: F64, visit: fn(Entry)) {
+  limit = radius * radius
+  @search(center, limit, (entry, _) => {
+    visit(entry)
+    limit
+  })
+}
+
+// Returns the distance from entries[at] to the nearest other entry, or none if it's the only one.
+pub fn KdTree.gap_at(self, at: Int) -> F64? {
+  own = @entries[at]
+
+  // The entries beside it in the list give a first bound, which spares most of the search.
+  var best = F64.infinity()
+  for other in @entries[max(at - 2, 0)..].first_items(5) {
+    if other.index != own.index {
+      best = min(best, (other.position - own.position).length_squared())
+    }
+  }
+
+  @search(own.position, best, (other, squared) => {
+    if other.index != own.index { best = squared }
+    best
+  })
+
+  if best.is_finite() { best.sqrt() } else { none }
+}
+
+// Visits each entry whose squared distance is within a limit. The visitor is given that squared
+// distance, and returns the limit for the rest of the search.
+fn KdTree.search(self, center: Vector, first_limit: F64, visit: fn(Entry, F64) -> F64) {
+  var limit = first_limit, at = 0
+  while at < @nodes.size {
+    node = @nodes[at]
+    if (center.max(node.low).min(node.high) - center).length_squared() > limit {
+      at = node.after
+      continue
+    }
+
+    at += 1
+    if node.after > at { continue }
+    for entry in @entries[node.start..node.end] {
+      squared = (entry.position - center).length_squared()
+      if squared <= limit { limit = visit(entry, squared) }
+    }
+  }
+}
