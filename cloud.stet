@@ -1,0 +1,110 @@
+// The caller's points, checked and indexed for a ball to roll on.
+
+import random
+import sorted
+import ./geometry { Point, Vector, direction }
+import ./kd_tree { Entry, KdTree }
+
+// Distances get squared. These bounds keep the squares well inside the range of an F64.
+const largest_coordinate = 1e100
+const smallest_distance = 1e-100
+
+// Points whose distance is below this fraction of their coordinates differ only by rounding, as
+// they do along the seam of a sampled sphere.
+const rounding_error = 1e-14
+
+// The largest weight, as a fraction of the squared distance to the point's nearest neighbor.
+pub const weight_fraction = 1e-6
+
+// Each case holds the index of the first point that's at fault.
+pub type BadPoint = bad_position(Int) | bad_normal(Int)
+
+BadPoint is Shown {
+  fn text(self) -> Text {
+    match self {
+      :bad_position(index) =>
+        "point {index} has a coordinate that isn't a number from -1e100 to 1e100"
+      :bad_normal(index) => "point {index} has a normal that's zero or isn't finite"
+    }
+  }
+}
+
+// A point as the ball meets it. They touch when their squared distance is radius² + weight.
+//
+// On a regular grid a ball touches four or more points at once. If rounding chose among them, two
+// edges could choose triangles that cross. The weights are tiny and random, but far above rounding,
+// so they settle each tie the same way from every edge and at every radius, and move no point.
+pub data Site { index: Int, position: Vector, weight: F64 }
+
+// The tree leaves out each point that repeats an earlier one's position.
+pub type Cloud {
+  pub readonly points: List<Point>,
+  pub readonly tree: KdTree,
+  // The median distance from a point to its nearest neighbor.
+  pub readonly spacing: F64?,
+  weights: List<F64>,
+}
+
+pub fn Cloud.new(take points: List<Point>) -> Cloud fails BadPoint {
+  for index, point in points {
+    if not is_in_range(point.position) { fail :bad_position(index) }
+    if direction(point.normal) is none { fail :bad_normal(index) }
+  }
+
+  tree = tree_without_repeats(points)
+  var rng = random.new(1), weights = List.filled(points.size, 0.0), gaps = List<F64>()
+  for at, entry in tree.entries {
+    gap = tree.gap_at(at) else break
+    gaps.push(gap)
+    weights[entry.index] = rng.float() * weight_fraction * gap * gap
+  }
+
+  Cloud { points, tree, spacing: median(gaps), weights }
+}
+
+fn is_in_range(position: Vector) -> Bool {
+  position.is_finite() and position.max_abs_component() <= largest_coordinate
+}
+
+fn median(values: [F64]) -> F64? { (try sorted.quantiles(values, [0.5]))[0] }
+
+fn tree_without_repeats(points: [Point]) -> KdTree {
+  tree = KdTree.new(List.filled_by(points.size, index => Entry {
+    index,
+    position: points[index].position,
+  }))
+
+  // A point near the origin was probably rounded as coarsely as the rest of the cloud.
+  usual_size = median(points.map(point => point.position.max_abs_component())) else return tree
+  var is_repeat = List.filled(points.size, false)
+  for index, point in points {
+    if is_repeat[index] { continue }
+    size = max(usual_size, point.position.max_abs_component())
+    tree.each_within(point.position, max(size * rounding_error, smallest_distance), entry => {
+      if entry.index > index { is_repeat[entry.index] = true }
+    })
+  }
+
+  if not is_repeat.has(true) { return tree }
+  KdTree.new(tree.entries.filter(entry => not is_repeat[entry.index]))
+}
+
+pub fn Cloud.site(self, index: Int) -> Site {
+  Site { index, position: @points[index].position, weight: @weights[index] }
+}
+
+// Fills `near` with every other site that a ball could touch while it touches this one.
+pub fn Cloud.find_near(self, site: Site, radius: F64, edit near: List<Site>) {
+  // The two weights add less than twice their fraction to the ball's diameter.
+  reach = 2.0 * radius * (1.0 + 2.0 * weight_fraction)
+  near.clear()
+  @tree.each_within(site.position, reach, entry => {
+    if entry.index != site.index {
+      near.push(Site {
+        index: entry.index,
+        position: entry.position,
+        weight: @weights[entry.index],
+      })
+    }
+  })
+}

@@ -1,0 +1,42 @@
+import vectors { vec3 }
+
+fn on_line(xs: [F64]) -> List<Point> {
+  xs.map(x => Point { position: vec3(x, 0.0, 0.0), normal: vec3(0.0, 0.0, 1.0) })
+}
+
+fn Cloud.kept(self) -> List<Int> { @tree.entries.map(entry => entry.index).sorted() }
+
+test "a position has to be finite and in range" {
+  var points = on_line([0.0, -1e100, 1e100])
+  expect Cloud.new(points) succeeds
+  points[1].position.y = each(0.0 / 0.0, F64.infinity(), -1.1e100)
+  expect Cloud.new(points) fails :bad_position(1)
+}
+
+test "a normal has to point somewhere" {
+  var points = on_line([0.0, 1.0, 2.0])
+  points[2].normal = each(Vector.zero(), vec3(1.0, 0.0 / 0.0, 0.0), vec3(1.0, 0.0, F64.infinity()))
+  expect Cloud.new(points) fails :bad_normal(2)
+}
+
+test "of the points at one position, only the first is kept" {
+  expect Cloud.new(on_line([1.0, 0.0, 1.0, 2.0, 1e-16, 1.0000000000000002])).kept() == [0, 1, 3]
+}
+
+test "close points are kept apart, even far from the origin or beside a stray" {
+  expect Cloud.new(on_line([6e6, 6e6 + 1e-6, 6e6 + 2e-6])).kept() == [0, 1, 2]
+  expect Cloud.new(on_line([0.0, 1e-9, 2e-9, 1e30])).kept() == [0, 1, 2, 3]
+}
+
+test "the spacing ignores repeats and strays" {
+  expect Cloud.new(on_line([0.0, 0.0, 2.0, 2.0, 4.0, 4.0, 1000.0])).spacing == 2.0
+  expect Cloud.new(on_line([5.0, 5.0])).spacing is none
+  expect Cloud.new([]).spacing is none
+}
+
+test "a site's neighbors are within the ball's diameter" {
+  cloud = Cloud.new(on_line([0.0, 1.0, 2.0, 2.001]))
+  var near = List<Site>()
+  cloud.find_near(cloud.site(0), 1.0, edit near)
+  expect near.map(site => site.index).sorted() == [1, 2]
+}
