@@ -2,7 +2,111 @@
 
 pub module
 
+import ./cloud { Cloud, Site }
 import ./geometry
+import ./hinge { Hinge }
+import ./mesh { Mesh }
 
 pub type Point = geometry.Point
 pub type Face = geometry.Face
+pub type BadPoint = cloud.BadPoint
+
+// A radius has to be finite and greater than 0.
+pub data BadRadius { radius: F64 }
+
+BadRadius is Shown {
+  fn text(self) -> Text { "the radius {@radius} isn't a finite number greater than 0" }
+}
+
+// A ball this many times the size of the cloud is as good as flat. With a larger one, rounding
+// would hide which point it touches first.
+const flat_ball_ratio = 1e4
+
+// Every number in it is an index into the list of points.
+pub data Surface {
+  // In the order that they were made.
+  faces: List<Face>,
+  // The points that are in no face, in increasing order.
+  unreached: List<Int>,
+}
+
+// A surface that's being built, one radius at a time.
+pub type Reconstruction { cloud: Cloud, mesh: Mesh }
+
+pub fn Reconstruction.new(take points: List<Point>) -> Reconstruction fails BadPoint {
+  mesh = Mesh.new(points.size)
+  Reconstruction { cloud: Cloud.new(points), mesh }
+}
+
+// Rolls a ball over every open edge, and then starts it again wherever it can rest on three
+// unreached points, until it can add no more faces.
+pub fn Reconstruction.roll(edit self, radius: F64) fails BadRadius {
+  if not (radius > 0.0 and radius.is_finite()) { fail BadRadius { radius } }
+
+  var ball = Ball { radius: min(radius, flat_ball_ratio * @cloud.tree.extent()) }
+  @spread(0, edit ball)
+  for at in 0..@cloud.tree.entries.size {
+    point = @cloud.tree.entries[at].index
+    first_new = @mesh.faces.size
+    if not @mesh.is_reached(point) and @seed(point, edit ball) { @spread(first_new, edit ball) }
+  }
+}
+
+pub fn Reconstruction.surface(self) -> Surface {
+  Surface { faces: @mesh.faces, unreached: @mesh.unreached() }
+}
+
+// `near` is scratch space for the sites within the ball's reach.
+type Ball { radius: F64, near: List<Site> = [] }
+
+// Pivots around the edges of each face from `first` on, including the faces that this adds.
+fn Reconstruction.spread(edit self, first: Size, edit ball: Ball) {
+  var next = first
+  while next < @mesh.faces.size {
+    Face { a, b, c } = @mesh.faces[next]
+    @pivot(a, b, c, edit ball)
+    @pivot(b, c, a, edit ball)
+    @pivot(c, a, b, edit ball)
+    next += 1
+  }
+}
+
+// Rolls the ball off the face (from, to, behind) over its first edge, if that edge is open. If the
+// first point that it touches can't be used, the edge stays open.
+fn Reconstruction.pivot(edit self, from: Int, to: Int, behind: Int, edit ball: Ball) {
+  if @mesh.has_edge(to, from) { return }
+
+  start = @cloud.site(from)
+  backward = @cloud.site(behind).position - start.position
+  hinge = Hinge.of(start, @cloud.site(to), backward, ball.radius) else return
+  @cloud.find_near(start, ball.radius, edit ball.near)
+  touched = hinge.stops(ball.near).first() else return
+  if not @mesh.is_enclosed(touched) { _ = @add(Face { a: to, b: from, c: touched }) }
+}
+
+// Tries to rest the ball on this unreached point and two others, and says whether it made a face.
+fn Reconstruction.seed(edit self, point: Int, edit ball: Ball) -> Bool {
+  start = @cloud.site(point)
+  @cloud.find_near(start, ball.radius, edit ball.near)
+  if ball.near.count(site => not @mesh.is_reached(site.index)) < 2 { return false }
+
+  // The nearest sites block the most, so with them first a buried edge is given up sooner.
+  ball.near.sort_by(site => (site.position - start.position).length_squared())
+  for partner in ball.near {
+    // Each triangle only needs trying from its lowest index.
+    if partner.index < point or @mesh.is_reached(partner.index) { continue }
+    across = (partner.position - start.position).unit_perpendicular() else continue
+    hinge = Hinge.of(start, partner, across, ball.radius) else continue
+    for third in hinge.stops(ball.near) {
+      if not @mesh.is_reached(third) and @add(Face { a: partner.index, b: point, c: third }) {
+        return true
+      }
+    }
+  }
+
+  false
+}
+
+fn Reconstruction.add(edit self, face: Face) -> Bool {
+  face.agrees_with(@cloud.points) and @mesh.add(face)
+}

@@ -1,0 +1,112 @@
+import math { tau }
+import vectors { vec3 }
+import ./shapes { facing_up, grid, sphere, tilted, torus }
+
+fn rolled(points: [Point], radius: F64) -> Surface {
+  var work = Reconstruction.new(points)
+  work.roll(radius)
+  work.surface()
+}
+
+// The faces in a form that doesn't depend on their order, or on which corner comes first.
+fn canonical(faces: [Face]) -> List<(Int, Int, Int)> {
+  faces
+    .map(face => {
+      Face { a, b, c } = face
+      if a < b and a < c { (a, b, c) } else if b < c { (b, c, a) } else { (c, a, b) }
+    })
+    .sorted()
+}
+
+fn area(points: [Point], faces: [Face]) -> F64 {
+  var total = 0.0
+  for face in faces {
+    corner = points[face.a].position
+    total += (points[face.b].position - corner).cross(points[face.c].position - corner).length()
+      / 2.0
+  }
+
+  total
+}
+
+const triangle = [facing_up(0.0, 0.0), facing_up(6.0, 0.0), facing_up(0.0, 8.0)]
+
+test "three points make a face if the ball doesn't fall through" {
+  expect canonical(rolled(triangle, 5.0).faces) == [(0, 1, 2)]
+  expect rolled(triangle, 4.99).faces.is_empty()
+  expect rolled(triangle, 4.99).unreached == [0, 1, 2]
+}
+
+test "a face turns the way that its points do, and is refused if they disagree" {
+  var points = triangle.list()
+  points[0].normal.z = -1.0
+  expect rolled(points, 6.0).faces.is_empty()
+  for edit point in points { point.normal.z = -1.0 }
+  expect canonical(rolled(points, 6.0).faces) == [(0, 2, 1)]
+}
+
+test "too few points, or points in a line, are all unreached" {
+  count = each(0, 1, 2, 9)
+  surface = rolled(tilted(List.filled_by(count, i => facing_up(F64(i), 0.0))), each(1.0, 1e300))
+  expect surface.faces.is_empty() and surface.unreached == List.filled_by(count, i => i)
+}
+
+test "a bad radius is refused" {
+  expect rolled(triangle, each(0.0, -1.0, 0.0 / 0.0, F64.infinity())) fails BadRadius { .. }
+}
+
+test "a large ball wraps points on a sphere in their convex hull" (seed: u32) {
+  points = sphere(40, seed)
+  positions = points.map(point => point.position)
+  var hull = List<(Int, Int, Int)>()
+  for a, corner in positions {
+    for b in a + 1..positions.size {
+      for c in a + 1..positions.size {
+        outward = (positions[b] - corner).cross(positions[c] - corner)
+        if b != c and positions.all(other => outward.dot(other - corner) < 1e-12) {
+          hull.push((a, b, c))
+        }
+      }
+    }
+  }
+
+  expect canonical(rolled(points, 1.5).faces) == hull
+}
+
+test "a grid is covered exactly once, though the ball always touches four points" {
+  points = if each(false, true) { tilted(grid(12)) } else { grid(12) }
+  surface = rolled(points, each(F64(0.5).sqrt(), 1.0, 5.0, 1e300))
+  expect surface.faces.size == 2 * 11 * 11
+  expect (area(points, surface.faces) - 121.0).abs() < 1e-9
+}
+
+test "a ring that the ball touches all at once is covered exactly once" {
+  count = each(5..30)
+  step = tau / F64(count)
+  points =
+    tilted(List.filled_by(count, i => facing_up((F64(i) * step).cos(), (F64(i) * step).sin())))
+  surface = rolled(points, 1.5)
+  expect surface.faces.size == count - 2
+  expect (area(points, surface.faces) - F64(count) * step.sin() / 2.0).abs() < 1e-9
+}
+
+test "the units and the origin don't matter" {
+  (scale, shift) = each((1e-90, 0.0), (1e90, 0.0), (0.01, 6e6))
+  points = torus(12)
+    .map(point => Point { ..point, position: point.position * scale + vec3(shift, shift, 0.0) })
+  expect rolled(points, 0.6 * scale).faces.size == 2 * points.size
+}
+
+test "separate objects each get a surface, and strays and repeats are unreached" {
+  beside = grid(3).map(point => facing_up(point.position.x + 10.0, point.position.y))
+  surface = rolled(grid(3) + beside + [facing_up(5.0, 50.0)] + grid(2), 1.0)
+  expect surface.faces.size == 16 and surface.unreached == [18, 19, 20, 21, 22]
+}
+
+test "the two sides of a plate that's thinner than the ball stay apart" {
+  underside =
+    grid(5).map(point => Point { position: point.position - shapes.up * 0.1, normal: -shapes.up })
+  surface = rolled(grid(5) + underside, 1.0)
+  expect surface.faces.count(face => face.a < 25 and face.b < 25 and face.c < 25) == 32
+  expect surface.faces.count(face => face.a >= 25 and face.b >= 25 and face.c >= 25) == 32
+}
