@@ -5,6 +5,7 @@ pub module
 import ./cloud { Cloud, Site }
 import ./geometry
 import ./hinge { Hinge }
+import ./holes
 import ./mesh { Mesh }
 
 pub type Point = geometry.Point
@@ -26,6 +27,9 @@ const flat_ball_ratio = 1e4
 pub data Surface {
   // In the order that they were made.
   faces: List<Face>,
+  // The points around each hole, with none repeated. They run the way that a face which filled the
+  // hole would. The rim of an open sheet counts as a hole.
+  holes: List<List<Int>>,
   // The points that are in no face, in increasing order.
   unreached: List<Int>,
 }
@@ -53,7 +57,8 @@ pub fn Reconstruction.roll(edit self, radius: F64) fails BadRadius {
 }
 
 pub fn Reconstruction.surface(self) -> Surface {
-  Surface { faces: @mesh.faces, unreached: @mesh.unreached() }
+  borders = holes.trace(@mesh.missing_edges(), @cloud.points)
+  Surface { faces: @mesh.faces, holes: borders, unreached: @mesh.unreached() }
 }
 
 // `near` is scratch space for the sites within the ball's reach.

@@ -110,3 +110,20 @@ test "the two sides of a plate that's thinner than the ball stay apart" {
   expect surface.faces.count(face => face.a < 25 and face.b < 25 and face.c < 25) == 32
   expect surface.faces.count(face => face.a >= 25 and face.b >= 25 and face.c >= 25) == 32
 }
+
+test "a closed surface has no holes" { expect rolled(torus(12), 0.6).holes.is_empty() }
+
+test "a border runs the way that the missing face would" {
+  [border] = rolled(triangle, 6.0).holes else panic("a triangle has one border")
+  expect canonical([Face { a: border[0], b: border[1], c: border[2] }]) == [(0, 2, 1)]
+}
+
+// A 5 by 5 grid without its middle point, so the later indexes are one lower.
+fn punctured_grid() -> List<Point> { grid(5)[..12] + grid(5)[13..] }
+
+test "a gap that the ball falls through is a hole, and so is a sheet's rim" {
+  borders = rolled(punctured_grid(), 0.8).holes.map(border => border.sorted()).sorted()
+  expect borders.size == 2
+  expect borders[0] == [0, 1, 2, 3, 4, 5, 9, 10, 13, 14, 18, 19, 20, 21, 22, 23]
+  expect borders[1] == [7, 11, 12, 16]
+}
