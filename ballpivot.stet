@@ -34,7 +34,20 @@ pub data Surface {
   unreached: List<Int>,
 }
 
-// A surface that's being built, one radius at a time.
+// Rolls a ball of each radius over the points, in the order given. Put the smallest first, so that
+// it picks out the detail, and the larger ones only bridge what it leaves.
+pub fn reconstruct(points: [Point], radii: [F64]) -> Surface fails BadPoint | BadRadius {
+  for radius in radii { check_radius(radius) }
+  var work = Reconstruction.new(points)
+  for radius in radii { work.roll(radius) }
+  work.surface()
+}
+
+fn check_radius(radius: F64) fails BadRadius {
+  if not (radius > 0.0 and radius.is_finite()) { fail BadRadius { radius } }
+}
+
+// A surface that's being built, for a caller who chooses each radius after seeing what's left.
 pub type Reconstruction { cloud: Cloud, mesh: Mesh }
 
 pub fn Reconstruction.new(take points: List<Point>) -> Reconstruction fails BadPoint {
@@ -42,11 +55,14 @@ pub fn Reconstruction.new(take points: List<Point>) -> Reconstruction fails BadP
   Reconstruction { cloud: Cloud.new(points), mesh }
 }
 
+// Returns the median distance from a point to its nearest neighbor, which is a good unit for radii.
+// It's none if there aren't two different positions.
+pub fn Reconstruction.spacing(self) -> F64? { @cloud.spacing }
+
 // Rolls a ball over every open edge, and then starts it again wherever it can rest on three
 // unreached points, until it can add no more faces.
 pub fn Reconstruction.roll(edit self, radius: F64) fails BadRadius {
-  if not (radius > 0.0 and radius.is_finite()) { fail BadRadius { radius } }
-
+  check_radius(radius)
   var ball = Ball { radius: min(radius, flat_ball_ratio * @cloud.tree.extent()) }
   @spread(0, edit ball)
   for at in 0..@cloud.tree.entries.size {

@@ -1,12 +1,9 @@
 import math { tau }
 import vectors { vec3 }
+import ./plain
 import ./shapes { facing_up, grid, sphere, tilted, torus }
 
-fn rolled(points: [Point], radius: F64) -> Surface {
-  var work = Reconstruction.new(points)
-  work.roll(radius)
-  work.surface()
-}
+fn rolled(points: [Point], radius: F64) -> Surface { reconstruct(points, [radius]) }
 
 // The faces in a form that doesn't depend on their order, or on which corner comes first.
 fn canonical(faces: [Face]) -> List<(Int, Int, Int)> {
@@ -126,4 +123,53 @@ test "a gap that the ball falls through is a hole, and so is a sheet's rim" {
   expect borders.size == 2
   expect borders[0] == [0, 1, 2, 3, 4, 5, 9, 10, 13, 14, 18, 19, 20, 21, 22, 23]
   expect borders[1] == [7, 11, 12, 16]
+}
+
+test "a larger ball bridges the gap, and keeps the faces that were there" {
+  before = reconstruct(punctured_grid(), [0.8])
+  after = reconstruct(punctured_grid(), [0.8, 1.1])
+  expect after.faces.starts_with(before.faces) and after.faces.size == before.faces.size + 2
+  expect after.holes.size == 1
+}
+
+test "a larger ball rolls on from a face that it's too large to rest on" {
+  // The bump keeps the larger ball off the first face, but not off the gap beyond its edge.
+  (bump, beyond) = (facing_up(0.5, 1.6, 1.6), facing_up(0.5, -2.0))
+  points = [facing_up(0.0, 0.0), facing_up(1.0, 0.0), facing_up(0.5, 0.8), beyond, bump]
+  expect plain.clearance(points.map(point => point.position), 0, 1, 2, 1.5) < 0.0
+  expect canonical(reconstruct(points, [0.6]).faces) == [(0, 1, 2)]
+  expect canonical(reconstruct(points, [0.6, 1.5]).faces).has((0, 3, 1))
+}
+
+test "a small ball keeps a pit that a large one alone rolls over" {
+  var points = grid(5)
+  points[12].position.z = -0.6
+  expect reconstruct(points, [5.0]).unreached == [12]
+  expect reconstruct(points, [0.9, 5.0]).unreached.is_empty()
+  expect reconstruct(points, [5.0, 0.9]) == reconstruct(points, [5.0])
+}
+
+test "doubling the radius from the spacing closes an unevenly sampled sphere" (seed: u32) {
+  var work = Reconstruction.new(sphere(200, seed))
+  spacing = work.spacing() else panic("a sphere has many positions")
+  for factor in [1.0, 2.0, 4.0, 8.0, 16.0] { work.roll(factor * spacing) }
+  surface = work.surface()
+  expect surface.faces.size == 2 * 200 - 4 and surface.holes.is_empty()
+}
+
+test "with no radii, nothing is reached" {
+  expect reconstruct(triangle, []) == Surface { faces: [], holes: [], unreached: [0, 1, 2] }
+}
+
+fn refusal(points: [Point], radii: [F64]) -> Text? {
+  _ = reconstruct(points, radii) catch e { return "{e}" }
+  none
+}
+
+test "a refusal says what's wrong, and where" {
+  expect refusal(triangle, [6.0, -1.0]) == "the radius -1 isn't a finite number greater than 0"
+  expect refusal(triangle + [facing_up(1e101, 0.0)], [6.0])
+    == "point 3 has a coordinate that isn't a number from -1e100 to 1e100"
+  expect refusal([Point { position: shapes.up, normal: vec3(0.0, 0.0, 0.0) }], [6.0])
+    == "point 0 has a normal that's zero or isn't finite"
 }
