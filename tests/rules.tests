@@ -1,0 +1,170 @@
+// Checks the rules in NOTES.md on awkward clouds, using only what a caller can see.
+
+import math { tau }
+import random
+import vectors { Vec3, vec3 }
+import ../ballpivot { Face, Point, Surface, reconstruct }
+import ../plain
+import ../shapes
+
+// A lattice is full of ties and repeats. A rough sphere and a jumble have no ties.
+type Shape = rough_sphere | jumble | flat_lattice | solid_lattice
+type Count = Int where 0 <= it <= 50
+type Tenths = Int where 3 <= it <= 25
+type Radii = List<Tenths> where 1 <= it.size <= 4
+
+fn sample(shape: Shape, count: Count, seed: u32) -> List<Point> {
+  var rng = random.new(u64(seed))
+  List.filled_by(count, _ => {
+    any_way = vec3(rng.normal(), rng.normal(), rng.normal())
+    noise = vec3(rng.normal(), rng.normal(), rng.normal())
+    cell = vec3(F64(rng.below(6)), F64(rng.below(6)), F64(rng.below(3))) / 2.0
+    match shape {
+      :rough_sphere => Point { position: any_way / any_way.length() + noise * 0.1, normal: any_way }
+      :jumble => Point { position: noise, normal: any_way }
+      :flat_lattice => shapes.facing_up(cell.x, cell.y)
+      :solid_lattice => Point { position: cell, normal: cell - vec3(1.25, 1.25, 0.5) }
+    }
+  })
+}
+
+fn in_units(radii: [Tenths]) -> List<F64> { radii.map(tenths => F64(tenths) / 10.0) }
+fn corners(face: Face) -> List<Int> { [face.a, face.b, face.c] }
+
+fn edges_around(ring: [Int]) -> List<(Int, Int)> {
+  List.filled_by(ring.size, i => (ring[i], ring[(i + 1) % ring.size]))
+}
+
+fn edges_of(surface: Surface) -> List<(Int, Int)> {
+  surface.faces.flat_map(face => edges_around(corners(face)))
+}
+
+// The least cosine between the face's outward direction and a corner's normal.
+fn agreement(points: [Point], face: Face) -> F64 {
+  corner = points[face.a].position
+  outward = (points[face.b].position - corner).cross(points[face.c].position - corner)
+  cosines = corners(face)
+    .map(i => outward.dot(points[i].normal) / outward.length() / points[i].normal.length())
+  cosines.min() else panic("a face has corners")
+}
+
+test "faces are sound, and all that's missing is reported" (
+  shape: Shape,
+  count: Count,
+  seed: u32,
+  radii: Radii,
+) {
+  points = sample(shape, count, seed)
+  surface = reconstruct(points, in_units(radii))
+  edges = edges_of(surface)
+  edge_set = Set.of(edges)
+  expect edge_set.size == edges.size
+  expect surface.faces.all(face => agreement(points, face) >= -1e-6)
+
+  missing = edges.map(((from, to)) => (to, from)).filter(edge => not edge_set.has(edge))
+  expect surface.holes.flat_map(border => edges_around(border)).sorted() == missing.sorted()
+  expect surface.holes.all(border => border.size >= 3 and Set.of(border).size == border.size)
+
+  used = Set.of(surface.faces.flat_map(corners))
+  expect surface.unreached == List.filled_by(count, i => i).filter(i => not used.has(i))
+}
+
+test "each radius only adds faces, and can rest on each" (
+  shape: Shape,
+  count: Count,
+  seed: u32,
+  radii: Radii,
+) {
+  points = sample(shape, count, seed)
+  positions = points.map(point => point.position)
+  var earlier = List<Face>()
+  for at, radius in in_units(radii) {
+    faces = reconstruct(points, in_units(radii[..at + 1])).faces
+    expect faces.starts_with(earlier)
+
+    // Breaking ties lets the ball overlap a point by a few millionths of its size.
+    for face in faces[earlier.size..] {
+      expect any size in [radius, radius * 1.00001] {
+        plain.clearance(positions, face.a, face.b, face.c, size) >= -2e-5 * radius
+      }
+    }
+
+    earlier = faces
+  }
+}
+
+test "no two faces of a flat lattice overlap" (count: Count, seed: u32, radii: Radii) {
+  points = sample(:flat_lattice, count, seed)
+  faces = reconstruct(shapes.tilted(points), in_units(radii)).faces
+
+  // Two triangles in a plane are apart if one of them has an edge with all of the other beyond it.
+  for i, one in faces {
+    for other in faces[..i] {
+      expect is_beyond(points, one, other) or is_beyond(points, other, one)
+    }
+  }
+}
+
+fn is_beyond(points: [Point], one: Face, other: Face) -> Bool {
+  edges_around(corners(one)).any(((from, to)) => {
+    start = points[from].position
+    corners(other)
+      .all(i => (points[to].position - start).cross(points[i].position - start).z <= 0.0)
+  })
+}
+
+test "no ball could still rest on three unreached points" (count: Count, seed: u32, radii: Radii) {
+  points = sample(each(Shape.rough_sphere, Shape.jumble), count, seed)
+  positions = points.map(point => point.position)
+  left = reconstruct(points, in_units(radii)).unreached
+  for at, a in left {
+    for b in left[at + 1..] {
+      for c in left[at + 1..] {
+        if b == c or agreement(points, Face { a, b, c }) < 1e-4 { continue }
+        expect in_units(radii).all(radius => plain.clearance(positions, a, b, c, radius) < 1e-4)
+      }
+    }
+  }
+}
+
+// Returns the point that a ball touches first as it rolls off the face, over its edge from a to b.
+fn first_touched(positions: [Vec3<F64>], face: Face, radius: F64) -> Int? {
+  (a, b) = (positions[face.a], positions[face.b])
+  (middle, axis) = ((a + b) / 2.0, (b - a) / (b - a).length())
+  start = (try plain.resting_center(a, b, positions[face.c], radius)) - middle
+  var touches = List<(F64, Int)>()
+  for index, position in positions {
+    if index == face.a or index == face.b { continue }
+    center = plain.resting_center(b, a, position, radius) else continue
+    angle = start.cross(center - middle).dot(axis).atan2(start.dot(center - middle))
+    touches.push((if angle < 0.0 { angle + tau } else { angle }, index))
+  }
+
+  (try touches.min_by(touch => touch.0)).1
+}
+
+test "an edge is only left open if the next face would break a rule" (
+  count: Count,
+  seed: u32,
+  tenths: Tenths,
+) {
+  points = sample(each(Shape.rough_sphere, Shape.jumble), count, seed)
+  positions = points.map(point => point.position)
+  radius = F64(tenths) / 10.0
+  surface = reconstruct(points, [radius])
+  edges = Set.of(edges_of(surface))
+  for face in surface.faces {
+    for (a, b, c) in [
+      (face.a, face.b, face.c),
+      (face.b, face.c, face.a),
+      (face.c, face.a, face.b),
+    ] {
+      if edges.has((b, a)) { continue }
+      next = first_touched(positions, Face { a, b, c }, radius) else continue
+      is_enclosed =
+        not surface.unreached.has(next) and not surface.holes.any(border => border.has(next))
+      is_taken = edges.has((a, next)) or edges.has((next, b))
+      expect is_enclosed or is_taken or agreement(points, Face { a: b, b: a, c: next }) < 0.0
+    }
+  }
+}
