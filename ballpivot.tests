@@ -173,3 +173,40 @@ test "a refusal says what's wrong, and where" {
   expect refusal([Point { position: shapes.up, normal: vec3(0.0, 0.0, 0.0) }], [6.0])
     == "point 0 has a normal that's zero or isn't finite"
 }
+
+test "a hole stays if one ball falls through it and the next is too large to reach it" {
+  bowl = punctured_grid().map(point => {
+    (x, y) = (point.position.x - 2.0, point.position.y - 2.0)
+    facing_up(x, y, (x * x + y * y) / 8.0)
+  })
+
+  expect reconstruct(bowl, [0.9, 10.0]).holes.any(border => border.sorted() == [7, 11, 12, 16])
+  expect not reconstruct(bowl, [0.9, 1.5, 10.0]).holes.any(border => border.has(7))
+}
+
+test "a globe closes, though its poles and its seam are sampled many times" {
+  points = List.filled_by(13 * 25, i => {
+    (down, around) = (tau * F64(i / 25) / 24.0, tau * F64(i % 25) / 24.0)
+    normal = vec3(down.sin() * around.cos(), down.sin() * around.sin(), down.cos())
+    Point { position: normal, normal }
+  })
+
+  surface = rolled(points, each(0.2, 1.0, 1e300))
+  expect surface.holes.is_empty() and surface.faces.size == 2 * 11 * 24
+  expect surface.unreached.size == 11 + 2 * 24
+}
+
+test "a tilted box closes, though each point on an edge faces only one of its sides" {
+  var points = List<Point>()
+  for i in 0..125 {
+    position = vec3(F64(i % 5 - 2), F64(i / 5 % 5 - 2), F64(i / 25 - 2))
+    var normal = position.map(coordinate => if coordinate.abs() == 2.0 { coordinate } else { 0.0 })
+    if normal.z == 0.0 and normal.x != 0.0 { normal.y = 0.0 }
+    if normal.x == 0.0 and normal.y != 0.0 { normal.z = 0.0 }
+    if normal.y == 0.0 and normal.z != 0.0 { normal.x = 0.0 }
+    if normal.length() > 0.0 { points.push(Point { position, normal }) }
+  }
+
+  surface = rolled(tilted(points), 1.0)
+  expect surface.holes.is_empty() and surface.faces.size == 6 * 32
+}
