@@ -2,11 +2,11 @@
 
 pub module
 
-import ./cloud { Cloud, Site }
+import ./cloud { Cloud, Site, is_valid_point }
 import ./geometry
 import ./hinge { Hinge }
 import ./holes
-import ./mesh { Mesh }
+import ./mesh { Mesh, runs_each_edge_once }
 
 pub type Point = geometry.Point
 pub type Face = geometry.Face
@@ -34,23 +34,55 @@ pub data Surface {
   unreached: List<Int>,
 }
 
+// What's promised of every surface that's built over these points.
+pub spec fn is_sound(surface: Surface, points: [Point]) -> Bool {
+  (every face in surface.faces { face.is_within(points.size) and face.agrees_with(points) })
+    and runs_each_edge_once(surface.faces)
+    and every point: Int {
+      surface.unreached.has(point)
+        == (0 <= point < points.size and every face in surface.faces { not face.has_corner(point) })
+    }
+}
+
 // Rolls a ball of each radius over the points, in the order given. Put the smallest first, so that
 // it picks out the detail, and the larger ones only bridge what it leaves.
 pub fn reconstruct(points: [Point], radii: [F64]) -> Surface fails BadPoint | BadRadius {
+  claim succeeds
+    == (points.all(point => is_valid_point(point)) and radii.all(radius => is_valid_radius(radius)))
+  claim if succeeds { is_sound(result, points) }
+
   for radius in radii { check_radius(radius) }
   var work = Reconstruction.new(points)
-  for radius in radii { work.roll(radius) }
+  for radius in radii {
+    invariant identical(work.cloud.points, points)
+
+    work.roll(radius)
+  }
+
   work.surface()
 }
 
+fn is_valid_radius(radius: F64) -> Bool { radius > 0.0 and radius.is_finite() }
+
 fn check_radius(radius: F64) fails BadRadius {
-  if not (radius > 0.0 and radius.is_finite()) { fail BadRadius { radius } }
+  if not is_valid_radius(radius) { fail BadRadius { radius } }
 }
 
 // A surface that's being built, for a caller who chooses each radius after seeing what's left.
 pub type Reconstruction { cloud: Cloud, mesh: Mesh }
+  claim @mesh.point_count() == @cloud.points.size
+  claim every face in @mesh.faces { face.agrees_with(@cloud.points) }
+  claim every method { @grew_from(old self) }
+
+// The points are as they were, and so is each face that had been made.
+spec fn Reconstruction.grew_from(self, earlier: Reconstruction) -> Bool {
+  identical(@cloud, earlier.cloud) and @mesh.faces.starts_with(earlier.mesh.faces)
+}
 
 pub fn Reconstruction.new(take points: List<Point>) -> Reconstruction fails BadPoint {
+  claim succeeds == (old points).all(point => is_valid_point(point))
+  claim if succeeds { identical(result.cloud.points, old points) }
+
   mesh = Mesh.new(points.size)
   Reconstruction { cloud: Cloud.new(points), mesh }
 }
@@ -62,6 +94,9 @@ pub fn Reconstruction.spacing(self) -> F64? { @cloud.spacing }
 // Rolls a ball over every open edge, and then starts it again wherever it can rest on three
 // unreached points, until it can add no more faces.
 pub fn Reconstruction.roll(edit self, radius: F64) fails BadRadius {
+  claim succeeds == is_valid_radius(radius)
+  claim if fails { identical(self, old self) }
+
   check_radius(radius)
   var ball = Ball { radius: min(radius, flat_ball_ratio * @cloud.tree.extent()) }
   @spread(0, edit ball)
@@ -73,6 +108,8 @@ pub fn Reconstruction.roll(edit self, radius: F64) fails BadRadius {
 }
 
 pub fn Reconstruction.surface(self) -> Surface {
+  claim result.faces == @mesh.faces and is_sound(result, @cloud.points)
+
   borders = holes.trace(@mesh.missing_edges(), @cloud.points)
   Surface { faces: @mesh.faces, holes: borders, unreached: @mesh.unreached() }
 }

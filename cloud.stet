@@ -46,7 +46,12 @@ pub type Cloud {
 }
 
 pub fn Cloud.new(take points: List<Point>) -> Cloud fails BadPoint {
+  claim succeeds == (old points).all(point => is_valid_point(point))
+  claim if succeeds { identical(result.points, old points) }
+
   for index, point in points {
+    invariant every done in points[..index] { is_valid_point(done) }
+
     if not is_in_range(point.position) { fail :bad_position(index) }
     if direction(point.normal) is none { fail :bad_normal(index) }
   }
@@ -60,6 +65,10 @@ pub fn Cloud.new(take points: List<Point>) -> Cloud fails BadPoint {
   }
 
   Cloud { points, tree, spacing: median(gaps), weights }
+}
+
+pub spec fn is_valid_point(point: Point) -> Bool {
+  is_in_range(point.position) and direction(point.normal) is not none
 }
 
 fn is_in_range(position: Vector) -> Bool {

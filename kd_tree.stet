@@ -20,8 +20,9 @@ pub fn KdTree.new(take entries: List<Entry>) -> KdTree {
   tree
 }
 
-// Each level halves a side of the box, so the range of an F64 bounds the depth.
 fn KdTree.add_subtree(edit self, start: Int, end: Int) {
+  decreases end - start
+
   var low = @entries[start].position, high = low
   for entry in @entries[start..end] {
     low = low.min(entry.position)
@@ -44,6 +45,8 @@ fn KdTree.add_subtree(edit self, start: Int, end: Int) {
 
   // Entries that are all at one place can't be split.
   if split == start or split == end { return }
+
+  // allow(deep-input): each level halves a side of the box, so an F64's range bounds the depth.
   @add_subtree(start, split)
   @add_subtree(split, end)
   @nodes[at].after = @nodes.size

@@ -18,6 +18,14 @@ pub spec fn runs_each_edge_once(faces: [Face]) -> Bool {
   }
 }
 
+// The same rule in the words of the specification.
+pub proof fn no_edge_has_three_faces(faces: [Face], from: Int, to: Int) {
+  require runs_each_edge_once(faces)
+
+  claim faces.count(face => face.has_edge(from, to)) <= 1
+  claim faces.count(face => face.has_edge(from, to) or face.has_edge(to, from)) <= 2
+}
+
 spec fn have_same_edge(one: Face, other: Face) -> Bool {
   other.has_edge(one.a, one.b) or other.has_edge(one.b, one.c) or other.has_edge(one.c, one.a)
 }
