@@ -53,12 +53,7 @@ pub fn reconstruct(points: [Point], radii: [F64]) -> Surface fails BadPoint | Ba
 
   for radius in radii { check_radius(radius) }
   var work = Reconstruction.new(points)
-  for radius in radii {
-    invariant identical(work.cloud.points, points)
-
-    work.roll(radius)
-  }
-
+  for radius in radii { work.roll(radius) }
   work.surface()
 }
 

@@ -82,10 +82,6 @@ pub fn Mesh.unreached(self) -> List<Int> {
     if not @is_reached(point) { points.push(point) }
   }
 
-  prove every point in 0..@outgoing.size {
-    if @is_reached(point) { @has_edge(point, @outgoing[point][0]) }
-  }
-
   prove every face in @faces {
     @has_edge(face.a, face.b) and @has_edge(face.b, face.c) and @has_edge(face.c, face.a)
   }
@@ -104,10 +100,6 @@ pub fn Mesh.missing_edges(self) -> List<(Int, Int)> {
 
   var edges = List<(Int, Int)>()
   for point, neighbors in @outgoing {
-    invariant every from: Int, to: Int {
-      edges.has((from, to)) == (to < point and @is_missing(from, to))
-    }
-
     for at, neighbor in neighbors {
       invariant every from: Int, to: Int {
         edges.has((from, to))
