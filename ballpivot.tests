@@ -1,4 +1,5 @@
 import math { tau }
+import random
 import vectors { vec3 }
 import ./plain
 import ./shapes { facing_up, grid, sphere, tilted, torus }
@@ -209,4 +210,22 @@ test "a tilted box closes, though each point on an edge faces only one of its si
 
   surface = rolled(tilted(points), 1.0)
   expect surface.holes.is_empty() and surface.faces.size == 6 * 32
+}
+
+test "a grid is covered once, however nearly its points tie" (seed: u32) {
+  var rng = random.new(u64(seed))
+  jitter = each(1e-12, 1e-9, 1e-7, 1e-6, 1e-4)
+  points = tilted(grid(8)).map(point => Point {
+    ..point,
+    position: point.position + vec3(rng.normal(), rng.normal(), rng.normal()) * jitter,
+  })
+
+  surface = rolled(points, 1.0)
+  expect surface.faces.size == 2 * 7 * 7 and surface.holes.size == 1
+}
+
+// A needle once tilted the ball's circle, which left a hole in this sphere.
+test "the ball rolls on from needle-thin faces" {
+  surface = rolled(shapes.doubled_sphere(60, 3512769495, 1e-9), 2.0)
+  expect surface.holes.is_empty() and surface.faces.size == 2 * (120 - surface.unreached.size) - 4
 }

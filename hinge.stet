@@ -37,15 +37,18 @@ pub fn Hinge.of(from: Site, to: Site, behind: Vector, radius: F64) -> Hinge? {
   if not (squared_radius > 0.0) { return none }
 
   axis = edge / length
-  at_quarter = try direction(axis.cross(behind))
+
+  // On a needle-thin face the first product is mostly rounding, and isn't square to the axis. The
+  // second one is, so both directions come from that.
+  at_zero = try direction((try direction(axis.cross(behind))).cross(axis))
   Hinge {
     from,
     to: to.index,
     axis,
     along,
     circle_radius: squared_radius.sqrt(),
-    at_zero: at_quarter.cross(axis),
-    at_quarter,
+    at_zero,
+    at_quarter: axis.cross(at_zero),
   }
 }
 

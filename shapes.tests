@@ -25,6 +25,16 @@ pub fn sphere(count: Size, seed: u32) -> List<Point> {
   })
 }
 
+// The same, with each point scanned again, up to `jitter` away along each axis.
+pub fn doubled_sphere(count: Size, seed: u32, jitter: F64) -> List<Point> {
+  var rng = random.new(u64(seed))
+  once = sphere(count, seed)
+  once + once.map(point => Point {
+    ..point,
+    position: point.position + vec3(rng.float(), rng.float(), rng.float()) * jitter,
+  })
+}
+
 // A ring of radius 2 whose tube has a radius of 1, with `steps` points around the tube.
 pub fn torus(steps: Size) -> List<Point> {
   List.filled_by(2 * steps * steps, i => {

@@ -143,14 +143,9 @@ fn first_touched(positions: [Vec3<F64>], face: Face, radius: F64) -> Int? {
   (try touches.min_by(touch => touch.0)).1
 }
 
-test "an edge is only left open if the next face would break a rule" (
-  count: Count,
-  seed: u32,
-  tenths: Tenths,
-) {
-  points = sample(each(Shape.rough_sphere, Shape.jumble), count, seed)
+// Expects that each open edge leads nowhere, or to a face that would break a rule.
+fn expect_no_way_on(points: [Point], radius: F64) {
   positions = points.map(point => point.position)
-  radius = F64(tenths) / 10.0
   surface = reconstruct(points, [radius])
   edges = Set.of(edges_of(surface))
   for face in surface.faces {
@@ -167,4 +162,37 @@ test "an edge is only left open if the next face would break a rule" (
       expect is_enclosed or is_taken or agreement(points, Face { a: b, b: a, c: next }) < 0.0
     }
   }
+}
+
+test "an edge is only left open if the next face would break a rule" (
+  count: Count,
+  seed: u32,
+  tenths: Tenths,
+) {
+  expect_no_way_on(sample(each(Shape.rough_sphere, Shape.jumble), count, seed), F64(tenths) / 10.0)
+}
+
+// Such a sphere doesn't always close. A needle can oppose its points, or stand up like a fin.
+test "the same holds where points that nearly coincide make needle-thin faces" (seed: u32) {
+  expect_no_way_on(shapes.doubled_sphere(60, seed, each(1e-9, 1e-7)), 2.0)
+}
+
+test "and on the spheres with a steep needle and with a fin" {
+  expect_no_way_on(shapes.doubled_sphere(60, each(3829800095, 3921017601), 1e-9), 2.0)
+}
+
+// Coordinates of very different sizes, whose squares and products overflow or vanish if they can.
+const extremes = [0.0, 1.0, -1.0, 1e-320, 1e-99, -1e-99, 1.0000000000001, 1e15, 1e100, -1e100]
+
+test "extreme coordinates still give a consistent answer" (count: Count, seed: u32) {
+  var rng = random.new(u64(seed))
+  points = List.filled_by(count, _ => {
+    position = Vec3<F64>.zero().map(_ => extremes[rng.below(extremes.size)])
+    Point { position, normal: vec3(rng.normal(), rng.normal(), rng.normal()) }
+  })
+
+  surface = reconstruct(points, [1e-320, 1e-99, 1.0, 1e15, 1e100, F64.max_value()])
+  edges = edges_of(surface)
+  missing = edges.map(((from, to)) => (to, from)).filter(edge => not edges.has(edge))
+  expect surface.holes.flat_map(border => edges_around(border)).sorted() == missing.sorted()
 }
