@@ -53,22 +53,40 @@ test "a bad radius is refused" {
   expect rolled(triangle, each(0.0, -1.0, 0.0 / 0.0, F64.infinity())) fails BadRadius { .. }
 }
 
-test "a large ball wraps points on a sphere in their convex hull" (seed: u32) {
-  points = sphere(40, seed)
+// Returns each triangle that has no other point more than `slack` above it.
+fn hull(points: [Point], slack: F64) -> List<(Int, Int, Int)> {
   positions = points.map(point => point.position)
-  var hull = List<(Int, Int, Int)>()
+  var faces = List<(Int, Int, Int)>()
   for a, corner in positions {
     for b in a + 1..positions.size {
       for c in a + 1..positions.size {
-        outward = (positions[b] - corner).cross(positions[c] - corner)
-        if b != c and positions.all(other => outward.dot(other - corner) < 1e-12) {
-          hull.push((a, b, c))
-        }
+        outward = (positions[b] - corner).cross(positions[c] - corner).normalize() else continue
+        if positions.all(other => outward.dot(other - corner) <= slack) { faces.push((a, b, c)) }
       }
     }
   }
 
-  expect canonical(rolled(points, 1.5).faces) == hull
+  faces
+}
+
+// Unless four points all but tie, there are just 2 * 40 - 4 candidates, so this fixes every face.
+fn wraps_in_hull(seed: u32) -> Bool {
+  points = sphere(40, seed)
+  candidates = hull(points, 1e-6)
+  surface = rolled(points, 1.5)
+  surface.faces.size == 2 * 40 - 4
+    and surface.holes.is_empty()
+    and canonical(surface.faces).all(face => candidates.has(face))
+}
+
+test "a large ball wraps points on a sphere in their convex hull" (seed: u32) {
+  expect wraps_in_hull(seed)
+}
+
+test "four points that all but tie may take either diagonal" {
+  points = sphere(40, 3134318927)
+  expect hull(points, 1e-6).size == hull(points, 1e-12).size + 2
+  expect wraps_in_hull(3134318927)
 }
 
 test "a grid is covered exactly once, though the ball always touches four points" {
