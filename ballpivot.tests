@@ -127,6 +127,35 @@ test "the two sides of a plate that's thinner than the ball stay apart" {
   expect surface.faces.count(face => face.a >= 25 and face.b >= 25 and face.c >= 25) == 32
 }
 
+test "an edge stays open if the ball rolls from it onto a point that faces surround" {
+  // A triangle stands in the air above the grid's middle point, which is number 4.
+  standing = [vec3(0.5, 1.0, 1.6), vec3(1.5, 1.0, 1.6), vec3(1.0, 1.0, 2.4)].map(position => Point {
+    position,
+    normal: vec3(0.0, -1.0, 0.0),
+  })
+
+  points = grid(3) + standing
+  expect plain.clearance(points.map(point => point.position), 10, 9, 4, 1.0) > 0.0
+  expect reconstruct(points, [0.75]).faces.size == 8 + 1
+  expect reconstruct(points, [0.75, 1.0]) == reconstruct(points, [0.75])
+
+  // Without the grid's last row, that point has room for the face.
+  opened = reconstruct(grid(3)[..6] + standing, [0.75, 1.0])
+  expect canonical(opened.faces).has((4, 7, 6))
+}
+
+test "of two triangles that only share a point, just one starts a patch" {
+  mirror = each(1.0, -1.0)
+  var points = [(0.0, 0.0), (1.0, 0.5), (1.0, -0.5), (-1.0, 0.5), (-1.0, -0.5)].map(
+    ((x, y)) => facing_up(x, y)
+  )
+  points.swap(0, each(0..5))
+
+  // With no other unreached point nearby, the second triangle wouldn't even be tried.
+  strays = [facing_up(1.0, 0.0, -1.0), facing_up(-1.0, 0.0, -1.0)]
+  expect rolled(points + strays, 0.7).faces.size == 1
+}
+
 test "a closed surface has no holes" { expect rolled(torus(12), 0.6).holes.is_empty() }
 
 test "a border runs the way that the missing face would" {

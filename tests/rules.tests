@@ -93,6 +93,29 @@ test "each radius only adds faces, and can rest on each" (
   }
 }
 
+// Whether the point has faces, and each of its edges has two.
+fn is_surrounded(edges: Set<(Int, Int)>, point: Int) -> Bool {
+  own = edges.keys().filter(((from, to)) => from == point or to == point)
+  not own.is_empty() and own.all(((from, to)) => edges.has((to, from)))
+}
+
+test "a face joins an open edge or starts on unreached points, and uses no surrounded one" (
+  shape: Shape,
+  count: Count,
+  seed: u32,
+  radii: Radii,
+) {
+  var edges = Set<(Int, Int)>(), reached = Set<Int>()
+  for face in reconstruct(sample(shape, count, seed), in_units(radii)).faces {
+    own_edges = edges_around(corners(face))
+    expect own_edges.any(((from, to)) => edges.has((to, from)))
+      or corners(face).all(point => not reached.has(point))
+    expect corners(face).all(point => not is_surrounded(edges, point))
+    edges.extend(own_edges)
+    reached.extend(corners(face))
+  }
+}
+
 test "no two faces of a flat lattice overlap" (count: Count, seed: u32, radii: Radii) {
   points = sample(:flat_lattice, count, seed)
   faces = reconstruct(shapes.tilted(points), in_units(radii)).faces
