@@ -159,17 +159,37 @@ fn first_touched(positions: [Vec3<F64>], face: Face, radius: F64) -> Int? {
   for index, position in positions {
     if index == face.a or index == face.b { continue }
     center = plain.resting_center(b, a, position, radius) else continue
-    angle = start.cross(center - middle).dot(axis).atan2(start.dot(center - middle))
-    touches.push((if angle < 0.0 { angle + tau } else { angle }, index))
+    touches.push((angle_around(axis, start, center - middle), index))
   }
 
   (try touches.min_by(touch => touch.0)).1
 }
 
-// Expects that each open edge leads nowhere, or to a face that would break a rule.
-fn expect_no_way_on(points: [Point], radius: F64) {
-  positions = points.map(point => point.position)
-  surface = reconstruct(points, [radius])
+// The same for a ball that may not rest on the face. It starts in the face's plane, on the face's
+// side of the edge, and only counts a touch where it's empty.
+fn first_empty_touch(positions: [Vec3<F64>], face: Face, radius: F64) -> Int? {
+  (a, b) = (positions[face.a], positions[face.b])
+  (middle, axis) = ((a + b) / 2.0, (b - a) / (b - a).length())
+  start = axis.cross(positions[face.c] - a).cross(axis)
+  var touches = List<(F64, Int)>()
+  for index, position in positions {
+    if index == face.a or index == face.b { continue }
+    center = plain.resting_center(b, a, position, radius) else continue
+    if plain.clearance(positions, face.b, face.a, index, radius) < 0.0 { continue }
+    touches.push((angle_around(axis, start, center - middle), index))
+  }
+
+  (try touches.min_by(touch => touch.0)).1
+}
+
+fn angle_around(axis: Vec3<F64>, from: Vec3<F64>, to: Vec3<F64>) -> F64 {
+  angle = from.cross(to).dot(axis).atan2(from.dot(to))
+  if angle < 0.0 { angle + tau } else { angle }
+}
+
+// Expects that each open edge leads nowhere, or to a face that would break a rule. `touched` is
+// given the edge's face, turned so that the edge runs from a to b.
+fn expect_dead_ends(points: [Point], surface: Surface, touched: fn(Face) -> Int?) {
   edges = Set.of(edges_of(surface))
   for face in surface.faces {
     for (a, b, c) in [
@@ -178,7 +198,7 @@ fn expect_no_way_on(points: [Point], radius: F64) {
       (face.c, face.a, face.b),
     ] {
       if edges.has((b, a)) { continue }
-      next = first_touched(positions, Face { a, b, c }, radius) else continue
+      next = touched(Face { a, b, c }) else continue
       is_enclosed =
         not surface.unreached.has(next) and not surface.holes.any(border => border.has(next))
       is_taken = edges.has((a, next)) or edges.has((next, b))
@@ -187,12 +207,43 @@ fn expect_no_way_on(points: [Point], radius: F64) {
   }
 }
 
+fn expect_no_way_on(points: [Point], radius: F64) {
+  positions = points.map(point => point.position)
+  surface = reconstruct(points, [radius])
+  expect_dead_ends(points, surface, face => first_touched(positions, face, radius))
+}
+
 test "an edge is only left open if the next face would break a rule" (
   count: Count,
   seed: u32,
   tenths: Tenths,
 ) {
   expect_no_way_on(sample(each(Shape.rough_sphere, Shape.jumble), count, seed), F64(tenths) / 10.0)
+}
+
+// Returns how many faces the later radii added.
+fn expect_no_way_on_after_each(points: [Point], radii: [F64]) -> Int {
+  positions = points.map(point => point.position)
+  for at, radius in radii {
+    surface = reconstruct(points, radii[..at + 1])
+    expect_dead_ends(points, surface, face => first_empty_touch(positions, face, radius))
+  }
+
+  reconstruct(points, radii).faces.size - reconstruct(points, radii[..1]).faces.size
+}
+
+test "that holds after each later ball too, whether it's larger or smaller" (
+  count: Count,
+  seed: u32,
+  radii: Radii,
+) {
+  points = sample(each(Shape.rough_sphere, Shape.jumble), count, seed)
+  _ = expect_no_way_on_after_each(points, in_units(radii))
+}
+
+test "and on clouds where the later balls do add faces" {
+  points = sample(each(Shape.rough_sphere, Shape.jumble), 50, u32(each(0..4)))
+  expect expect_no_way_on_after_each(points, [0.35, 0.5, 0.8, 1.5]) > 0
 }
 
 // Such a sphere doesn't always close. A needle can oppose its points, or stand up like a fin.
