@@ -33,3 +33,38 @@ test "the plain ball rests over the middle of a right triangle's longest side" {
   expect resting_center(a, b, c, 13.0) == vec3(4.0, 5.0, 13.0)
   expect resting_center(a, b, c, 4.9) is none
 }
+
+// Whether two triangles cross or lie on one another. Touching at their rims doesn't count. It's
+// exact for coordinates that are small multiples of a power of two.
+//
+// They're apart if some plane has one on each side. If there's such a plane, there's one that runs
+// along an edge of each, along a face, or upright through an edge.
+pub fn overlap(one: [Vec3<F64>], other: [Vec3<F64>]) -> Bool {
+  (own, others) = (sides(one), sides(other))
+  normal = own[0].cross(own[1])
+  axes = [normal, others[0].cross(others[1])]
+    + own.flat_map(side => others.map(second => side.cross(second)))
+    + (own + others).map(side => normal.cross(side))
+  not axes.any(axis => is_below(one, other, axis) or is_below(other, one, axis))
+}
+
+fn sides(corners: [Vec3<F64>]) -> List<Vec3<F64>> {
+  List.filled_by(3, i => corners[(i + 1) % 3] - corners[i])
+}
+
+fn is_below(lower: [Vec3<F64>], upper: [Vec3<F64>], axis: Vec3<F64>) -> Bool {
+  lower.all(low => upper.all(high => axis.dot(high - low) >= 0.0))
+    and lower.any(low => upper.any(high => axis.dot(high - low) > 0.0))
+}
+
+test "triangles overlap if they cross or lie on one another, and not if they only touch" {
+  (a, b, c) = (vec3(0.0, 0.0, 0.0), vec3(4.0, 0.0, 0.0), vec3(0.0, 4.0, 0.0))
+  (above, below) = (vec3(1.0, 1.0, 1.0), vec3(1.0, 1.0, -1.0))
+  expect overlap([a, b, c], [c, b, a])
+  expect overlap([a, b, c], [b, a, vec3(3.0, 3.0, 0.0)])
+  expect overlap([a, b, c], [a, above, below])
+  expect overlap([a, b, c], [vec3(9.0, 9.0, 0.0), above, below])
+  expect not overlap([a, b, c], [b, a, each(above, -c)])
+  expect not overlap([a, b, c], [a, -above, -below])
+  expect not overlap([a, b, c], [a + above, b + above, c + above])
+}

@@ -136,6 +136,41 @@ fn is_beyond(points: [Point], one: Face, other: Face) -> Bool {
   })
 }
 
+fn expect_no_overlaps(points: [Point], faces: [Face]) {
+  triangles = faces.map(face => corners(face).map(i => points[i].position))
+  for i, one in triangles {
+    for other in triangles[..i] { expect not plain.overlap(one, other) }
+  }
+}
+
+test "no two faces cross or overlap, whatever the cloud's shape" (
+  shape: Shape,
+  count: Count,
+  seed: u32,
+  radii: Radii,
+  is_tilted: Bool,
+) {
+  // Positions are rounded to 64ths, so that the check for an overlap is exact.
+  points = sample(shape, count, seed)
+    .map(point => Point { ..point, position: point.position.map(x => (x * 64.0).round() / 64.0) })
+  given = if is_tilted { shapes.tilted(points) } else { points }
+  expect_no_overlaps(points, reconstruct(given, in_units(radii) + [1e300]).faces)
+}
+
+// The radii are those at which a ball just fits a square, a cube or another ring of the lattice.
+test "nor do they where the balls fit a lattice exactly, and its points face every way" (
+  count: Count,
+  seed: u32,
+  is_tilted: Bool,
+) {
+  var rng = random.new(u64(seed))
+  points = sample(:solid_lattice, count, seed)
+    .map(point => Point { ..point, normal: vec3(rng.normal(), rng.normal(), rng.normal()) })
+  given = if is_tilted { shapes.tilted(points) } else { points }
+  radii = [2.0, 3.0, 4.0, 5.0, 6.0, 8.0, 9.0, 10.0, 11.0].map(square => F64(square).sqrt() / 4.0)
+  expect_no_overlaps(points, reconstruct(given, radii).faces)
+}
+
 test "no ball could still rest on three unreached points" (count: Count, seed: u32, radii: Radii) {
   points = sample(each(Shape.rough_sphere, Shape.jumble), count, seed)
   positions = points.map(point => point.position)
