@@ -32,6 +32,8 @@
   spacing there, so rule 6 holds to within that. A grid's diagonals look random, but the same input
   always gives the same surface.
 - A normal within a millionth of a radian of a right angle to a face counts as a right angle.
+- Three points that are within about 1e-8 radians of a straight line make no face, since rounding would
+  decide which side is outside.
 - A radius of more than 10,000 times the diagonal of the cloud's bounding box acts as one of that size.
 - Patches or holes may touch at a single point. Each still gets a border of its own, which passes no
   point twice.

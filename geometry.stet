@@ -15,6 +15,10 @@ pub data Face { a: Int, b: Int, c: Int }
 // side of a tilted box may use the points on its edges.
 const right_angle_slack = 1e-6
 
+// Two sides that bend by less than about this many radians count as a line. With less, rounding
+// could turn the face's outside by more than the slack above.
+const least_bend = 1e-8
+
 // Returns the vector scaled to a length of 1, or none if it's zero or isn't finite. The division
 // keeps the square of a very long or short vector in range.
 pub fn direction(vector: Vector) -> Vector? { (vector / vector.max_abs_component()).normalize() }
@@ -41,12 +45,33 @@ pub fn Face.is_within(self, point_count: Int) -> Bool {
 pub fn Face.agrees_with(self, points: [Point]) -> Bool {
   if not @is_within(points.size) { return false }
   (a, b, c) = (points[@a], points[@b], points[@c])
-  outward = direction((b.position - a.position).cross(c.position - a.position)) else return false
+  outward = outside_of(a.position, b.position, c.position) else return false
   at_a = cosine(outward, a.normal) else return false
   at_b = cosine(outward, b.normal) else return false
   at_c = cosine(outward, c.normal) else return false
   min(at_a, min(at_b, at_c)) >= -right_angle_slack
     and max(at_a, max(at_b, at_c)) > right_angle_slack
+}
+
+// Returns the direction from which a, b and c run counterclockwise, or none if they're in a line.
+//
+// It's taken from the two shorter sides. From a corner that's far from the other two, both sides
+// look the same once they're rounded.
+fn outside_of(a: Vector, b: Vector, c: Vector) -> Vector? {
+  (ab, bc, ca) = (b - a, c - b, a - c)
+  if ca.max_abs_component() >= max(ab.max_abs_component(), bc.max_abs_component()) {
+    square_to(ab, bc)
+  } else if ab.max_abs_component() >= bc.max_abs_component() {
+    square_to(bc, ca)
+  } else {
+    square_to(ca, ab)
+  }
+}
+
+fn square_to(first: Vector, second: Vector) -> Vector? {
+  product = first.cross(second)
+  least = least_bend * first.max_abs_component() * second.max_abs_component()
+  if product.max_abs_component() < least { none } else { direction(product) }
 }
 
 fn cosine(unit: Vector, other: Vector) -> F64? { unit.dot(try direction(other)) }

@@ -4,6 +4,7 @@ import math { tau }
 import random
 import vectors { Vec3, vec3 }
 import ../ballpivot { Face, Point, Surface, reconstruct }
+import ../exact
 import ../plain
 import ../shapes
 
@@ -292,16 +293,45 @@ test "and on the spheres with a steep needle and with a fin" {
 
 // Coordinates of very different sizes, whose squares and products overflow or vanish if they can.
 const extremes = [0.0, 1.0, -1.0, 1e-320, 1e-99, -1e-99, 1.0000000000001, 1e15, 1e100, -1e100]
+const extreme_radii = [1e-320, 1e-99, 1.0, 1e15, 1e100, F64.max_value()]
 
-test "extreme coordinates still give a consistent answer" (count: Count, seed: u32) {
+fn extreme_cloud(count: Count, seed: u32) -> List<Point> {
   var rng = random.new(u64(seed))
-  points = List.filled_by(count, _ => {
+  List.filled_by(count, _ => {
     position = Vec3<F64>.zero().map(_ => extremes[rng.below(extremes.size)])
     Point { position, normal: vec3(rng.normal(), rng.normal(), rng.normal()) }
   })
+}
 
-  surface = reconstruct(points, [1e-320, 1e-99, 1.0, 1e15, 1e100, F64.max_value()])
+test "extreme coordinates still give a consistent answer" (count: Count, seed: u32) {
+  surface = reconstruct(extreme_cloud(count, seed), extreme_radii)
   edges = edges_of(surface)
   missing = edges.map(((from, to)) => (to, from)).filter(edge => not edges.has(edge))
   expect surface.holes.flat_map(border => edges_around(border)).sorted() == missing.sorted()
+}
+
+// A cosine of -1e-6 counts as a right angle, and the rest is room for rounding.
+fn expect_no_face_opposes(points: [Point], radii: [F64]) {
+  for face in reconstruct(points, radii).faces {
+    (a, b, c) = (points[face.a].position, points[face.b].position, points[face.c].position)
+    for i in corners(face) {
+      cosine = exact.cosine(a, b, c, points[i].normal) else panic("a face has an area")
+      expect cosine >= -1.1e-6
+    }
+  }
+}
+
+test "no face opposes its points in exact arithmetic, at extreme coordinates" (
+  count: Count,
+  seed: u32,
+) {
+  expect_no_face_opposes(extreme_cloud(count, seed), extreme_radii)
+}
+
+test "nor on the five points where one once did" {
+  expect_no_face_opposes(extreme_cloud(5, 0), extreme_radii)
+}
+
+test "nor where points nearly coincide" (seed: u32) {
+  expect_no_face_opposes(shapes.doubled_sphere(20, seed, each(1e-13, 1e-9)), [2.0])
 }
