@@ -36,7 +36,9 @@ pub data Surface {
 
 // What's promised of every surface that's built over these points.
 pub spec fn is_sound(surface: Surface, points: [Point]) -> Bool {
-  (every face in surface.faces { face.is_within(points.size) and face.agrees_with(points) })
+  (every face in surface.faces {
+    face.is_within(points.size) and face.is_turned_outward(points)
+  })
     and runs_each_edge_once(surface.faces)
     and every point: Int {
       surface.unreached.has(point)
@@ -66,7 +68,7 @@ fn check_radius(radius: F64) fails BadRadius {
 // A surface that's being built, for a caller who chooses each radius after seeing what's left.
 pub type Reconstruction { cloud: Cloud, mesh: Mesh }
   claim @mesh.point_count() == @cloud.points.size
-  claim every face in @mesh.faces { face.agrees_with(@cloud.points) }
+  claim every face in @mesh.faces { face.is_turned_outward(@cloud.points) }
   claim every method { @grew_from(old self) }
 
 // The points are as they were, and so is each face that had been made.

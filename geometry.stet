@@ -1,5 +1,7 @@
 // Points, triangles, and the rule for which way a triangle may face.
 
+part proofs/geometry
+
 import vectors { Vec3 }
 
 pub type Vector = Vec3<F64>
@@ -40,38 +42,96 @@ pub fn Face.is_within(self, point_count: Int) -> Bool {
     and @c != @a
 }
 
+// The rule that no face opposes its points. It's stated apart from the check below, and shares none
+// of its arithmetic or constants, so that a slip there can't change the rule too.
+pub spec fn Face.is_turned_outward(self, points: [Point]) -> Bool {
+  if not (0 <= @a < points.size and 0 <= @b < points.size and 0 <= @c < points.size) {
+    return false
+  }
+
+  (a, b, c) = (points[@a], points[@b], points[@c])
+  (is_widest(a, b, c) and is_outward_at(a, b, c))
+    or (is_widest(b, c, a) and is_outward_at(b, c, a))
+    or (is_widest(c, a, b) and is_outward_at(c, a, b))
+}
+
+// Whether the corner is across from a longest side, where rounding matters least.
+spec fn is_widest(before: Point, corner: Point, after: Point) -> Bool {
+  across = span(before.position - after.position)
+  not (across < span(corner.position - before.position)
+    or across < span(after.position - corner.position))
+}
+
+// Whether the outside at the corner is at no more than a right angle to any of the three normals,
+// and at less than that to one of them. A cosine within about a millionth of 0 is a right angle.
+spec fn is_outward_at(before: Point, corner: Point, after: Point) -> Bool {
+  opaque
+
+  outside = (corner.position - before.position).cross(after.position - corner.position)
+  first = cosine_between(outside, before.normal)
+  second = cosine_between(outside, corner.normal)
+  third = cosine_between(outside, after.normal)
+  (first >= -1.001e-6 and second >= -1.001e-6 and third >= -1.001e-6)
+    and (first > 0.999e-6 or second > 0.999e-6 or third > 0.999e-6)
+}
+
+// The textbook formula, on vectors that are first scaled so that their squares can't overflow.
+spec fn cosine_between(one: Vector, other: Vector) -> F64 {
+  opaque
+
+  (u, v) = (one / span(one), other / span(other))
+  u.dot(v) / (u.length() * v.length())
+}
+
+spec fn span(vector: Vector) -> F64 {
+  opaque
+
+  max(max(vector.x.abs(), vector.y.abs()), vector.z.abs())
+}
+
 // Whether the face has an area, none of its points faces away from it, and at least one faces its
 // way.
 pub fn Face.agrees_with(self, points: [Point]) -> Bool {
+  claim if result { @is_within(points.size) and @is_turned_outward(points) }
+
   if not @is_within(points.size) { return false }
   (a, b, c) = (points[@a], points[@b], points[@c])
-  outward = outside_of(a.position, b.position, c.position) else return false
-  at_a = cosine(outward, a.normal) else return false
-  at_b = cosine(outward, b.normal) else return false
-  at_c = cosine(outward, c.normal) else return false
-  min(at_a, min(at_b, at_c)) >= -right_angle_slack
-    and max(at_a, max(at_b, at_c)) > right_angle_slack
-}
 
-// Returns the direction from which a, b and c run counterclockwise, or none if they're in a line.
-//
-// It's taken from the two shorter sides. From a corner that's far from the other two, both sides
-// look the same once they're rounded.
-fn outside_of(a: Vector, b: Vector, c: Vector) -> Vector? {
-  (ab, bc, ca) = (b - a, c - b, a - c)
-  if ca.max_abs_component() >= max(ab.max_abs_component(), bc.max_abs_component()) {
-    square_to(ab, bc)
-  } else if ab.max_abs_component() >= bc.max_abs_component() {
-    square_to(bc, ca)
+  // The outside is taken from the two shorter sides. From a corner that's far from the other two,
+  // both sides look the same once they're rounded.
+  (ab, bc, ca) = (side_size(a, b), side_size(b, c), side_size(c, a))
+  prove is_widest(a, b, c) == not (ca < ab or ca < bc)
+  prove is_widest(b, c, a) == not (ab < bc or ab < ca)
+  prove is_widest(c, a, b) == not (bc < ca or bc < ab)
+  if ca < ab or ca < bc {
+    if ab < bc { agrees_at(c, a, b) } else { agrees_at(b, c, a) }
   } else {
-    square_to(ca, ab)
+    agrees_at(a, b, c)
   }
 }
 
-fn square_to(first: Vector, second: Vector) -> Vector? {
-  product = first.cross(second)
-  least = least_bend * first.max_abs_component() * second.max_abs_component()
-  if product.max_abs_component() < least { none } else { direction(product) }
+fn side_size(from: Point, to: Point) -> F64 {
+  claim identical(result, span(to.position - from.position))
+
+  (to.position - from.position).max_abs_component()
+}
+
+fn agrees_at(before: Point, corner: Point, after: Point) -> Bool {
+  claim if result { is_outward_at(before, corner, after) }
+
+  product = (corner.position - before.position).cross(after.position - corner.position)
+  least = least_bend * side_size(before, corner) * side_size(corner, after)
+  if product.max_abs_component() < least { return false }
+
+  outward = direction(product) else return false
+  first = cosine(outward, before.normal) else return false
+  second = cosine(outward, corner.normal) else return false
+  third = cosine(outward, after.normal) else return false
+  proof cosine_is_close(product, before.normal, first)
+  proof cosine_is_close(product, corner.normal, second)
+  proof cosine_is_close(product, after.normal, third)
+  min(first, min(second, third)) >= -right_angle_slack
+    and max(first, max(second, third)) > right_angle_slack
 }
 
 fn cosine(unit: Vector, other: Vector) -> F64? { unit.dot(try direction(other)) }
