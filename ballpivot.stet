@@ -6,7 +6,7 @@ import ./cloud { Cloud, Site, is_valid_point }
 import ./geometry
 import ./hinge { Hinge }
 import ./holes
-import ./mesh { Mesh, runs_each_edge_once }
+import ./mesh { Mesh, grows_at_open_edges, may_follow, reach, run_along, runs_each_edge_once }
 
 pub type Point = geometry.Point
 pub type Face = geometry.Face
@@ -40,6 +40,8 @@ pub spec fn is_sound(surface: Surface, points: [Point]) -> Bool {
     face.is_within(points.size) and face.is_turned_outward(points)
   })
     and runs_each_edge_once(surface.faces)
+    and grows_at_open_edges(surface.faces)
+    and (every i in 1..surface.unreached.size { surface.unreached[i - 1] < surface.unreached[i] })
     and every point: Int {
       surface.unreached.has(point)
         == (0 <= point < points.size and every face in surface.faces { not face.has_corner(point) })
@@ -129,6 +131,8 @@ fn Reconstruction.spread(edit self, first: Size, edit ball: Ball) {
 // Rolls the ball off the face (from, to, behind) over its first edge, if that edge is open. If the
 // first point that it touches can't be used, the edge stays open.
 fn Reconstruction.pivot(edit self, from: Int, to: Int, behind: Int, edit ball: Ball) {
+  proved require run_along(@mesh.faces, from, to)
+
   if @mesh.has_edge(to, from) { return }
 
   start = @cloud.site(from)
@@ -141,6 +145,8 @@ fn Reconstruction.pivot(edit self, from: Int, to: Int, behind: Int, edit ball: B
 
 // Tries to rest the ball on this unreached point and two others, and says whether it made a face.
 fn Reconstruction.seed(edit self, point: Int, edit ball: Ball) -> Bool {
+  proved require not reach(@mesh.faces, point)
+
   start = @cloud.site(point)
   @cloud.find_near(start, ball.radius, edit ball.near)
   if ball.near.count(site => not @mesh.is_reached(site.index)) < 2 { return false }
@@ -148,11 +154,15 @@ fn Reconstruction.seed(edit self, point: Int, edit ball: Ball) -> Bool {
   // The nearest sites block the most, so with them first a buried edge is given up sooner.
   ball.near.sort_by(site => (site.position - start.position).length_squared())
   for partner in ball.near {
+    invariant identical(self, old self)
+
     // Each triangle only needs trying from its lowest index.
     if partner.index < point or @mesh.is_reached(partner.index) { continue }
     across = (partner.position - start.position).unit_perpendicular() else continue
     hinge = Hinge.of(start, partner, across, ball.radius) else continue
     for third in hinge.stops(ball.near) {
+      invariant identical(self, old self)
+
       if not @mesh.is_reached(third) and @add(Face { a: partner.index, b: point, c: third }) {
         return true
       }
@@ -163,5 +173,9 @@ fn Reconstruction.seed(edit self, point: Int, edit ball: Ball) -> Bool {
 }
 
 fn Reconstruction.add(edit self, face: Face) -> Bool {
+  proved require may_follow(face, @mesh.faces)
+
+  claim result or identical(self, old self)
+
   face.agrees_with(@cloud.points) and @mesh.add(face)
 }

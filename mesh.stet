@@ -9,6 +9,7 @@ pub type Mesh { pub readonly faces: List<Face>, outgoing: List<List<Int>> }
     @has_edge(from, to) == any face in @faces { face.has_edge(from, to) }
   }
   claim runs_each_edge_once(@faces)
+  claim grows_at_open_edges(@faces)
 
 // No two faces run along an edge in the same direction. An edge has only two directions, so it has
 // at most two faces, and those run opposite ways, which means that they agree on their outside.
@@ -30,6 +31,34 @@ spec fn have_same_edge(one: Face, other: Face) -> Bool {
   other.has_edge(one.a, one.b) or other.has_edge(one.b, one.c) or other.has_edge(one.c, one.a)
 }
 
+pub spec fn run_along(faces: [Face], from: Int, to: Int) -> Bool {
+  any face in faces { face.has_edge(from, to) }
+}
+
+pub spec fn reach(faces: [Face], point: Int) -> Bool {
+  any face in faces { face.has_corner(point) }
+}
+
+// Whether the point has faces, and each of its edges has two.
+pub spec fn surround(faces: [Face], point: Int) -> Bool {
+  reach(faces, point) and every other: Int {
+    run_along(faces, point, other) == run_along(faces, other, point)
+  }
+}
+
+// The face uses no point that the earlier ones surround. It either joins one of them along an edge,
+// or starts a new patch on three points that they don't reach.
+pub spec fn may_follow(face: Face, earlier: [Face]) -> Bool {
+  Face { a, b, c } = face
+  joins = run_along(earlier, b, a) or run_along(earlier, c, b) or run_along(earlier, a, c)
+  not (surround(earlier, a) or surround(earlier, b) or surround(earlier, c))
+    and (joins or not (reach(earlier, a) or reach(earlier, b) or reach(earlier, c)))
+}
+
+pub spec fn grows_at_open_edges(faces: [Face]) -> Bool {
+  every i in 0..faces.size { may_follow(faces[i], faces[..i]) }
+}
+
 pub fn Mesh.new(point_count: Size) -> Mesh {
   claim result.faces.is_empty() and result.point_count() == point_count
 
@@ -42,16 +71,34 @@ pub fn Mesh.has_edge(self, from: Int, to: Int) -> Bool {
   0 <= from < @outgoing.size and @outgoing[from].has(to)
 }
 
-pub fn Mesh.is_reached(self, point: Int) -> Bool { not @outgoing[point].is_empty() }
+pub fn Mesh.is_reached(self, point: Int) -> Bool {
+  claim result == reach(@faces, point)
+
+  prove every face in @faces {
+    @has_edge(face.a, face.b) and @has_edge(face.b, face.c) and @has_edge(face.c, face.a)
+  }
+
+  prove if @outgoing.get(point) is some(ends) and ends.size > 0 { @has_edge(point, ends[0]) }
+  not @outgoing[point].is_empty()
+}
 
 // Whether faces surround the point, so that there's no room for another.
 pub fn Mesh.is_enclosed(self, point: Int) -> Bool {
+  require 0 <= point < @point_count()
+
+  claim if surround(@faces, point) { result }
+
+  prove every to in @outgoing[point] {
+    run_along(@faces, point, to) and @has_edge(to, point) == run_along(@faces, to, point)
+  }
+
   @is_reached(point) and @outgoing[point].all(to => @has_edge(to, point))
 }
 
 // Adds the face, unless another already runs along one of its edges in the same direction.
 pub fn Mesh.add(edit self, face: Face) -> Bool {
   require face.is_within(@point_count())
+  proved require may_follow(face, @faces)
 
   claim result == (every other in old @faces { not have_same_edge(face, other) })
   claim @faces == if result { old @faces + [face] } else { old @faces }
@@ -63,6 +110,7 @@ pub fn Mesh.add(edit self, face: Face) -> Bool {
   @outgoing[a].push(b)
   @outgoing[b].push(c)
   @outgoing[c].push(a)
+  prove every i in 0..@faces.size { @faces[..i] == (old @faces)[..i] }
   true
 }
 
@@ -73,17 +121,18 @@ pub fn Mesh.unreached(self) -> List<Int> {
       == (0 <= point < @point_count() and every face in @faces { not face.has_corner(point) })
   }
 
+  claim every i in 1..result.size { result[i - 1] < result[i] }
+
   var points = List<Int>()
   for point in 0..@outgoing.size {
     invariant every done: Int {
-      points.has(done) == (0 <= done < point and not @is_reached(done))
+      points.has(done) == (0 <= done < point and not reach(@faces, done))
     }
 
-    if not @is_reached(point) { points.push(point) }
-  }
+    invariant every done in points { done < point }
+    invariant every i in 1..points.size { points[i - 1] < points[i] }
 
-  prove every face in @faces {
-    @has_edge(face.a, face.b) and @has_edge(face.b, face.c) and @has_edge(face.c, face.a)
+    if not @is_reached(point) { points.push(point) }
   }
 
   points
