@@ -2,6 +2,8 @@
 
 pub module
 
+part proofs/ballpivot
+
 import ./cloud { Cloud, Site, is_valid_point }
 import ./geometry
 import ./hinge { Hinge }
@@ -59,6 +61,21 @@ pub fn reconstruct(points: [Point], radii: [F64]) -> Surface fails BadPoint | Ba
   var work = Reconstruction.new(points)
   for radius in radii { work.roll(radius) }
   work.surface()
+}
+
+// More radii at the end of the list only add faces, after those that the earlier radii make.
+pub proof fn later_radii_keep_faces(points: [Point], radii: [F64], count: Int) {
+  require 0 <= count <= radii.size
+
+  claim if reconstruct(points, radii[..count]) returns before
+      and reconstruct(points, radii) returns after {
+    after.faces.starts_with(before.faces)
+  }
+
+  if reconstruct(points, radii[..count]) returns _ and reconstruct(points, radii) returns _ {
+    rolls_start_alike(points, radii, count, count)
+    rolls_only_add(points, radii, count, radii.size)
+  }
 }
 
 fn is_valid_radius(radius: F64) -> Bool { radius > 0.0 and radius.is_finite() }
