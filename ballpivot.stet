@@ -98,6 +98,7 @@ spec fn Reconstruction.grew_from(self, earlier: Reconstruction) -> Bool {
 pub fn Reconstruction.new(take points: List<Point>) -> Reconstruction fails BadPoint {
   claim succeeds == (old points).all(point => is_valid_point(point))
   claim if succeeds { identical(result.cloud.points, old points) }
+  claim terminates
 
   mesh = Mesh.new(points.size)
   Reconstruction { cloud: Cloud.new(points), mesh }
@@ -112,6 +113,7 @@ pub fn Reconstruction.spacing(self) -> F64? { @cloud.spacing }
 pub fn Reconstruction.roll(edit self, radius: F64) fails BadRadius {
   claim succeeds == is_valid_radius(radius)
   claim if fails { identical(self, old self) }
+  claim terminates
 
   check_radius(radius)
   var ball = Ball { radius: min(radius, flat_ball_ratio * @cloud.tree.extent()) }
@@ -137,6 +139,9 @@ type Ball { radius: F64, near: List<Site> = [] }
 fn Reconstruction.spread(edit self, first: Size, edit ball: Ball) {
   var next = first
   while next < @mesh.faces.size {
+    decreases @cloud.points.size * @cloud.points.size - next
+
+    proof mesh.faces_are_limited(@mesh)
     Face { a, b, c } = @mesh.faces[next]
     @pivot(a, b, c, edit ball)
     @pivot(b, c, a, edit ball)

@@ -13,6 +13,7 @@ type Node { low: Vector, high: Vector, start: Int, end: Int, after: Int }
 
 // Entries that are close in space tend to be close in the list.
 pub type KdTree { pub readonly entries: List<Entry>, nodes: List<Node> }
+  claim every at, node in @nodes { at < node.after }
 
 pub fn KdTree.new(take entries: List<Entry>) -> KdTree {
   var tree = KdTree { entries, nodes: [] }
@@ -92,6 +93,8 @@ pub fn KdTree.gap_at(self, at: Int) -> F64? {
 fn KdTree.search(self, center: Vector, first_limit: F64, visit: fn(Entry, F64) -> F64) {
   var limit = first_limit, at = 0
   while at < @nodes.size {
+    decreases @nodes.size - at
+
     node = @nodes[at]
     if (center.max(node.low).min(node.high) - center).length_squared() > limit {
       at = node.after

@@ -27,6 +27,21 @@ pub proof fn no_edge_has_three_faces(faces: [Face], from: Int, to: Int) {
   claim faces.count(face => face.has_edge(from, to) or face.has_edge(to, from)) <= 2
 }
 
+// Each face has a first edge of its own, and there are only so many pairs of points.
+pub proof fn faces_are_limited(mesh: Mesh) {
+  spec count = mesh.point_count()
+  claim mesh.faces.size <= count * count
+
+  prove every face in mesh.faces { 0 <= face.a * count + face.b < count * count }
+  prove every i in 0..mesh.faces.size {
+    every j in 0..i {
+      mesh.faces[i].a * count + mesh.faces[i].b != mesh.faces[j].a * count + mesh.faces[j].b
+    }
+  }
+
+  pigeonhole_in_range(mesh.faces, face => face.a * count + face.b, 0, count * count)
+}
+
 spec fn have_same_edge(one: Face, other: Face) -> Bool {
   other.has_edge(one.a, one.b) or other.has_edge(one.b, one.c) or other.has_edge(one.c, one.a)
 }
