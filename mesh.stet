@@ -1,5 +1,7 @@
 // The faces that have been made so far, and how they join. This module knows nothing of positions.
 
+part proofs/mesh
+
 import ./geometry { Face }
 
 // outgoing[from] lists each point that a face's edge runs to from that one.
@@ -8,6 +10,7 @@ pub type Mesh { pub readonly faces: List<Face>, outgoing: List<List<Int>> }
   claim every from: Int, to: Int {
     @has_edge(from, to) == any face in @faces { face.has_edge(from, to) }
   }
+  claim every ends in @outgoing { ends.all_distinct(to => to) }
   claim runs_each_edge_once(@faces)
   claim grows_at_open_edges(@faces)
 
@@ -154,24 +157,49 @@ pub fn Mesh.unreached(self) -> List<Int> {
 }
 
 // Whether the edge has one face, which runs along it the other way.
-fn Mesh.is_missing(self, from: Int, to: Int) -> Bool {
-  @has_edge(to, from) and not @has_edge(from, to)
+pub spec fn is_missing(faces: [Face], from: Int, to: Int) -> Bool {
+  run_along(faces, to, from) and not run_along(faces, from, to)
+}
+
+// Whether the list has each missing edge once, and no other edge.
+pub spec fn are_missing(faces: [Face], edges: [(Int, Int)]) -> Bool {
+  every from: Int, to: Int {
+    edges.count_of((from, to)) == Int(is_missing(faces, from, to))
+  }
+}
+
+// How many more of the edges leave the point than arrive at it.
+pub spec fn surplus(edges: [(Int, Int)], point: Int) -> Int {
+  edges.sum(edge => Int(edge.0 == point) - Int(edge.1 == point))
 }
 
 // Returns each edge that has only one face, in the direction that the missing face would run.
 pub fn Mesh.missing_edges(self) -> List<(Int, Int)> {
-  claim every from: Int, to: Int { result.has((from, to)) == @is_missing(from, to) }
+  claim are_missing(@faces, result)
+  claim every point: Int { surplus(result, point) == 0 }
 
   var edges = List<(Int, Int)>()
   for point, neighbors in @outgoing {
+    invariant every from: Int, to: Int {
+      edges.count_of((from, to))
+        == Int(to < point and @has_edge(to, from) and not @has_edge(from, to))
+    }
+
     for at, neighbor in neighbors {
       invariant every from: Int, to: Int {
-        edges.has((from, to))
-          == ((to < point or (to == point and neighbors[..at].has(from))) and @is_missing(from, to))
+        is_done = to < point or (to == point and neighbors[..at].has(from))
+        edges.count_of((from, to))
+          == Int(is_done and @has_edge(to, from) and not @has_edge(from, to))
       }
 
+      prove not neighbors[..at].has(neighbor)
       if not @has_edge(neighbor, point) { edges.push((neighbor, point)) }
     }
+  }
+
+  prove are_missing(@faces, edges)
+  prove every point: Int { surplus(edges, point) == 0 } by {
+    missing_edges_balance(@faces, edges, point)
   }
 
   edges
