@@ -44,6 +44,7 @@ pub type Cloud {
   pub readonly spacing: F64?,
   weights: List<F64>,
 }
+  claim every point in @points { is_valid_point(point) }
 
 pub fn Cloud.new(take points: List<Point>) -> Cloud fails BadPoint {
   claim succeeds == (old points).all(point => is_valid_point(point))

@@ -176,6 +176,7 @@ pub spec fn surplus(edges: [(Int, Int)], point: Int) -> Int {
 // Returns each edge that has only one face, in the direction that the missing face would run.
 pub fn Mesh.missing_edges(self) -> List<(Int, Int)> {
   claim are_missing(@faces, result)
+  claim every (from, to) in result { 0 <= from < @point_count() and 0 <= to < @point_count() }
   claim every point: Int { surplus(result, point) == 0 }
 
   var edges = List<(Int, Int)>()
@@ -198,6 +199,10 @@ pub fn Mesh.missing_edges(self) -> List<(Int, Int)> {
   }
 
   prove are_missing(@faces, edges)
+  prove every (from, to) in edges { run_along(@faces, to, from) } by {
+    count_of_positive(edges, (from, to))
+  }
+
   prove every point: Int { surplus(edges, point) == 0 } by {
     missing_edges_balance(@faces, edges, point)
   }
