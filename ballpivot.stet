@@ -7,8 +7,10 @@ part proofs/ballpivot
 import ./cloud { Cloud, Site, is_valid_point }
 import ./geometry
 import ./hinge { Hinge }
-import ./holes
-import ./mesh { Mesh, grows_at_open_edges, may_follow, reach, run_along, runs_each_edge_once }
+import ./holes { is_simple, times_along }
+import ./mesh {
+  Mesh, grows_at_open_edges, is_missing, may_follow, reach, run_along, runs_each_edge_once,
+}
 
 pub type Point = geometry.Point
 pub type Face = geometry.Face
@@ -43,11 +45,20 @@ pub spec fn is_sound(surface: Surface, points: [Point]) -> Bool {
   })
     and runs_each_edge_once(surface.faces)
     and grows_at_open_edges(surface.faces)
+    and are_holes_of(surface.holes, surface.faces)
     and (every i in 1..surface.unreached.size { surface.unreached[i - 1] < surface.unreached[i] })
     and every point: Int {
       surface.unreached.has(point)
         == (0 <= point < points.size and every face in surface.faces { not face.has_corner(point) })
     }
+}
+
+// Each edge that has one face is on exactly one border, which runs the way that the missing face
+// would, and no other edge is on any. A border has three or more points, and passes none twice.
+spec fn are_holes_of(borders: [List<Int>], faces: [Face]) -> Bool {
+  (every from: Int, to: Int {
+    times_along(borders, from, to) == Int(is_missing(faces, from, to))
+  }) and every border in borders { border.size >= 3 and is_simple(border) }
 }
 
 // Rolls a ball of each radius over the points, in the order given. Put the smallest first, so that
@@ -56,6 +67,7 @@ pub fn reconstruct(points: [Point], radii: [F64]) -> Surface fails BadPoint | Ba
   claim succeeds
     == (points.all(point => is_valid_point(point)) and radii.all(radius => is_valid_radius(radius)))
   claim if succeeds { is_sound(result, points) }
+  claim terminates
 
   for radius in radii { check_radius(radius) }
   var work = Reconstruction.new(points)
@@ -127,8 +139,14 @@ pub fn Reconstruction.roll(edit self, radius: F64) fails BadRadius {
 
 pub fn Reconstruction.surface(self) -> Surface {
   claim result.faces == @mesh.faces and is_sound(result, @cloud.points)
+  claim terminates
+  claim never panics
 
   borders = holes.trace(@mesh.missing_edges(), @cloud.points)
+  prove every border in borders { border.size >= 3 } by {
+    border_has_three_points(borders, border, @mesh.faces)
+  }
+
   Surface { faces: @mesh.faces, holes: borders, unreached: @mesh.unreached() }
 }
 

@@ -1,8 +1,7 @@
-// Follows the loop of rolls in `reconstruct`, to compare its runs on a list of radii and on that
-// list's first `count`.
-
 part of ballpivot
 
+// This lemma and the next follow the loop of rolls in `reconstruct`, to compare its runs on a list
+// of radii and on that list's first `count`.
 proof fn rolls_start_alike(points: [Point], radii: [F64], count: Int, rolls: Int) {
   require 0 <= rolls <= count <= radii.size
   require reconstruct.given(points, radii).loop(2).reaches(rolls)
@@ -24,4 +23,25 @@ proof fn rolls_only_add(points: [Point], radii: [F64], count: Int, rolls: Int) {
   claim reconstruct.given(points, radii).after(rolls).work.grew_from(earlier)
 
   if rolls > count { rolls_only_add(points, radii, count, rolls - 1) }
+}
+
+// A shorter border would run along one edge both ways, but an edge can only be missing one way.
+proof fn border_has_three_points(borders: [List<Int>], border: List<Int>, faces: [Face]) {
+  require borders.has(border), border.size > 0
+  require every point in border { Int.min_value() <= point <= Int.max_value() }
+  require every from: Int, to: Int {
+    times_along(borders, from, to) == Int(is_missing(faces, from, to))
+  }
+
+  claim border.size >= 3
+
+  if border.size < 3 {
+    (first, last) = (border[0], border[border.size - 1])
+    prove holes.sides(border)[0] == (first, last)
+    prove holes.sides(border)[border.size - 1] == (last, first)
+    count_of_positive(holes.sides(border), (first, last))
+    count_of_positive(holes.sides(border), (last, first))
+    prove times_along(borders, first, last) > 0
+    prove times_along(borders, last, first) > 0
+  }
 }
