@@ -68,6 +68,7 @@ pub fn reconstruct(points: [Point], radii: [F64]) -> Surface fails BadPoint | Ba
     == (points.all(point => is_valid_point(point)) and radii.all(radius => is_valid_radius(radius)))
   claim if succeeds { is_sound(result, points) }
   claim terminates
+  claim never panics except ["deep recursion"]
 
   for radius in radii { check_radius(radius) }
   var work = Reconstruction.new(points)
@@ -111,6 +112,7 @@ pub fn Reconstruction.new(take points: List<Point>) -> Reconstruction fails BadP
   claim succeeds == (old points).all(point => is_valid_point(point))
   claim if succeeds { identical(result.cloud.points, old points) }
   claim terminates
+  claim never panics except ["deep recursion"]
 
   mesh = Mesh.new(points.size)
   Reconstruction { cloud: Cloud.new(points), mesh }
@@ -126,6 +128,7 @@ pub fn Reconstruction.roll(edit self, radius: F64) fails BadRadius {
   claim succeeds == is_valid_radius(radius)
   claim if fails { identical(self, old self) }
   claim terminates
+  claim never panics
 
   check_radius(radius)
   var ball = Ball { radius: min(radius, flat_ball_ratio * @cloud.tree.extent()) }
@@ -171,7 +174,9 @@ fn Reconstruction.spread(edit self, first: Size, edit ball: Ball) {
 // Rolls the ball off the face (from, to, behind) over its first edge, if that edge is open. If the
 // first point that it touches can't be used, the edge stays open.
 fn Reconstruction.pivot(edit self, from: Int, to: Int, behind: Int, edit ball: Ball) {
-  proved require run_along(@mesh.faces, from, to)
+  proved require run_along(@mesh.faces, from, to) and 0 <= behind < @cloud.points.size
+
+  claim never panics
 
   if @mesh.has_edge(to, from) { return }
 
@@ -185,7 +190,9 @@ fn Reconstruction.pivot(edit self, from: Int, to: Int, behind: Int, edit ball: B
 
 // Tries to rest the ball on this unreached point and two others, and says whether it made a face.
 fn Reconstruction.seed(edit self, point: Int, edit ball: Ball) -> Bool {
-  proved require not reach(@mesh.faces, point)
+  proved require 0 <= point < @cloud.points.size and not reach(@mesh.faces, point)
+
+  claim never panics
 
   start = @cloud.site(point)
   @cloud.find_near(start, ball.radius, edit ball.near)

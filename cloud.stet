@@ -45,6 +45,11 @@ pub type Cloud {
   weights: List<F64>,
 }
   claim every point in @points { is_valid_point(point) }
+  claim @weights.size == @points.size and are_within(@tree.entries, @points.size)
+
+spec fn are_within(entries: [Entry], count: Int) -> Bool {
+  every entry in entries { 0 <= entry.index < count }
+}
 
 pub fn Cloud.new(take points: List<Point>) -> Cloud fails BadPoint {
   claim succeeds == (old points).all(point => is_valid_point(point))
@@ -79,6 +84,8 @@ fn is_in_range(position: Vector) -> Bool {
 fn median(values: [F64]) -> F64? { (try sorted.quantiles(values, [0.5]))[0] }
 
 fn tree_without_repeats(points: [Point]) -> KdTree {
+  claim are_within(result.entries, points.size)
+
   tree = KdTree.new(List.filled_by(points.size, index => Entry {
     index,
     position: points[index].position,
@@ -105,6 +112,8 @@ pub fn Cloud.site(self, index: Int) -> Site {
 
 // Fills `near` with every other site that a ball could touch while it touches this one.
 pub fn Cloud.find_near(self, site: Site, radius: F64, edit near: List<Site>) {
+  claim every found in near { 0 <= found.index < @points.size }
+
   // The two weights add less than twice their fraction to the ball's diameter.
   reach = 2.0 * radius * (1.0 + 2.0 * weight_fraction)
   near.clear()

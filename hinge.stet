@@ -55,9 +55,19 @@ pub fn Hinge.of(from: Site, to: Site, behind: Vector, radius: F64) -> Hinge? {
 // Returns each point that the ball can come to rest against with no point inside it, in the order
 // of one turn. The ball is then on the outside of the face that runs `to`, `from`, that point.
 pub fn Hinge.stops(self, near: [Site]) -> List<Int> {
+  claim every stop in result {
+    any site in near { site.index == stop }
+  }
+
   var free: List<FreeArc> = [FreeArc { start: 0.0, end: full_turn, stopper: none }]
   per_diameter = 0.5 / @circle_radius
   for site in near {
+    invariant every arc in free {
+      if arc.stopper is some(stop) {
+        any other in near { other.index == stop }
+      }
+    }
+
     if site.index == @to { continue }
 
     // The site is inside the ball when (x, y) · (cos angle, sin angle) > threshold.
@@ -98,6 +108,10 @@ fn angle_of(x: F64, y: F64) -> F64 {
 
 // Takes the angles from start to end, where the point is inside the ball, out of the free arcs.
 fn block(edit free: List<FreeArc>, start: F64, end: F64, point: Int) {
+  claim every arc in free {
+    arc.stopper == point or any was in old free { was.stopper == arc.stopper }
+  }
+
   for at in reverse 0..free.size {
     arc = free[at]
     if end <= arc.start or start > arc.end { continue }

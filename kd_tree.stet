@@ -13,15 +13,22 @@ type Node { low: Vector, high: Vector, start: Int, end: Int, after: Int }
 
 // Entries that are close in space tend to be close in the list.
 pub type KdTree { pub readonly entries: List<Entry>, nodes: List<Node> }
-  claim every at, node in @nodes { at < node.after }
+  claim every at, node in @nodes {
+    at < node.after and 0 <= node.start <= node.end <= @entries.size
+  }
 
 pub fn KdTree.new(take entries: List<Entry>) -> KdTree {
+  claim is_permutation(result.entries, old entries)
+
   var tree = KdTree { entries, nodes: [] }
   if not tree.entries.is_empty() { tree.add_subtree(0, tree.entries.size) }
   tree
 }
 
 fn KdTree.add_subtree(edit self, start: Int, end: Int) {
+  require 0 <= start < end <= @entries.size
+
+  claim is_permutation(@entries, old @entries) and @entries.size == old @entries.size
   decreases end - start
 
   var low = @entries[start].position, high = low
