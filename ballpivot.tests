@@ -197,6 +197,15 @@ test "a small ball keeps a pit that a large one alone rolls over" {
   expect reconstruct(points, [5.0, 0.9]) == reconstruct(points, [5.0])
 }
 
+// The grid's diagonal is 2.83, and a ball of 10,000 times that sinks 1.77e-5 into its middle.
+test "a larger ball than 10,000 times the cloud acts as one of that size" {
+  var points = grid(3)
+  points[4].position.z = -1.6e-5
+  expect rolled(points, 1e300).unreached.is_empty()
+  points[4].position.z = -1.9e-5
+  expect rolled(points, 1e300).unreached == [4]
+}
+
 test "doubling the radius from the spacing closes an unevenly sampled sphere" (seed: u32) {
   var work = Reconstruction.new(sphere(200, seed))
   spacing = work.spacing() else panic("a sphere has many positions")

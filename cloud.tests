@@ -23,6 +23,18 @@ test "of the points at one position, only the first is kept" {
   expect Cloud.new(on_line([1.0, 0.0, 1.0, 2.0, 1e-16, 1.0000000000000002])).kept() == [0, 1, 3]
 }
 
+test "positions are the same within 1e-14 of their size, or of the median's, or within 1e-100" {
+  (start, limit) = each((2.0, 2e-14), (0.0, 2e-14), (1e6, 1e-8))
+  others = [-2.0, -2.0, -2.0]
+  expect Cloud.new(on_line([start, start + 0.9 * limit] + others)).kept() == [0, 2]
+  expect Cloud.new(on_line([start, start + 1.1 * limit] + others)).kept() == [0, 1, 2]
+  expect Cloud.new(on_line([0.0, 0.9e-100, -1.1e-100])).kept() == [0, 2]
+}
+
+test "a point is kept if the only one that it repeats was left out" {
+  expect Cloud.new(on_line([0.0, 0.9e-100, 1.8e-100])).kept() == [0, 2]
+}
+
 test "close points are kept apart, even far from the origin or beside a stray" {
   expect Cloud.new(on_line([6e6, 6e6 + 1e-6, 6e6 + 2e-6])).kept() == [0, 1, 2]
   expect Cloud.new(on_line([0.0, 1e-9, 2e-9, 1e30])).kept() == [0, 1, 2, 3]

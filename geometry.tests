@@ -30,6 +30,17 @@ test "points at right angles are accepted if another faces the same way" {
   expect upward_face.agrees_with(triangle(normals))
 }
 
+test "a right angle is one to within a millionth of a radian" {
+  var normals = [up, up, up]
+  corner = each(0..3)
+  normals[corner] = vec3(1.0, 0.0, -0.9e-6)
+  expect upward_face.agrees_with(triangle(normals))
+  normals[corner].z = -1.1e-6
+  expect not upward_face.agrees_with(triangle(normals))
+  expect not upward_face.agrees_with(triangle([vec3(1.0, 0.0, 0.9e-6); 3]))
+  expect upward_face.agrees_with(triangle([vec3(1.0, 0.0, 1.1e-6); 3]))
+}
+
 test "the lengths of the normals and the size of the face don't matter" {
   normal = up * each(1e-300, 1.0, 1e300)
   expect upward_face.agrees_with(triangle([normal, normal, sideways], each(1e-99, 1.0, 1e99)))

@@ -282,6 +282,40 @@ test "and on clouds where the later balls do add faces" {
   expect expect_no_way_on_after_each(points, [0.35, 0.5, 0.8, 1.5]) > 0
 }
 
+// Expects that each face which joins an earlier one is where the ball first stops, as it rolls off
+// one of those.
+fn expect_first_touches(points: [Point], radii: [F64]) {
+  positions = points.map(point => point.position)
+  var behind = Map<(Int, Int), Int>(), made = 0
+  for at, radius in radii {
+    faces = reconstruct(points, radii[..at + 1]).faces
+    for face in faces[made..] {
+      turns = [(face.a, face.b, face.c), (face.b, face.c, face.a), (face.c, face.a, face.b)]
+      joined = turns.filter(((a, b, _)) => behind.has((b, a)))
+      expect joined.is_empty() or joined.any(((a, b, c)) => {
+        first_empty_touch(positions, Face { a: b, b: a, c: behind[(b, a)] }, radius) == c
+      })
+
+      for (a, b, c) in turns { behind[(a, b)] = c }
+    }
+
+    made = faces.size
+  }
+}
+
+test "the ball never rolls on through a point that it can't use" (
+  count: Count,
+  seed: u32,
+  radii: Radii,
+) {
+  expect_first_touches(sample(each(Shape.rough_sphere, Shape.jumble), count, seed), in_units(radii))
+}
+
+test "not even on crowded clouds, where it meets many" {
+  points = sample(each(Shape.rough_sphere, Shape.jumble), 50, u32(each(0..50)))
+  expect_first_touches(points, [0.35, 0.5, 0.8, 1.5])
+}
+
 // Such a sphere doesn't always close. A needle can oppose its points, or stand up like a fin.
 test "the same holds where points that nearly coincide make needle-thin faces" (seed: u32) {
   expect_no_way_on(shapes.doubled_sphere(60, seed, each(1e-9, 1e-7)), 2.0)
