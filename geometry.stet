@@ -100,9 +100,6 @@ pub fn Face.agrees_with(self, points: [Point]) -> Bool {
   // The outside is taken from the two shorter sides. From a corner that's far from the other two,
   // both sides look the same once they're rounded.
   (ab, bc, ca) = (side_size(a, b), side_size(b, c), side_size(c, a))
-  prove is_widest(a, b, c) == not (ca < ab or ca < bc)
-  prove is_widest(b, c, a) == not (ab < bc or ab < ca)
-  prove is_widest(c, a, b) == not (bc < ca or bc < ab)
   if ca < ab or ca < bc {
     if ab < bc { agrees_at(c, a, b) } else { agrees_at(b, c, a) }
   } else {

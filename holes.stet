@@ -46,13 +46,12 @@ pub fn trace(edges: [(Int, Int)], points: [Point]) -> List<List<Int>> {
   var exits = Exits.of(edges), loops = List<List<Int>>()
   starts = exits.by_point.keys()
   for done, start in starts {
-    invariant every point: Int { surplus(exits.left, point) == 0 }
     invariant every edge in exits.left { edges.has(edge) and starts[done..].has(edge.0) }
+
+    // Each edge is either on a loop or still to be walked.
     invariant every from: Int, to: Int {
       times_along(loops, from, to) + exits.left.count_of((from, to)) == edges.count_of((from, to))
     }
-
-    invariant every border in loops { is_simple(border) }
 
     exits.walk(start, points, edit loops)
   }
@@ -101,10 +100,7 @@ fn Exits.walk(edit self, start: Int, points: [Point], edit loops: List<List<Int>
       surplus(@left, point) == Int(point == here) - Int(point == start)
     }
 
-    invariant every edge in @left { (old @left).has(edge) }
-    invariant every border in loops { is_simple(border) }
     invariant not trail.points.has(here) and (trail.points.first() else here) == start
-    invariant if previous is some(back) { 0 <= back < points.size }
     invariant every from: Int, to: Int {
       times_along(loops, from, to)
           + steps(trail.points, here).count_of((from, to))
@@ -120,6 +116,7 @@ fn Exits.walk(edit self, start: Int, points: [Point], edit loops: List<List<Int>
     (previous, here) = (some(here), next)
   }
 
+  // Any other point that the walk has come to has an edge left to leave by.
   prove surplus(@left, here) <= 0
   prove here == start
   if not trail.points.is_empty() { panic("a border can only end where it began") }
@@ -145,11 +142,9 @@ fn Exits.leave(edit self, previous: Int?, here: Int, points: [Point]) -> Int? {
   if not @by_point.has(here) { return none }
   prove every to in @by_point[here] { @left.has((here, to)) } by {
     count_of_positive(@by_point[here], to)
-    count_of_positive(@left, (here, to))
   }
 
   next = try take_exit(edit @by_point[here], previous, here, points)
-  proof taking_an_edge(@left, here, next)
   @left = proof_only(without_edge(@left, here, next))
   next
 }

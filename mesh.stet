@@ -35,13 +35,6 @@ pub proof fn faces_are_limited(mesh: Mesh) {
   spec count = mesh.point_count()
   claim mesh.faces.size <= count * count
 
-  prove every face in mesh.faces { 0 <= face.a * count + face.b < count * count }
-  prove every i in 0..mesh.faces.size {
-    every j in 0..i {
-      mesh.faces[i].a * count + mesh.faces[i].b != mesh.faces[j].a * count + mesh.faces[j].b
-    }
-  }
-
   pigeonhole_in_range(mesh.faces, face => face.a * count + face.b, 0, count * count)
 }
 
@@ -128,7 +121,6 @@ pub fn Mesh.add(edit self, face: Face) -> Bool {
   @outgoing[a].push(b)
   @outgoing[b].push(c)
   @outgoing[c].push(a)
-  prove every i in 0..@faces.size { @faces[..i] == (old @faces)[..i] }
   true
 }
 
@@ -146,9 +138,6 @@ pub fn Mesh.unreached(self) -> List<Int> {
     invariant every done: Int {
       points.has(done) == (0 <= done < point and not reach(@faces, done))
     }
-
-    invariant every done in points { done < point }
-    invariant every i in 1..points.size { points[i - 1] < points[i] }
 
     if not @is_reached(point) { points.push(point) }
   }
@@ -193,15 +182,11 @@ pub fn Mesh.missing_edges(self) -> List<(Int, Int)> {
           == Int(is_done and @has_edge(to, from) and not @has_edge(from, to))
       }
 
-      prove not neighbors[..at].has(neighbor)
       if not @has_edge(neighbor, point) { edges.push((neighbor, point)) }
     }
   }
 
-  prove are_missing(@faces, edges)
-  prove every (from, to) in edges { run_along(@faces, to, from) } by {
-    count_of_positive(edges, (from, to))
-  }
+  prove every (from, to) in edges { run_along(@faces, to, from) }
 
   prove every point: Int { surplus(edges, point) == 0 } by {
     missing_edges_balance(@faces, edges, point)

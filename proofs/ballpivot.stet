@@ -37,10 +37,6 @@ proof fn border_has_three_points(borders: [List<Int>], border: List<Int>, faces:
 
   if border.size < 3 {
     (first, last) = (border[0], border[border.size - 1])
-    prove holes.sides(border)[0] == (first, last)
-    prove holes.sides(border)[border.size - 1] == (last, first)
-    count_of_positive(holes.sides(border), (first, last))
-    count_of_positive(holes.sides(border), (last, first))
     prove times_along(borders, first, last) > 0
     prove times_along(borders, last, first) > 0
   }

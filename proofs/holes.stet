@@ -26,12 +26,6 @@ spec fn is_without(rest: [(Int, Int)], edges: [(Int, Int)], here: Int, next: Int
     }
 }
 
-proof fn taking_an_edge(edges: [(Int, Int)], here: Int, next: Int) {
-  require edges.has((here, next))
-
-  claim is_without(without_edge(edges, here, next), edges, here, next)
-}
-
 proof fn steps_split(path: [Int], place: Int, end: Int) {
   require 0 <= place < path.size
 

@@ -15,7 +15,6 @@ proof fn missing_edges_balance(faces: [Face], missing: [(Int, Int)], point: Int)
   all = edges_of(faces) + missing
   prove every (from, to) in all { all.count_of((from, to)) == all.count_of((to, from)) } by {
     edges_are_listed_once(faces, from, to)
-    edges_are_listed_once(faces, to, from)
   }
 
   paired_edges_balance(all, point)
@@ -73,6 +72,5 @@ proof fn paired_edges_balance(edges: [(Int, Int)], point: Int) {
 
   prove is_permutation(edges, flipped(edges))
 
-  permutation_sum(edges, flipped(edges), edge => Int(edge.0 == point) - Int(edge.1 == point))
   flipping_negates_surplus(edges, point)
 }
