@@ -49,26 +49,41 @@ file. Build it with `stet build demo/main.stet -o tmp/demo`, and run `tmp/demo >
 - The work at each open edge or unreached point grows with the number of points within the ball's
   diameter. A million scattered points on a sphere take about 5 s and 300 MB, on one core. A first ball
   of 32 times the spacing takes some 15 times as long for each point.
+- A ball of a million times the spacing or more is at the limit of what rounding can tell apart. On a
+  regular grid it may leave holes and unreached points that a smaller ball wouldn't.
 
 ## What's proved
-For every call that returns:
+For any points and any radii, whether you call `reconstruct` or roll one ball at a time:
 - Each face joins three different points of yours, and the package's copy of the points never changes.
 - No edge belongs to more than two faces. Two faces that share an edge run along it in opposite
   directions, so they agree on their outside.
-- Every face has passed the check that it doesn't oppose its points' directions. That check's
-  arithmetic is only tested.
-- `roll` only adds faces after the earlier ones, and a refused radius changes nothing. `reconstruct`
-  is a loop of such rolls, and that a longer list of radii keeps a shorter one's faces is tested.
-- `unreached` holds the points that are in no face, and no others.
+- No face opposes its points: its outside is at no more than a right angle to each of their normals,
+  give or take a millionth, and at less than that to one. That's the angle as a separate formula works
+  it out in floating point. That it's close to the true angle is only tested.
+- No face uses a point that earlier faces surround. A face that joins no earlier one along an edge is
+  on three unreached points.
+- `roll` only adds faces after the earlier ones, and a refused radius changes nothing. More radii at
+  the end of `reconstruct`'s list only add faces after those that the shorter list gives.
+- Each edge that has one face is on exactly one hole's border, once, and the way that the missing face
+  would run. No other edge is on a border. A border has three or more points, and passes none twice.
+- `unreached` holds the points that are in no face, and no others, in increasing order.
+- Every call ends, and none panics, as long as memory lasts. The one exception is running out of stack
+  while the points are indexed, which is only tested, on a cloud that spans the whole range of sizes.
+  The proof doesn't say how long a call takes.
 
 ## What's only tested
-The proofs don't say that any face gets made. The geometry is tested on shapes with known answers, and
-against a slow, plain ball on noisy, jumbled and tied clouds:
+The proofs don't say that any face gets made, or anything of where the ball is. That's tested on shapes
+with known answers, and against a slow, plain ball on noisy, jumbled and tied clouds:
 - A ball of a given radius rests on each face with no point inside it.
-- An edge is only left open if the next face would break a rule, and no ball could still rest on three
-  unreached points to make a face.
-- Grids and rings, where the ball touches many points at once, are covered with no overlaps.
-- The holes' borders list each edge that has one face, once.
-- Bad points and radii are refused.
+- No two faces cross or overlap, on flat, curved and solid clouds.
+- Grids and rings, where the ball touches many points at once, are covered exactly once.
+- After each radius, an edge is only left open if the next face would break a rule, and the ball never
+  rolls on through a point that it can't use. No ball could still rest on three unreached points to
+  make a face. These are tested on clouds with no ties.
+- No face opposes its points in exact arithmetic either, even if it's needle-thin or at extreme
+  coordinates. Where the balls rest at such coordinates isn't tested.
+- Where holes touch at a point, each gets its own border.
+- Which points count as repeats, and what `spacing()` returns.
+- Which points and radii count as bad. It's proved that a call fails for those and for nothing else.
 
-Indexes are checked at run time. That the rolling ends is not proved.
+All the test clouds are synthetic.
