@@ -285,3 +285,15 @@ test "the ball rolls on from needle-thin faces" {
   surface = rolled(shapes.doubled_sphere(60, 3512769495, 1e-9), 2.0)
   expect surface.holes.is_empty() and surface.faces.size == 2 * (120 - surface.unreached.size) - 4
 }
+
+test "a grid that was scanned twice, a little to one side, is covered once" {
+  shift = each(1e-4, 1e-7)
+  again = grid(12).map(point => facing_up(point.position.x + shift, point.position.y))
+  surface = rolled(grid(12) + again, 1.0)
+  expect surface.faces.size == 2 * 23 * 11 and surface.holes.size == 1
+}
+
+test "a huge ball covers a grid, even if a far stray lets it be huge" {
+  surface = rolled(grid(12) + [facing_up(0.0, 0.0, -1e9)], 1e10)
+  expect surface.faces.size == 2 * 11 * 11 and surface.unreached == [144]
+}
