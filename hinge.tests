@@ -1,7 +1,9 @@
 import math { tau }
 import random
 import vectors { vec3 }
+import ./cloud { Cloud }
 import ./plain
+import ./shapes
 
 // The edge is from the first position to the second, and the ball starts toward the third.
 fn stops_among(positions: [Vector], radius: F64) -> List<Int> {
@@ -44,4 +46,49 @@ test "the stops are where a plain ball rests empty, in the order of their true a
   }
 
   expect stops_among(positions, radius) == expected.sorted_by(stop => stop.0).map(stop => stop.1)
+}
+
+type Fineness = Int where 0 <= it <= 13
+
+// Up to 12 points of a solid lattice or of a tube. Each may be moved a little along the same axis,
+// as if from a second scan, so the ball often touches four at once, and their weights are tiny.
+fn tied_sites(seed: u32, fineness: Fineness) -> List<Site> {
+  var rng = random.new(u64(seed))
+  is_tube = rng.below(2) == 0
+  points = List
+    .filled_by(6, _ => (F64(rng.below(2)), F64(rng.below(3)), F64(rng.below(2))))
+    .flat_map(((x, y, z)) => [x, x + F64(0.1).powi(fineness)].map(along => {
+      angle = tau * (2.0 * y + z) / 6.0
+      if is_tube {
+        shapes.facing_up(along, angle.cos(), angle.sin())
+      } else {
+        shapes.facing_up(along, y, z)
+      }
+    }))
+
+  cloud = Cloud.new(if rng.below(2) == 0 { shapes.tilted(points) } else { points })
+  cloud.tree.entries.map(entry => cloud.site(entry.index))
+}
+
+fn hinge_between(from: Site, to: Site, radius: F64) -> Hinge? {
+  Hinge.of(from, to, try (to.position - from.position).unit_perpendicular(), radius)
+}
+
+// Two edges that disagreed about a triangle would leave a hole, or make faces that cross.
+test "a triangle's three edges agree on whether the ball rests on it" (
+  seed: u32,
+  fineness: Fineness,
+) {
+  sites = tied_sites(seed, fineness)
+  radius = each(0.5, F64(0.5).sqrt(), 1.0, 1e9)
+  var resting = Set<(Int, Int, Int)>()
+  for from in sites {
+    near = sites.filter(site => site.index != from.index)
+    for to in near {
+      hinge = hinge_between(from, to, radius) else continue
+      for stop in hinge.stops(near) { resting.add((to.index, from.index, stop)) }
+    }
+  }
+
+  expect resting.all(((a, b, c)) => resting.has((b, c, a)))
 }

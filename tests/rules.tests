@@ -137,6 +137,42 @@ fn is_beyond(points: [Point], one: Face, other: Face) -> Bool {
   })
 }
 
+// Each gap between two rows or columns is 2 to the minus this.
+type Fineness = Int where 0 <= it <= 36
+type Gaps = List<Fineness> where 1 <= it.size <= 5
+type Doublings = Int where 0 <= it <= 60
+
+fn offsets(gaps: [Fineness]) -> List<F64> {
+  var found: List<F64> = [0.0]
+  for at, gap in gaps { found.push(found[at] + F64(1.0).ldexp(-gap)) }
+  found
+}
+
+test "any ball that fits a flat grid's cells covers it once, however uneven its gaps" (
+  columns: Gaps,
+  rows: Gaps,
+  doublings: Doublings,
+  is_tilted: Bool,
+) {
+  // The axes are whole numbers, so no coordinate is rounded, and the grid is exactly flat.
+  (right, ahead) = if is_tilted {
+    (vec3(2.0, 3.0, 6.0), vec3(3.0, -6.0, 2.0))
+  } else {
+    (vec3(7.0, 0.0, 0.0), vec3(0.0, 7.0, 0.0))
+  }
+
+  normal = right.cross(ahead)
+  grid = offsets(rows)
+    .flat_map(y => offsets(columns).map(x => Point { position: right * x + ahead * y, normal }))
+
+  // The stray makes the cloud so large that the ball isn't limited.
+  stray = Point { position: normal * -1e20, normal }
+  surface = reconstruct(grid + [stray], [F64(5.0).ldexp(doublings)])
+  expect surface.faces.size == 2 * columns.size * rows.size
+  expect surface.holes.map(border => border.size) == [2 * (columns.size + rows.size)]
+  expect surface.unreached == [grid.size]
+}
+
 fn expect_no_overlaps(points: [Point], faces: [Face]) {
   triangles = faces.map(face => corners(face).map(i => points[i].position))
   for i, one in triangles {
