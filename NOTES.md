@@ -6,9 +6,6 @@
 - **Does a right angle count as opposing?** No, since a point on a box's edge faces only one of its two
   sides. A triangle is refused if any of its points faces away from it, or if none faces its way.
 - **Is the rim of an open sheet a hole?** It's listed as one, since nothing tells the two apart.
-- **Should a huge ball be limited by the spacing too?** It's only limited by the cloud's size, so that it
-  can bridge any gap. On a wide grid, or one with a far stray point, it may then leave holes (see ties,
-  below). Closing those would take exact arithmetic in the rolling.
 - **Should a small hole be filled if none of the balls can reach it?** It isn't, since the spec only adds
   a triangle where a ball touches. It's reported, and a radius between two of the others may close it.
 
@@ -33,8 +30,9 @@
   it's empty.
 - Ties are broken by letting the ball's reach differ from point to point by up to a millionth of the
   spacing there, so rule 6 holds to within that. A grid's diagonals look random, but the same input
-  always gives the same surface. With a ball of a million times the spacing or more, rounding can
-  outweigh that, and leave a hole or an unreached point in a grid.
+  always gives the same surface.
+- Rounding never decides which point the ball touches. The coordinates are taken as exact, so a ball
+  that's flat enough can miss a point that's below its neighbors only by its last digit.
 - A normal within a millionth of a radian of a right angle to a face counts as a right angle.
 - Three points that are within about 1e-8 radians of a straight line make no face, since rounding would
   decide which side is outside.

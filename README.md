@@ -49,8 +49,9 @@ file. Build it with `stet build demo/main.stet -o tmp/demo`, and run `tmp/demo >
 - The work at each open edge or unreached point grows with the number of points within the ball's
   diameter. A million scattered points on a sphere take about 5 s and 300 MB, on one core. A first ball
   of 32 times the spacing takes some 15 times as long for each point.
-- A ball of a million times the spacing or more is at the limit of what rounding can tell apart. On a
-  regular grid it may leave holes and unreached points that a smaller ball wouldn't.
+- Where floating point can't tell which point the ball touches first, exact arithmetic does. That's
+  rare, but a grid that was scanned twice, a hair apart, needs it in every cell, and takes some 15 to 40
+  times as long.
 
 ## What's proved
 For any points and any radii, whether you call `reconstruct` or roll one ball at a time:
@@ -67,16 +68,18 @@ For any points and any radii, whether you call `reconstruct` or roll one ball at
 - Each edge that has one face is on exactly one hole's border, once, and the way that the missing face
   would run. No other edge is on a border. A border has three or more points, and passes none twice.
 - `unreached` holds the points that are in no face, and no others, in increasing order.
-- Every call ends, and none panics, as long as memory lasts. The one exception is running out of stack
-  while the points are indexed, which is only tested, on a cloud that spans the whole range of sizes.
-  The proof doesn't say how long a call takes.
+- Every call ends, and none panics, as long as memory lasts. The one exception is running out of stack,
+  while the points are indexed or big integers are multiplied. That's only tested, on clouds that span
+  the whole range of sizes. The proof doesn't say how long a call takes.
 
 ## What's only tested
 The proofs don't say that any face gets made, or anything of where the ball is. That's tested on shapes
 with known answers, and against a slow, plain ball on noisy, jumbled and tied clouds:
 - A ball of a given radius rests on each face with no point inside it.
 - No two faces cross or overlap, on flat, curved and solid clouds.
-- Grids and rings, where the ball touches many points at once, are covered exactly once.
+- Grids and rings, where the ball touches many points at once, are covered exactly once. For a flat
+  grid, that's however uneven its gaps are, and however large the ball is.
+- Floating point stops the ball where exact arithmetic does. The bounds on its error aren't proved.
 - After each radius, an edge is only left open if the next face would break a rule, and the ball never
   rolls on through a point that it can't use. No ball could still rest on three unreached points to
   make a face. These are tested on clouds with no ties.

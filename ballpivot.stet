@@ -23,8 +23,9 @@ BadRadius is Shown {
   fn text(self) -> Text { "the radius {@radius} isn't a finite number greater than 0" }
 }
 
-// A ball this many times the size of the cloud is as good as flat. With a larger one, rounding
-// would hide which point it touches first.
+// A ball this many times the size of the cloud is as good as flat. A far larger one would miss the
+// points that rounding has put just below a flat sheet, and the square of its radius could
+// overflow.
 const flat_ball_ratio = 1e4
 
 // Every number in it is an index into the list of points.
@@ -128,7 +129,7 @@ pub fn Reconstruction.roll(edit self, radius: F64) fails BadRadius {
   claim succeeds == is_valid_radius(radius)
   claim if fails { identical(self, old self) }
   claim terminates
-  claim never panics
+  claim never panics except ["deep recursion"]
 
   check_radius(radius)
   var ball = Ball { radius: min(radius, flat_ball_ratio * @cloud.tree.extent()) }
@@ -176,7 +177,7 @@ fn Reconstruction.spread(edit self, first: Size, edit ball: Ball) {
 fn Reconstruction.pivot(edit self, from: Int, to: Int, behind: Int, edit ball: Ball) {
   proved require run_along(@mesh.faces, from, to) and 0 <= behind < @cloud.points.size
 
-  claim never panics
+  claim never panics except ["deep recursion"]
 
   if @mesh.has_edge(to, from) { return }
 
@@ -192,7 +193,7 @@ fn Reconstruction.pivot(edit self, from: Int, to: Int, behind: Int, edit ball: B
 fn Reconstruction.seed(edit self, point: Int, edit ball: Ball) -> Bool {
   proved require 0 <= point < @cloud.points.size and not reach(@mesh.faces, point)
 
-  claim never panics
+  claim never panics except ["deep recursion"]
 
   start = @cloud.site(point)
   @cloud.find_near(start, ball.radius, edit ball.near)

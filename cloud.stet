@@ -31,9 +31,9 @@ BadPoint is Shown {
 
 // A point as the ball meets it. They touch when their squared distance is radius² + weight.
 //
-// On a regular grid a ball touches four or more points at once. If rounding chose among them, two
-// edges could choose triangles that cross. The weights are tiny and random, but far above rounding,
-// so they settle each tie the same way from every edge and at every radius, and move no point.
+// On a regular grid a ball touches four or more points at once, and two edges could choose
+// triangles that cross. The weights are tiny and random, so they settle each tie the same way from
+// every edge and at every radius, and move no point.
 pub data Site { index: Int, position: Vector, weight: F64 }
 
 // The tree leaves out each point that repeats an earlier one's position.

@@ -2,6 +2,7 @@ import math { tau }
 import random
 import vectors { vec3 }
 import ./cloud { Cloud }
+import ./geometry { Point }
 import ./plain
 import ./shapes
 
@@ -66,7 +67,15 @@ fn tied_sites(seed: u32, fineness: Fineness) -> List<Site> {
       }
     }))
 
-  cloud = Cloud.new(if rng.below(2) == 0 { shapes.tilted(points) } else { points })
+  sites_of(if rng.below(2) == 0 { shapes.tilted(points) } else { points })
+}
+
+fn scattered_sites(seed: u32, fineness: Fineness) -> List<Site> {
+  sites_of(shapes.doubled_sphere(5, seed, F64(0.1).powi(fineness)))
+}
+
+fn sites_of(points: [Point]) -> List<Site> {
+  cloud = Cloud.new(points)
   cloud.tree.entries.map(entry => cloud.site(entry.index))
 }
 
@@ -91,4 +100,23 @@ test "a triangle's three edges agree on whether the ball rests on it" (
   }
 
   expect resting.all(((a, b, c)) => resting.has((b, c, a)))
+}
+
+test "floating point stops the ball just where exact arithmetic alone does" (
+  seed: u32,
+  fineness: Fineness,
+) {
+  var rng = random.new(u64(seed))
+  var sites = if each(false, true) {
+    tied_sites(seed, fineness)
+  } else {
+    scattered_sites(seed, fineness)
+  }
+
+  rng.shuffle(edit sites)
+  least = (sites[1].position - sites[0].position).length() / 2.0
+  radius = least * each(1.0, 1.0 + F64(0.1).powi(fineness), 3.0, 1e9, 1e15)
+  hinge = hinge_between(sites[0], sites[1], radius) else return
+  exact_only = Hinge { ..hinge, direction_error: F64.infinity() }
+  expect hinge.stops(sites[1..]) == exact_only.stops(sites[1..])
 }
