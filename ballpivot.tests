@@ -297,3 +297,10 @@ test "a huge ball covers a grid, even if a far stray lets it be huge" {
   surface = rolled(grid(12) + [facing_up(0.0, 0.0, -1e9)], 1e10)
   expect surface.faces.size == 2 * 11 * 11 and surface.unreached == [144]
 }
+
+test "the ball rolls over an edge whose far end is too far to tell the other corners apart" {
+  var points = [facing_up(1e20, 7e19)] + List.filled_by(4, i => facing_up(F64(i), -F64(i)))
+  points.swap(0, each(0..5))
+  points.swap(each(1..5), 4)
+  expect rolled(points, 1e300).faces.size == 3
+}
