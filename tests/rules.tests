@@ -173,6 +173,21 @@ test "any ball that fits a flat grid's cells covers it once, however uneven its 
   expect surface.unreached == [grid.size]
 }
 
+type Digits = Int where 0 <= it <= 99
+
+test "a row of points is joined to one beside it, however far off, and in any order" (
+  digits: Digits,
+  seed: u32,
+) {
+  var rng = random.new(u64(seed))
+  (distance, bearing) = (F64(10.0).powi(digits), rng.float())
+  var points = List.filled_by(5, i => shapes.facing_up(F64(i), -F64(i)))
+  points.push(shapes.facing_up(distance, distance * bearing))
+  rng.shuffle(edit points)
+  surface = reconstruct(points, [1e300])
+  expect surface.faces.size == 4 and surface.holes.size == 1
+}
+
 fn expect_no_overlaps(points: [Point], faces: [Face]) {
   triangles = faces.map(face => corners(face).map(i => points[i].position))
   for i, one in triangles {
