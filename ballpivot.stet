@@ -5,7 +5,7 @@ pub module
 part proofs/ballpivot
 
 import ./cloud { Cloud, Site, is_valid_point }
-import ./geometry
+import ./geometry { shorter }
 import ./hinge { Hinge }
 import ./holes { is_simple, times_along }
 import ./mesh {
@@ -181,9 +181,11 @@ fn Reconstruction.pivot(edit self, from: Int, to: Int, behind: Int, edit ball: B
 
   if @mesh.has_edge(to, from) { return }
 
-  start = @cloud.site(from)
-  backward = @cloud.site(behind).position - start.position
-  hinge = Hinge.of(start, @cloud.site(to), backward, ball.radius) else return
+  (start, end, corner) = (@cloud.site(from), @cloud.site(to), @cloud.site(behind).position)
+
+  // From the far end of a needle, rounding would put the corner on the edge.
+  backward = shorter(corner - start.position, corner - end.position)
+  hinge = Hinge.of(start, end, backward, ball.radius) else return
   @cloud.find_near(start, ball.radius, edit ball.near)
   touched = hinge.stops(ball.near).first() else return
   if not @mesh.is_enclosed(touched) { _ = @add(Face { a: to, b: from, c: touched }) }

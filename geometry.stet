@@ -25,6 +25,10 @@ const least_bend = 1e-8
 // keeps the square of a very long or short vector in range.
 pub fn direction(vector: Vector) -> Vector? { (vector / vector.max_abs_component()).normalize() }
 
+pub fn shorter(one: Vector, other: Vector) -> Vector {
+  if one.length_squared() <= other.length_squared() { one } else { other }
+}
+
 pub fn Face.has_corner(self, point: Int) -> Bool { @a == point or @b == point or @c == point }
 
 // Whether the face runs along this edge, in this direction.
