@@ -304,3 +304,15 @@ test "the ball rolls over an edge whose far end is too far to tell the other cor
   points.swap(each(1..5), 4)
   expect rolled(points, 1e300).faces.size == 3
 }
+
+test "four holes around an island stay four, though they touch at points that face sideways" {
+  // The last point lets the first ball make the island.
+  var points = grid(7) + [facing_up(3.1, 3.1)]
+  for gap in [16, 18, 30, 32] { points[gap].position.z = -9.0 * F64(gap) }
+  for shared in [17, 23, 25, 31] {
+    points[shared].normal = vec3(each(0.5, 2.0), each(-1.0, 1.0), 0.0)
+  }
+
+  borders = reconstruct(points, [0.65, 0.8]).holes.map(border => border.sorted()).sorted()
+  expect borders[1..] == [[9, 15, 17, 23], [11, 17, 19, 25], [23, 29, 31, 37], [25, 31, 33, 39]]
+}
