@@ -8,6 +8,7 @@ import ./cloud { Cloud, Site, is_valid_point }
 import ./geometry { shorter }
 import ./hinge { Hinge }
 import ./holes { is_simple, times_along }
+import ./junctions
 import ./mesh {
   Mesh, grows_at_open_edges, is_missing, may_follow, reach, run_along, runs_each_edge_once,
 }
@@ -146,7 +147,8 @@ pub fn Reconstruction.surface(self) -> Surface {
   claim terminates
   claim never panics
 
-  borders = holes.trace(@mesh.missing_edges(), @cloud.points)
+  missing = @mesh.missing_edges()
+  borders = holes.trace(missing, junctions.turns(missing, @mesh.faces, @cloud.points))
   prove every border in borders { border.size >= 3 } by {
     border_has_three_points(borders, border, @mesh.faces)
   }

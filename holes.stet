@@ -2,8 +2,7 @@
 
 part proofs/holes
 
-import math { tau }
-import ./geometry { Point, direction }
+import ./junctions { Turns }
 import ./mesh { surplus }
 
 // The edges from each point of the path to the next, and from its last point to `end`.
@@ -26,17 +25,10 @@ pub spec fn is_simple(border: [Int]) -> Bool {
   border.size > 0 and border.all_distinct(point => point)
 }
 
-// Whether the edges join points of the list, and all of those have a direction.
-pub spec fn are_between(edges: [(Int, Int)], points: [Point]) -> Bool {
-  (every (from, to) in edges { 0 <= from < points.size and 0 <= to < points.size })
-    and every point in points { direction(point.normal) is not none }
-}
-
 // Returns loops that use each edge once, and don't pass any point twice. As many of the edges have
 // to leave each point as arrive at it, which is so for the edges that a mesh is missing.
-pub fn trace(edges: [(Int, Int)], points: [Point]) -> List<List<Int>> {
+pub fn trace(edges: [(Int, Int)], turns: Turns) -> List<List<Int>> {
   proved require every point: Int { surplus(edges, point) == 0 }
-  proved require are_between(edges, points)
 
   claim every from: Int, to: Int { times_along(result, from, to) == edges.count_of((from, to)) }
   claim every border in result { is_simple(border) }
@@ -53,7 +45,7 @@ pub fn trace(edges: [(Int, Int)], points: [Point]) -> List<List<Int>> {
       times_along(loops, from, to) + exits.left.count_of((from, to)) == edges.count_of((from, to))
     }
 
-    exits.walk(start, points, edit loops)
+    exits.walk(start, turns, edit loops)
   }
 
   prove exits.left.is_empty()
@@ -79,9 +71,8 @@ fn Exits.of(edges: [(Int, Int)]) -> Exits {
 }
 
 // Follows edges from the start until there's no way on, and adds the loops that they make.
-fn Exits.walk(edit self, start: Int, points: [Point], edit loops: List<List<Int>>) {
+fn Exits.walk(edit self, start: Int, turns: Turns, edit loops: List<List<Int>>) {
   proved require every point: Int { surplus(@left, point) == 0 }
-  proved require are_between(@left, points)
   proved require every border in loops { is_simple(border) }
 
   claim every point: Int { surplus(@left, point) == 0 }
@@ -94,8 +85,8 @@ fn Exits.walk(edit self, start: Int, points: [Point], edit loops: List<List<Int>
 
   claim never panics
 
-  var trail = Trail {}, here = start, previous: Int? = none
-  while @leave(previous, here, points) is some(next) {
+  var trail = Trail {}, here = start, wanted: Int? = none
+  while @leave(here, wanted) is some(next) {
     invariant every point: Int {
       surplus(@left, point) == Int(point == here) - Int(point == start)
     }
@@ -113,7 +104,7 @@ fn Exits.walk(edit self, start: Int, points: [Point], edit loops: List<List<Int>
     decreases left.size
 
     if trail.step(here, next) is some(border) { loops.push(border) }
-    (previous, here) = (some(here), next)
+    (wanted, here) = (turns.get((here, next)), next)
   }
 
   // Any other point that the walk has come to has an edge left to leave by.
@@ -123,10 +114,7 @@ fn Exits.walk(edit self, start: Int, points: [Point], edit loops: List<List<Int>
 }
 
 // Removes an edge that leaves this point, if there is one, and returns where it leads.
-fn Exits.leave(edit self, previous: Int?, here: Int, points: [Point]) -> Int? {
-  proved require are_between(@left, points)
-  proved require if previous is some(back) { 0 <= back < points.size }
-
+fn Exits.leave(edit self, here: Int, wanted: Int?) -> Int? {
   claim if result is some(next) {
     (old @left).has((here, next)) and is_without(@left, old @left, here, next)
   } else {
@@ -144,7 +132,7 @@ fn Exits.leave(edit self, previous: Int?, here: Int, points: [Point]) -> Int? {
     count_of_positive(@by_point[here], to)
   }
 
-  next = try take_exit(edit @by_point[here], previous, here, points)
+  next = try take_exit(edit @by_point[here], wanted)
   @left = proof_only(without_edge(@left, here, next))
   next
 }
@@ -184,34 +172,14 @@ fn Trail.step(edit self, here: Int, next: Int) -> List<Int>? {
   border
 }
 
-// Removes and returns the point that the border goes to next. Where several holes meet there's a
-// choice. A hole is to the left of its border, so the sharpest left turn stays with the same hole.
-fn take_exit(edit exits: List<Int>, previous: Int?, here: Int, points: [Point]) -> Int? {
-  proved require exits.is_empty()
-    or (0 <= here < points.size and direction(points[here].normal) is not none)
-
+// Removes and returns the wanted exit, or else any. A walk only lacks one where there's no choice,
+// or where it's starting on a new hole.
+fn take_exit(edit exits: List<Int>, wanted: Int?) -> Int? {
   claim if result is some(next) { (old exits).has(next) }
   claim if result is none { (old exits).is_empty() and exits.is_empty() }
   claim every to: Int {
     exits.count_of(to) + Int(result == to) == (old exits).count_of(to)
   }
 
-  if exits.size <= 1 { return exits.pop() }
-  back = previous else return exits.pop()
-  exits.remove(
-    try exits.find_min_by(next => clockwise_angle(points[here], points[back], points[next]))
-  )
-}
-
-// Returns the angle at `center` from one point to another, seen from outside, from 0 to tau.
-fn clockwise_angle(center: Point, from: Point, to: Point) -> F64 {
-  proved require direction(center.normal) is not none
-
-  claim never panics
-
-  normal = direction(center.normal) else panic("a cloud has no bad normals")
-  first = normal.cross(from.position - center.position)
-  second = normal.cross(to.position - center.position)
-  angle = second.cross(first).dot(normal).atan2(first.dot(second))
-  if angle < 0.0 { angle + tau } else { angle }
+  if wanted is some(next) and exits.find(next) is some(at) { exits.remove(at) } else { exits.pop() }
 }
