@@ -4,7 +4,17 @@
 - **Should the radii be sorted?** The spec speaks of both "larger balls" and "a later radius". They're
   used in the order given, so that adding a radius to the end of any list only adds faces.
 - **Does a right angle count as opposing?** No, since a point on a box's edge faces only one of its two
-  sides. A triangle is refused if any of its points faces away from it, or if none faces its way.
+  sides. A triangle is refused if any of its points faces away from it, or if none faces its way. So a
+  box can keep a hole at a corner, where all three points face other sides. Letting a rolling ball make
+  such a face would close it, but would also join the two sides of a thin plate along their rim.
+- **How close to a right angle is one?** Within a millionth of a radian. A tilted box whose coordinates
+  were stored as 32-bit floats can be off by more, and then keeps holes along its edges.
+- **Should points that nearly coincide count as one?** Only if they differ by rounding (see below), since
+  the spec merges none. So overlapping scans make needle-thin faces, and holes where those oppose their
+  points. The alternative is a merging distance that the caller chooses.
+- **Should far points decide what's a repeat?** They do if they're over half of the cloud, since they set
+  its median. If most points are placeholders at 1e38, the real ones all count as one, and get no faces.
+  Without the median, a seam that passes through the origin wouldn't be merged.
 - **Is the rim of an open sheet a hole?** It's listed as one, since nothing tells the two apart.
 - **Should a small hole be filled if none of the balls can reach it?** It isn't, since the spec only adds
   a triangle where a ball touches. It's reported, and a radius between two of the others may close it.

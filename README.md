@@ -46,9 +46,12 @@ file. Build it with `stet build demo/main.stet -o tmp/demo`, and run `tmp/demo >
 - Start at about the spacing for evenly spread points, and at two to four times it for scattered ones.
 - Small holes stay where one ball falls through and the next is too large to reach in. Smaller steps
   between radii close more of them. On a noisy scan, a larger first ball helps most.
+- Merge points that are far closer together than the scan's noise, as where two scans overlap. They
+  make needle-thin faces, and leave holes where those oppose their points.
 - The work at each open edge or unreached point grows with the number of points within the ball's
-  diameter. A million scattered points on a sphere take about 5 s and 300 MB, on one core. A first ball
-  of 32 times the spacing takes some 15 times as long for each point.
+  diameter. A million scattered points on a sphere take 5 to 10 s and 300 MB, on one core. A first ball
+  of 32 times the spacing takes some 25 times as long for each point. On dense scan lines whose normals
+  allow no face, the work at each point grows with the square of that number.
 - Where floating point can't tell which point the ball touches first, exact arithmetic does. That's
   rare, but a grid that was scanned twice, a hair apart, needs it in every cell, and takes some 15 to 40
   times as long.
@@ -84,8 +87,8 @@ with known answers, and against a slow, plain ball on noisy, jumbled and tied cl
   rolls on through a point that it can't use. No ball could still rest on three unreached points to
   make a face. These are tested on clouds with no ties.
 - No face opposes its points in exact arithmetic either, even if it's needle-thin or at extreme
-  coordinates. Where the balls rest at such coordinates isn't tested.
-- Where holes touch at a point, each gets its own border.
+  coordinates. Where the balls rest at such coordinates is only tested with one far point beside a row.
+- Where holes touch at a point, each gets its own border, whichever way that point faces.
 - Which points count as repeats, and what `spacing()` returns.
 - Which points and radii count as bad. It's proved that a call fails for those and for nothing else.
 
