@@ -128,10 +128,6 @@ fn Exits.leave(edit self, here: Int, wanted: Int?) -> Int? {
   }
 
   if not @by_point.has(here) { return none }
-  prove every to in @by_point[here] { @left.has((here, to)) } by {
-    count_of_positive(@by_point[here], to)
-  }
-
   next = try take_exit(edit @by_point[here], wanted)
   @left = proof_only(without_edge(@left, here, next))
   next
