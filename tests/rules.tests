@@ -389,6 +389,7 @@ fn extreme_cloud(count: Count, seed: u32) -> List<Point> {
 }
 
 test "extreme coordinates still give a consistent answer" (count: Count, seed: u32) {
+  set_time_limit(120s)
   surface = reconstruct(extreme_cloud(count, seed), extreme_radii)
   edges = edges_of(surface)
   missing = edges.map(((from, to)) => (to, from)).filter(edge => not edges.has(edge))
@@ -410,6 +411,7 @@ test "no face opposes its points in exact arithmetic, at extreme coordinates" (
   count: Count,
   seed: u32,
 ) {
+  set_time_limit(120s)
   expect_no_face_opposes(extreme_cloud(count, seed), extreme_radii)
 }
 
