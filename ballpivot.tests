@@ -316,3 +316,16 @@ test "four holes around an island stay four, though they touch at points that fa
   borders = reconstruct(points, [0.65, 0.8]).holes.map(border => border.sorted()).sorted()
   expect borders[1..] == [[9, 15, 17, 23], [11, 17, 19, 25], [23, 29, 31, 37], [25, 31, 33, 39]]
 }
+
+fn grid_with_placeholders(count: Size) -> List<Point> {
+  grid(10) + List.filled(count, facing_up(1e38, 1e38, 1e38))
+}
+
+test "a grid gets its faces, even if most of the points are far placeholders" {
+  points = grid_with_placeholders(101)
+  surface = rolled(points, 1.0)
+  expect surface.faces.size == 162 and surface.holes.map(border => border.size) == [36]
+  expect surface.faces == rolled(grid_with_placeholders(99), 1.0).faces
+  expect surface.unreached == List.filled_by(101, i => 100 + i)
+  expect Reconstruction.new(points).spacing() == 1.0
+}
