@@ -52,3 +52,19 @@ test "a site's neighbors are within the ball's diameter" {
   cloud.find_near(cloud.site(0), 1.0, edit near)
   expect near.map(site => site.index).sorted() == [1, 2]
 }
+
+type Digits = Int where -30 <= it <= 99
+
+// The sizes are so uneven that the median decides which points are repeats. Any of them may then be
+// given many more times, as a scanner's placeholder is, whether that's far off or at the origin.
+test "how often a position is given changes neither the points that are kept nor the spacing" (
+  digits: List<Digits>,
+  seed: u32,
+) {
+  var rng = random.new(u64(seed))
+  xs = [0.0] + digits.map(power => F64(10.0).powi(power) * (rng.float() - 0.5))
+  again = rng.choice(xs) else panic("there's a position")
+  once = Cloud.new(on_line(xs))
+  often = Cloud.new(on_line(xs + List.filled(rng.below(3 * xs.size), again)))
+  expect often.kept() == once.kept() and often.spacing == once.spacing
+}
