@@ -12,9 +12,6 @@
 - **Should points that nearly coincide count as one?** Only if they differ by rounding (see below), since
   the spec merges none. So overlapping scans make needle-thin faces, and holes where those oppose their
   points. The alternative is a merging distance that the caller chooses.
-- **Should far points decide what's a repeat?** They do if they're over half of the cloud, since they set
-  its median. If most points are placeholders at 1e38, the real ones all count as one, and get no faces.
-  Without the median, a seam that passes through the origin wouldn't be merged.
 - **Is the rim of an open sheet a hole?** It's listed as one, since nothing tells the two apart.
 - **Should a small hole be filled if none of the balls can reach it?** It isn't, since the spec only adds
   a triangle where a ball touches. It's reported, and a radius between two of the others may close it.
@@ -32,7 +29,8 @@
 ## Other rules
 - Of the points at one position, only the first is used, whatever their normals, and the rest are
   unreached. Positions are the same if they're within 1e-14 of the size of their coordinates (or of the
-  cloud's median, if that's larger), or within 1e-100.
+  cloud's median, if that's larger), or within 1e-100. A position counts once toward that median,
+  however often it's given.
 - A new patch starts only on three unreached points.
 - An edge stays open if the first point that the ball touches is already surrounded by faces, or would
   make a face that breaks a rule. The ball doesn't roll on through that point.

@@ -37,6 +37,14 @@ A normal may have any length. The call fails with `BadPoint` if a normal is zero
 a coordinate isn't a number from -1e100 to 1e100. It fails with `BadRadius` unless each radius is finite
 and greater than 0.
 
+## Repeats and placeholders
+A point is left out if it repeats an earlier kept point's position, to within 1e-14 of the size of its
+coordinates, or of the cloud's median size if that's larger. Each position counts once toward that
+median, so your scanner may write the same placeholder, such as 1e38, any number of times. But if far
+points make up half or more of the *different* positions, as when each placeholder lies along its own
+ray, they still set the median. The real points then count as repeats and get no faces, so remove such
+placeholders first.
+
 ## Choosing radii
 Radii are used in the order given, so put the smallest first. To choose them as you go, make a
 `Reconstruction.new(points)`. Its `spacing()` is the usual distance between neighbors, `roll(radius)`

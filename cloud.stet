@@ -83,6 +83,19 @@ fn is_in_range(position: Vector) -> Bool {
 
 fn median(values: [F64]) -> F64? { (try sorted.quantiles(values, [0.5]))[0] }
 
+// Each position counts once, since a scanner may write one placeholder for most of its points.
+fn median_size(points: [Point]) -> F64? {
+  var seen = Set<(u64, u64, u64)>(), sizes = List<F64>()
+  for point in points {
+    // Adding 0 turns -0 into 0, whose bits differ.
+    position = point.position + Vector.zero()
+    key = (position.x.bits(), position.y.bits(), position.z.bits())
+    if seen.add(key) { sizes.push(position.max_abs_component()) }
+  }
+
+  median(sizes)
+}
+
 fn tree_without_repeats(points: [Point]) -> KdTree {
   claim are_within(result.entries, points.size)
 
@@ -92,7 +105,7 @@ fn tree_without_repeats(points: [Point]) -> KdTree {
   }))
 
   // A point near the origin was probably rounded as coarsely as the rest of the cloud.
-  usual_size = median(points.map(point => point.position.max_abs_component())) else return tree
+  usual_size = median_size(points) else return tree
   var is_repeat = List.filled(points.size, false)
   for index, point in points {
     if is_repeat[index] { continue }

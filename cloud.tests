@@ -1,4 +1,6 @@
+import random
 import vectors { vec3 }
+import ./shapes { facing_up }
 
 fn on_line(xs: [F64]) -> List<Point> {
   xs.map(x => Point { position: vec3(x, 0.0, 0.0), normal: vec3(0.0, 0.0, 1.0) })
@@ -25,9 +27,9 @@ test "of the points at one position, only the first is kept" {
 
 test "positions are the same within 1e-14 of their size, or of the median's, or within 1e-100" {
   (start, limit) = each((2.0, 2e-14), (0.0, 2e-14), (1e6, 1e-8))
-  others = [-2.0, -2.0, -2.0]
-  expect Cloud.new(on_line([start, start + 0.9 * limit] + others)).kept() == [0, 2]
-  expect Cloud.new(on_line([start, start + 1.1 * limit] + others)).kept() == [0, 1, 2]
+  others = [facing_up(-2.0, 0.0), facing_up(0.0, -2.0), facing_up(0.0, 0.0, -2.0)]
+  expect Cloud.new(on_line([start, start + 0.9 * limit]) + others).kept() == [0, 2, 3, 4]
+  expect Cloud.new(on_line([start, start + 1.1 * limit]) + others).kept() == [0, 1, 2, 3, 4]
   expect Cloud.new(on_line([0.0, 0.9e-100, -1.1e-100])).kept() == [0, 2]
 }
 
@@ -67,4 +69,18 @@ test "how often a position is given changes neither the points that are kept nor
   once = Cloud.new(on_line(xs))
   often = Cloud.new(on_line(xs + List.filled(rng.below(3 * xs.size), again)))
   expect often.kept() == once.kept() and often.spacing == once.spacing
+}
+
+test "a position is the same one whatever its normal, and whichever sign its zeros have" {
+  far = [
+    facing_up(1e38, 0.0),
+    facing_up(1e38, -0.0),
+    Point { ..facing_up(1e38, 0.0), normal: vec3(1.0, 0.0, 0.0) },
+  ]
+  expect Cloud.new(on_line([0.0, 1.0]) + far).kept() == [0, 1, 2]
+}
+
+test "far points still decide what's a repeat if they're half of the different positions" {
+  expect Cloud.new(on_line([0.0, 1.0, 2.0, 1e38, 2e38])).kept() == [0, 1, 2, 3, 4]
+  expect Cloud.new(on_line([0.0, 1.0, 2.0, 1e38, 2e38, 3e38])).kept() == [0, 3, 4, 5]
 }
