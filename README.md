@@ -80,8 +80,8 @@ For any points and any radii, whether you call `reconstruct` or roll one ball at
   would run. No other edge is on a border. A border has three or more points, and passes none twice.
 - `unreached` holds the points that are in no face, and no others, in increasing order.
 - Every call ends, and none panics, as long as memory lasts. The one exception is running out of stack,
-  while the points are indexed or big integers are multiplied. That's only tested, on clouds that span
-  the whole range of sizes. The proof doesn't say how long a call takes.
+  while the points are indexed. That's only tested, on clouds that span the whole range of sizes. `roll`
+  has no such exception. The proof doesn't say how long a call takes.
 
 ## What's only tested
 The proofs don't say that any face gets made, or anything of where the ball is. That's tested on shapes

@@ -130,7 +130,7 @@ pub fn Reconstruction.roll(edit self, radius: F64) fails BadRadius {
   claim succeeds == is_valid_radius(radius)
   claim if fails { identical(self, old self) }
   claim terminates
-  claim never panics except ["deep recursion"]
+  claim never panics
 
   check_radius(radius)
   var ball = Ball { radius: min(radius, flat_ball_ratio * @cloud.tree.extent()) }
@@ -179,7 +179,7 @@ fn Reconstruction.spread(edit self, first: Size, edit ball: Ball) {
 fn Reconstruction.pivot(edit self, from: Int, to: Int, behind: Int, edit ball: Ball) {
   proved require run_along(@mesh.faces, from, to) and 0 <= behind < @cloud.points.size
 
-  claim never panics except ["deep recursion"]
+  claim never panics
 
   if @mesh.has_edge(to, from) { return }
 
@@ -197,7 +197,7 @@ fn Reconstruction.pivot(edit self, from: Int, to: Int, behind: Int, edit ball: B
 fn Reconstruction.seed(edit self, point: Int, edit ball: Ball) -> Bool {
   proved require 0 <= point < @cloud.points.size and not reach(@mesh.faces, point)
 
-  claim never panics except ["deep recursion"]
+  claim never panics
 
   start = @cloud.site(point)
   @cloud.find_near(start, ball.radius, edit ball.near)

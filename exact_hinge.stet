@@ -4,6 +4,7 @@
 import big { Integer }
 import ./cloud { Site }
 import ./geometry { Vector }
+import ./long_multiplication { times }
 
 // The ball touches both of these sites, and its angle is measured from the direction `at_zero`.
 pub data Edge { from: Site, to: Site, radius: F64, at_zero: Vector }
@@ -66,7 +67,8 @@ fn Circle.of(edge: Edge, others: [Site]) -> Circle {
   radius = whole(edge.radius, unit)
   weight = whole(edge.from.weight, 2 * unit)
   along = squared_length.add(weight).sub(whole(edge.to.weight, 2 * unit))
-  room = squared_length.mul(radius.mul(radius).add(weight)).mul_int(4).sub(along.mul(along))
+  room =
+    times(squared_length, times(radius, radius).add(weight)).mul_int(4).sub(times(along, along))
   at_quarter = axis.cross(Triple.of(edge.at_zero, last_place_in(edge.at_zero)))
   at_zero = at_quarter.cross(axis)
   Circle { unit, from: edge.from, axis, squared_length, along, room, at_zero, at_quarter }
@@ -76,14 +78,14 @@ fn Circle.chord(self, site: Site) -> Chord {
   offset = Triple.of(site.position, @unit).sub(Triple.of(@from.position, @unit))
   weights = whole(@from.weight, 2 * @unit).sub(whole(site.weight, 2 * @unit))
   threshold =
-    offset.dot(offset).add(weights).mul(@squared_length).sub(@along.mul(offset.dot(@axis)))
+    times(offset.dot(offset).add(weights), @squared_length).sub(times(@along, offset.dot(@axis)))
   sideways = offset.cross(@axis)
   divisor = sideways.dot(sideways)
   Chord {
     x: offset.dot(@at_zero),
     y: offset.dot(@at_quarter),
     threshold,
-    discriminant: divisor.mul(@room).sub(threshold.mul(threshold)),
+    discriminant: times(divisor, @room).sub(times(threshold, threshold)),
     divisor,
   }
 }
@@ -93,9 +95,9 @@ fn Circle.place(self, touch: Touch) -> Place {
   side = if touch.is_entry { 1 } else { -1 }
 
   // `at_zero` is longer than `at_quarter` by the edge's length, and the factors of it undo that.
-  square = discriminant.mul(@squared_length)
-  sine = Surd { base: threshold.mul(y).mul(@squared_length), roots: x.mul_int(-side), square }
-  cosine = Surd { base: threshold.mul(x), roots: y.mul_int(side), square }
+  square = times(discriminant, @squared_length)
+  sine = Surd { base: times(times(threshold, y), @squared_length), roots: x.mul_int(-side), square }
+  cosine = Surd { base: times(threshold, x), roots: y.mul_int(side), square }
   Place { is_in_first_half: sine.sign() > 0, cosine, divisor }
 }
 
@@ -103,20 +105,20 @@ fn Circle.place(self, touch: Touch) -> Place {
 type Surd { base: Integer, roots: Integer, square: Integer }
 
 fn Surd.scaled(self, factor: Integer) -> Surd {
-  Surd { base: @base.mul(factor), roots: @roots.mul(factor), square: @square }
+  Surd { base: times(@base, factor), roots: times(@roots, factor), square: @square }
 }
 
-fn Surd.roots_squared(self) -> Integer { @roots.mul(@roots).mul(@square) }
+fn Surd.roots_squared(self) -> Integer { times(times(@roots, @roots), @square) }
 
 fn Surd.sign(self) -> Int {
-  sign_of_sum(@base.sign(), @roots.sign(), () => @base.mul(@base).compare(@roots_squared()))
+  sign_of_sum(@base.sign(), @roots.sign(), () => times(@base, @base).compare(@roots_squared()))
 }
 
 fn sign_of_difference(one: Surd, other: Surd) -> Int {
   rest = Surd { ..one, base: one.base.sub(other.base) }
   sign_of_sum(rest.sign(), other.roots.neg().sign(), () => {
-    base = rest.base.mul(rest.base).add(rest.roots_squared()).sub(other.roots_squared())
-    Surd { base, roots: rest.base.mul(rest.roots).mul_int(2), square: rest.square }.sign()
+    base = times(rest.base, rest.base).add(rest.roots_squared()).sub(other.roots_squared())
+    Surd { base, roots: times(rest.base, rest.roots).mul_int(2), square: rest.square }.sign()
   })
 }
 
@@ -140,14 +142,14 @@ fn Triple.sub(self, other: Triple) -> Triple {
 }
 
 fn Triple.dot(self, other: Triple) -> Integer {
-  @x.mul(other.x).add(@y.mul(other.y)).add(@z.mul(other.z))
+  times(@x, other.x).add(times(@y, other.y)).add(times(@z, other.z))
 }
 
 fn Triple.cross(self, other: Triple) -> Triple {
   Triple {
-    x: @y.mul(other.z).sub(@z.mul(other.y)),
-    y: @z.mul(other.x).sub(@x.mul(other.z)),
-    z: @x.mul(other.y).sub(@y.mul(other.x)),
+    x: times(@y, other.z).sub(times(@z, other.y)),
+    y: times(@z, other.x).sub(times(@x, other.z)),
+    z: times(@x, other.y).sub(times(@y, other.x)),
   }
 }
 
