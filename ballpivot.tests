@@ -329,3 +329,15 @@ test "a grid gets its faces, even if most of the points are far placeholders" {
   expect surface.unreached == List.filled_by(101, i => 100 + i)
   expect Reconstruction.new(points).spacing() == 1.0
 }
+
+test "three holes that meet at a point, two of which touch again, each get their own border" {
+  xs = [36.0, 39.0, 12.0, 24.0, 0.0, 27.0, 33.0, 17.0, 5.0, 31.0, 0.0, 28.0]
+  ys = [55.0, 47.0, 32.0, 52.0, 23.0, 16.0, 30.0, 0.0, 15.0, 10.0, 11.0, 49.0]
+  var surface = rolled(List.filled_by(12, i => facing_up(xs[i], ys[i])), 12.0)
+  for edit border in surface.holes {
+    border.rotate_left(border.find_min_by(point => point) else 0)
+  }
+
+  expect surface.faces.size == 11
+  expect surface.holes.sorted() == [[0, 1, 6, 9, 7, 10, 4, 2, 3], [2, 6, 11], [2, 8, 5]]
+}
