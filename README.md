@@ -37,6 +37,10 @@ A normal may have any length. The call fails with `BadPoint` if a normal is zero
 a coordinate isn't a number from -1e100 to 1e100. It fails with `BadRadius` unless each radius is finite
 and greater than 0.
 
+Give a point on a sharp edge a normal between those of its sides. If it faces just one side, it's at a
+right angle to the other, and rounding can tip it past the millionth of a radian that's allowed. That
+leaves holes along the edges of a tilted box in 32-bit coordinates, which the normals between close.
+
 ## Repeats and placeholders
 A point is left out if it repeats an earlier kept point's position, to within 1e-14 of the size of its
 coordinates, or of the cloud's median size if that's larger. Each position counts once toward that

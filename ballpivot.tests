@@ -253,19 +253,40 @@ test "a globe closes, though its poles and its seam are sampled many times" {
   expect surface.unreached.size == 11 + 2 * 24
 }
 
-test "a tilted box closes, though each point on an edge faces only one of its sides" {
+// The whole points on a cube from -half to half. One that's on an edge faces between its sides.
+fn box(half: Size) -> List<Point> {
+  side = 2 * half + 1
   var points = List<Point>()
-  for i in 0..125 {
-    position = vec3(F64(i % 5 - 2), F64(i / 5 % 5 - 2), F64(i / 25 - 2))
-    var normal = position.map(coordinate => if coordinate.abs() == 2.0 { coordinate } else { 0.0 })
-    if normal.z == 0.0 and normal.x != 0.0 { normal.y = 0.0 }
-    if normal.x == 0.0 and normal.y != 0.0 { normal.z = 0.0 }
-    if normal.y == 0.0 and normal.z != 0.0 { normal.x = 0.0 }
+  for i in 0..side * side * side {
+    position = vec3(F64(i % side - half), F64(i / side % side - half), F64(i / side / side - half))
+    normal = position.map(along => if along.abs() == F64(half) { along } else { 0.0 })
     if normal.length() > 0.0 { points.push(Point { position, normal }) }
   }
 
-  surface = rolled(tilted(points), 1.0)
+  points
+}
+
+fn facing_one_side(point: Point) -> Point {
+  var normal = point.normal
+  if normal.z == 0.0 and normal.x != 0.0 { normal.y = 0.0 }
+  if normal.x == 0.0 and normal.y != 0.0 { normal.z = 0.0 }
+  if normal.y == 0.0 and normal.z != 0.0 { normal.x = 0.0 }
+  Point { ..point, normal }
+}
+
+test "a tilted box closes, though each point on an edge faces only one of its sides" {
+  surface = rolled(tilted(box(2).map(facing_one_side)), 1.0)
   expect surface.holes.is_empty() and surface.faces.size == 6 * 32
+}
+
+fn in_32_bits(point: Point) -> Point {
+  Point { ..point, position: point.position.to_f32().to_f64() }
+}
+
+test "in 32-bit coordinates, a large one only closes if those points face between their sides" {
+  expect not rolled(tilted(box(20).map(facing_one_side)).map(in_32_bits), 1.0).holes.is_empty()
+  surface = rolled(tilted(box(20)).map(in_32_bits), 1.0)
+  expect surface.holes.is_empty() and surface.faces.size == 6 * 2 * 40 * 40
 }
 
 test "a grid is covered once, however nearly its points tie" (seed: u32) {
