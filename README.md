@@ -49,6 +49,9 @@ points make up half or more of the *different* positions, as when each placehold
 ray, they still set the median. The real points then count as repeats and get no faces, so remove such
 placeholders first.
 
+A point that's left out is among the `unreached`. `Reconstruction.new(points).left_out()` returns just
+those points, in increasing order, and needs no rolling.
+
 ## Choosing radii
 Radii are used in the order given, so put the smallest first. To choose them as you go, make a
 `Reconstruction.new(points)`. Its `spacing()` is the usual distance between neighbors, `roll(radius)`

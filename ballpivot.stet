@@ -103,7 +103,12 @@ fn check_radius(radius: F64) fails BadRadius {
 pub type Reconstruction { cloud: Cloud, mesh: Mesh }
   claim @mesh.point_count() == @cloud.points.size
   claim every face in @mesh.faces { face.is_turned_outward(@cloud.points) }
+  claim every face in @mesh.faces { uses_kept_points(face, @cloud) }
   claim every method { @grew_from(old self) }
+
+spec fn uses_kept_points(face: Face, cloud: Cloud) -> Bool {
+  cloud.keeps(face.a) and cloud.keeps(face.b) and cloud.keeps(face.c)
+}
 
 // The points are as they were, and so is each face that had been made.
 spec fn Reconstruction.grew_from(self, earlier: Reconstruction) -> Bool {
@@ -120,9 +125,23 @@ pub fn Reconstruction.new(take points: List<Point>) -> Reconstruction fails BadP
   Reconstruction { cloud: Cloud.new(points), mesh }
 }
 
-// Returns the median distance from a point to its nearest neighbor, which is a good unit for radii.
-// It's none if there aren't two different positions.
+// Returns the median distance from a kept point to the nearest other one, which is a good unit for
+// radii. It's none if fewer than two points are kept.
 pub fn Reconstruction.spacing(self) -> F64? { @cloud.spacing }
+
+// Returns the points that were left out, in increasing order. They're always among the unreached.
+pub fn Reconstruction.left_out(self) -> List<Int> {
+  claim every point: Int {
+    result.has(point) == (0 <= point < @cloud.points.size and not @cloud.keeps(point))
+  }
+
+  claim every point in result { not reach(@mesh.faces, point) }
+  claim every i in 1..result.size { result[i - 1] < result[i] }
+  claim terminates
+  claim never panics
+
+  @cloud.left_out()
+}
 
 // Rolls a ball over every open edge, and then starts it again wherever it can rest on three
 // unreached points, until it can add no more faces.
@@ -195,7 +214,7 @@ fn Reconstruction.pivot(edit self, from: Int, to: Int, behind: Int, edit ball: B
 
 // Tries to rest the ball on this unreached point and two others, and says whether it made a face.
 fn Reconstruction.seed(edit self, point: Int, edit ball: Ball) -> Bool {
-  proved require 0 <= point < @cloud.points.size and not reach(@mesh.faces, point)
+  proved require @cloud.keeps(point) and not reach(@mesh.faces, point)
 
   claim never panics
 
@@ -225,7 +244,7 @@ fn Reconstruction.seed(edit self, point: Int, edit ball: Ball) -> Bool {
 }
 
 fn Reconstruction.add(edit self, face: Face) -> Bool {
-  proved require may_follow(face, @mesh.faces)
+  proved require may_follow(face, @mesh.faces) and uses_kept_points(face, @cloud)
 
   claim result or identical(self, old self)
 

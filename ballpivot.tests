@@ -115,8 +115,10 @@ test "the units and the origin don't matter" {
 
 test "separate objects each get a surface, and strays and repeats are unreached" {
   beside = grid(3).map(point => facing_up(point.position.x + 10.0, point.position.y))
-  surface = rolled(grid(3) + beside + [facing_up(5.0, 50.0)] + grid(2), 1.0)
+  points = grid(3) + beside + [facing_up(5.0, 50.0)] + grid(2)
+  surface = rolled(points, 1.0)
   expect surface.faces.size == 16 and surface.unreached == [18, 19, 20, 21, 22]
+  expect Reconstruction.new(points).left_out() == [19, 20, 21, 22]
 }
 
 test "the two sides of a plate that's thinner than the ball stay apart" {
@@ -348,7 +350,9 @@ test "a grid gets its faces, even if most of the points are far placeholders" {
   expect surface.faces.size == 162 and surface.holes.map(border => border.size) == [36]
   expect surface.faces == rolled(grid_with_placeholders(99), 1.0).faces
   expect surface.unreached == List.filled_by(101, i => 100 + i)
-  expect Reconstruction.new(points).spacing() == 1.0
+
+  work = Reconstruction.new(points)
+  expect work.spacing() == 1.0 and work.left_out() == List.filled_by(100, i => 101 + i)
 }
 
 test "three holes that meet at a point, two of which touch again, each get their own border" {

@@ -36,20 +36,20 @@ BadPoint is Shown {
 // every edge and at every radius, and move no point.
 pub data Site { index: Int, position: Vector, weight: F64 }
 
-// The tree leaves out each point that repeats an earlier one's position.
+// The tree only has the points that are kept, so the ball never meets the others.
 pub type Cloud {
   pub readonly points: List<Point>,
   pub readonly tree: KdTree,
-  // The median distance from a point to its nearest neighbor.
+  // The median distance from a kept point to the nearest other one.
   pub readonly spacing: F64?,
   weights: List<F64>,
+  is_left_out: List<Bool>,
 }
   claim every point in @points { is_valid_point(point) }
-  claim @weights.size == @points.size and are_within(@tree.entries, @points.size)
+  claim @weights.size == @points.size and @is_left_out.size == @points.size
+  claim every entry in @tree.entries { @keeps(entry.index) }
 
-spec fn are_within(entries: [Entry], count: Int) -> Bool {
-  every entry in entries { 0 <= entry.index < count }
-}
+pub spec fn Cloud.keeps(self, index: Int) -> Bool { @is_left_out.get(index) == false }
 
 pub fn Cloud.new(take points: List<Point>) -> Cloud fails BadPoint {
   claim succeeds == (old points).all(point => is_valid_point(point))
@@ -62,7 +62,16 @@ pub fn Cloud.new(take points: List<Point>) -> Cloud fails BadPoint {
     if direction(point.normal) is none { fail :bad_normal(index) }
   }
 
-  tree = tree_without_repeats(points)
+  var tree = KdTree.new(List.filled_by(points.size, index => Entry {
+    index,
+    position: points[index].position,
+  }))
+
+  is_left_out = mark_left_out(points, tree)
+  if is_left_out.has(true) {
+    tree = KdTree.new(tree.entries.filter(entry => not is_left_out[entry.index]))
+  }
+
   var rng = random.new(1), weights = List.filled(points.size, 0.0), gaps = List<F64>()
   for at, entry in tree.entries {
     gap = tree.gap_at(at) else break
@@ -70,7 +79,7 @@ pub fn Cloud.new(take points: List<Point>) -> Cloud fails BadPoint {
     weights[entry.index] = rng.float() * weight_fraction * gap * gap
   }
 
-  Cloud { points, tree, spacing: median(gaps), weights }
+  Cloud { points, tree, spacing: median(gaps), weights, is_left_out }
 }
 
 pub spec fn is_valid_point(point: Point) -> Bool {
@@ -96,27 +105,42 @@ fn median_size(points: [Point]) -> F64? {
   median(sizes)
 }
 
-fn tree_without_repeats(points: [Point]) -> KdTree {
-  claim are_within(result.entries, points.size)
+// Says of each point whether it repeats an earlier kept one. The tree has all of the points.
+fn mark_left_out(points: [Point], tree: KdTree) -> List<Bool> {
+  proved require every entry in tree.entries { 0 <= entry.index < points.size }
 
-  tree = KdTree.new(List.filled_by(points.size, index => Entry {
-    index,
-    position: points[index].position,
-  }))
+  claim result.size == points.size
 
   // A point near the origin was probably rounded as coarsely as the rest of the cloud.
-  usual_size = median_size(points) else return tree
-  var is_repeat = List.filled(points.size, false)
+  var is_left_out = List.filled(points.size, false)
+  usual_size = median_size(points) else return is_left_out
   for index, point in points {
-    if is_repeat[index] { continue }
+    if is_left_out[index] { continue }
     size = max(usual_size, point.position.max_abs_component())
     tree.each_within(point.position, max(size * rounding_error, smallest_distance), entry => {
-      if entry.index > index { is_repeat[entry.index] = true }
+      if entry.index > index { is_left_out[entry.index] = true }
     })
   }
 
-  if not is_repeat.has(true) { return tree }
-  KdTree.new(tree.entries.filter(entry => not is_repeat[entry.index]))
+  is_left_out
+}
+
+// Returns the points that are left out, in increasing order.
+pub fn Cloud.left_out(self) -> List<Int> {
+  claim every index: Int {
+    result.has(index) == (0 <= index < @points.size and not @keeps(index))
+  }
+
+  claim every i in 1..result.size { result[i - 1] < result[i] }
+
+  var found = List<Int>()
+  for index, is_left_out in @is_left_out {
+    invariant every done: Int { found.has(done) == (0 <= done < index and not @keeps(done)) }
+
+    if is_left_out { found.push(index) }
+  }
+
+  found
 }
 
 pub fn Cloud.site(self, index: Int) -> Site {
@@ -125,7 +149,7 @@ pub fn Cloud.site(self, index: Int) -> Site {
 
 // Fills `near` with every other site that a ball could touch while it touches this one.
 pub fn Cloud.find_near(self, site: Site, radius: F64, edit near: List<Site>) {
-  claim every found in near { 0 <= found.index < @points.size }
+  claim every found in near { @keeps(found.index) }
 
   // The two weights add less than twice their fraction to the ball's diameter.
   reach = 2.0 * radius * (1.0 + 2.0 * weight_fraction)

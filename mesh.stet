@@ -83,6 +83,8 @@ pub fn Mesh.has_edge(self, from: Int, to: Int) -> Bool {
 }
 
 pub fn Mesh.is_reached(self, point: Int) -> Bool {
+  proved require 0 <= point < @point_count()
+
   claim result == reach(@faces, point)
 
   prove every face in @faces {
