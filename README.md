@@ -52,6 +52,34 @@ placeholders first.
 A point that's left out is among the `unreached`. `Reconstruction.new(points).left_out()` returns just
 those points, in increasing order, and needs no rolling.
 
+## Merging overlapping scans
+Where two scans overlap a hair apart, the spacing is that hair, so radii that are chosen from it give
+next to no faces. Larger ones make needle-thin faces and holes. Give a merging distance to prevent that:
+
+```stet
+merging = MergingDistance(0.01)
+surface = reconstruct(points, [2.0, 4.0, 8.0], merging)
+
+// Or, to roll one ball at a time:
+var work = Reconstruction.new(points, merging)
+left_out = work.left_out()
+```
+
+Taking the points in order, one is then also left out if it's at most that far from an earlier kept
+point whose normal doesn't oppose its own. So put your best scan first. A thin plate keeps both sides,
+but points at right angles do merge. Nothing is moved or averaged, and every index is still one into
+your whole list. A point that's left out doesn't stop the ball, or count toward the spacing.
+`MergingDistance` fails with `BadDistance` if the distance is negative or isn't finite, and 0 is the
+same as none.
+
+- Choose a distance that's above the largest offset between your scans, and well below the spacing of
+  one scan alone. If all of the surface was scanned twice, `spacing()` with no merging is the usual
+  offset, and about five times that covers the largest.
+- If it's too small, some close pairs are left, with holes beside them. If it's too large, the scan is
+  thinned and loses detail.
+- Choose the radii from the spacing after merging. On a plate that's thinner than its points are apart,
+  `spacing()` can be just its thickness, so take the spacing of one side.
+
 ## Choosing radii
 Radii are used in the order given, so put the smallest first. To choose them as you go, make a
 `Reconstruction.new(points)`. Its `spacing()` is the usual distance between neighbors, `roll(radius)`
@@ -61,18 +89,16 @@ file. Build it with `stet build demo/main.stet -o tmp/demo`, and run `tmp/demo >
 - Start at about the spacing for evenly spread points, and at two to four times it for scattered ones.
 - Small holes stay where one ball falls through and the next is too large to reach in. Smaller steps
   between radii close more of them. On a noisy scan, a larger first ball helps most.
-- Merge points that are far closer together than the scan's noise, as where two scans overlap. They
-  make needle-thin faces, and leave holes where those oppose their points.
 - The work at each open edge or unreached point grows with the number of points within the ball's
   diameter. A million scattered points on a sphere take 5 to 10 s and 300 MB, on one core. A first ball
   of 32 times the spacing takes some 25 times as long for each point. On dense scan lines whose normals
   allow no face, the work at each point grows with the square of that number.
 - Where floating point can't tell which point the ball touches first, exact arithmetic does. That's
   rare, but a grid that was scanned twice, a hair apart, needs it in every cell, and takes some 15 to 40
-  times as long.
+  times as long unless it's merged.
 
 ## What's proved
-For any points and any radii, whether you call `reconstruct` or roll one ball at a time:
+For any points, radii and merging distance, whether you call `reconstruct` or roll one ball at a time:
 - Each face joins three different points of yours, and the package's copy of the points never changes.
 - No edge belongs to more than two faces. Two faces that share an edge run along it in opposite
   directions, so they agree on their outside.

@@ -4,7 +4,7 @@ pub module
 
 part proofs/ballpivot
 
-import ./cloud { Cloud, Site, is_valid_point }
+import ./cloud { Cloud, Site, is_valid_point, no_merging }
 import ./geometry { shorter }
 import ./hinge { Hinge }
 import ./holes { is_simple, times_along }
@@ -16,6 +16,8 @@ import ./mesh {
 pub type Point = geometry.Point
 pub type Face = geometry.Face
 pub type BadPoint = cloud.BadPoint
+pub type MergingDistance = cloud.MergingDistance
+pub type BadDistance = cloud.BadDistance
 
 // A radius has to be finite and greater than 0.
 pub data BadRadius { radius: F64 }
@@ -65,7 +67,8 @@ spec fn are_holes_of(borders: [List<Int>], faces: [Face]) -> Bool {
 
 // Rolls a ball of each radius over the points, in the order given. Put the smallest first, so that
 // it picks out the detail, and the larger ones only bridge what it leaves.
-pub fn reconstruct(points: [Point], radii: [F64]) -> Surface fails BadPoint | BadRadius {
+pub fn reconstruct(points: [Point], radii: [F64], merging: MergingDistance = no_merging) -> Surface
+    fails BadPoint | BadRadius {
   claim succeeds
     == (points.all(point => is_valid_point(point)) and radii.all(radius => is_valid_radius(radius)))
   claim if succeeds { is_sound(result, points) }
@@ -73,7 +76,7 @@ pub fn reconstruct(points: [Point], radii: [F64]) -> Surface fails BadPoint | Ba
   claim never panics except ["deep recursion"]
 
   for radius in radii { check_radius(radius) }
-  var work = Reconstruction.new(points)
+  var work = Reconstruction.new(points, merging)
   for radius in radii { work.roll(radius) }
   work.surface()
 }
@@ -87,9 +90,27 @@ pub proof fn later_radii_keep_faces(points: [Point], radii: [F64], count: Int) {
     after.faces.starts_with(before.faces)
   }
 
-  if reconstruct(points, radii[..count]) returns _ and reconstruct(points, radii) returns _ {
-    rolls_start_alike(points, radii, count, count)
-    rolls_only_add(points, radii, count, radii.size)
+  later_radii_keep_merged_faces(points, radii, no_merging, count)
+}
+
+// The same with any merging distance. A lemma's parameters can't have defaults.
+pub proof fn later_radii_keep_merged_faces(
+  points: [Point],
+  radii: [F64],
+  merging: MergingDistance,
+  count: Int,
+) {
+  require 0 <= count <= radii.size
+
+  claim if reconstruct(points, radii[..count], merging) returns before
+      and reconstruct(points, radii, merging) returns after {
+    after.faces.starts_with(before.faces)
+  }
+
+  if reconstruct(points, radii[..count], merging) returns _
+      and reconstruct(points, radii, merging) returns _ {
+    rolls_start_alike(points, radii, merging, count, count)
+    rolls_only_add(points, radii, merging, count, radii.size)
   }
 }
 
@@ -115,14 +136,17 @@ spec fn Reconstruction.grew_from(self, earlier: Reconstruction) -> Bool {
   identical(@cloud, earlier.cloud) and @mesh.faces.starts_with(earlier.mesh.faces)
 }
 
-pub fn Reconstruction.new(take points: List<Point>) -> Reconstruction fails BadPoint {
+pub fn Reconstruction.new(
+  take points: List<Point>,
+  merging: MergingDistance = no_merging,
+) -> Reconstruction fails BadPoint {
   claim succeeds == (old points).all(point => is_valid_point(point))
   claim if succeeds { identical(result.cloud.points, old points) }
   claim terminates
   claim never panics except ["deep recursion"]
 
   mesh = Mesh.new(points.size)
-  Reconstruction { cloud: Cloud.new(points), mesh }
+  Reconstruction { cloud: Cloud.new(points, merging), mesh }
 }
 
 // Returns the median distance from a kept point to the nearest other one, which is a good unit for

@@ -29,6 +29,30 @@ BadPoint is Shown {
   }
 }
 
+// A point is left out if it's at most this far from an earlier kept point that it doesn't oppose.
+// It's checked as it's made, so the calls that take one have no new way to fail.
+pub type MergingDistance { length: F64 }
+  claim @length >= 0.0 and @length.is_finite()
+
+pub const no_merging = MergingDistance { length: 0.0 }
+
+// A merging distance has to be finite, and not negative.
+pub data BadDistance { distance: F64 }
+
+BadDistance is Shown {
+  fn text(self) -> Text {
+    "the merging distance {@distance} isn't a finite number of 0 or more"
+  }
+}
+
+pub fn MergingDistance.new(distance: F64) -> MergingDistance fails BadDistance {
+  claim succeeds == (distance >= 0.0 and distance.is_finite())
+  claim if succeeds { result.length == distance }
+
+  if distance < 0.0 or not distance.is_finite() { fail BadDistance { distance } }
+  MergingDistance { length: distance }
+}
+
 // A point as the ball meets it. They touch when their squared distance is radius² + weight.
 //
 // On a regular grid a ball touches four or more points at once, and two edges could choose
@@ -51,7 +75,8 @@ pub type Cloud {
 
 pub spec fn Cloud.keeps(self, index: Int) -> Bool { @is_left_out.get(index) == false }
 
-pub fn Cloud.new(take points: List<Point>) -> Cloud fails BadPoint {
+pub fn Cloud.new(take points: List<Point>, merging: MergingDistance = no_merging) -> Cloud
+    fails BadPoint {
   claim succeeds == (old points).all(point => is_valid_point(point))
   claim if succeeds { identical(result.points, old points) }
 
@@ -67,7 +92,7 @@ pub fn Cloud.new(take points: List<Point>) -> Cloud fails BadPoint {
     position: points[index].position,
   }))
 
-  is_left_out = mark_left_out(points, tree)
+  is_left_out = mark_left_out(points, tree, merging)
   if is_left_out.has(true) {
     tree = KdTree.new(tree.entries.filter(entry => not is_left_out[entry.index]))
   }
@@ -105,24 +130,40 @@ fn median_size(points: [Point]) -> F64? {
   median(sizes)
 }
 
-// Says of each point whether it repeats an earlier kept one. The tree has all of the points.
-fn mark_left_out(points: [Point], tree: KdTree) -> List<Bool> {
+// Says of each point whether it repeats an earlier kept one, or merges into one. The tree has all
+// of the points.
+//
+// Only the kept points search, and at most four normals can all oppose one another. So few searches
+// come to any one point, however large the distance is.
+fn mark_left_out(points: [Point], tree: KdTree, merging: MergingDistance) -> List<Bool> {
   proved require every entry in tree.entries { 0 <= entry.index < points.size }
 
   claim result.size == points.size
 
-  // A point near the origin was probably rounded as coarsely as the rest of the cloud.
   var is_left_out = List.filled(points.size, false)
   usual_size = median_size(points) else return is_left_out
   for index, point in points {
     if is_left_out[index] { continue }
-    size = max(usual_size, point.position.max_abs_component())
-    tree.each_within(point.position, max(size * rounding_error, smallest_distance), entry => {
-      if entry.index > index { is_left_out[entry.index] = true }
+    rounding = repeat_distance(point, usual_size)
+    tree.each_within(point.position, max(rounding, merging.length), entry => {
+      if entry.index > index and not is_left_out[entry.index] {
+        later = points[entry.index]
+        is_left_out[entry.index] = are_within(point, later, rounding)
+          or (are_within(point, later, merging.length) and not point.opposes(later))
+      }
     })
   }
 
   is_left_out
+}
+
+// A point near the origin was probably rounded as coarsely as the rest of the cloud.
+fn repeat_distance(point: Point, usual_size: F64) -> F64 {
+  max(max(usual_size, point.position.max_abs_component()) * rounding_error, smallest_distance)
+}
+
+fn are_within(one: Point, other: Point, distance: F64) -> Bool {
+  (other.position - one.position).length_squared() <= distance * distance
 }
 
 // Returns the points that are left out, in increasing order.

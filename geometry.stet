@@ -29,6 +29,12 @@ pub fn shorter(one: Vector, other: Vector) -> Vector {
   if one.length_squared() <= other.length_squared() { one } else { other }
 }
 
+// Whether the two normals are at more than a right angle.
+pub fn Point.opposes(self, other: Point) -> Bool {
+  unit = direction(@normal) else return false
+  cosine(unit, other.normal) is some(found) and found < -right_angle_slack
+}
+
 pub fn Face.has_corner(self, point: Int) -> Bool { @a == point or @b == point or @c == point }
 
 // Whether the face runs along this edge, in this direction.
