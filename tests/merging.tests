@@ -1,5 +1,6 @@
 // Checks which points a merging distance leaves out, using only what a caller can see.
 
+import random
 import vectors { Vec3, vec3 }
 import ../ballpivot { BadDistance, MergingDistance, Point, Reconstruction, Surface, reconstruct }
 import ../shapes { facing_up, grid, up }
@@ -99,3 +100,87 @@ fn face_count(points: [Point]) -> Size fails ballpivot.BadPoint | ballpivot.BadR
 }
 
 test "a caller that doesn't merge needn't know of it" { expect face_count(grid(2)) == 2 }
+
+type Count = Int where 0 <= it <= 120
+type Eighths = Int where 0 <= it <= 24
+
+// Everything is a small multiple of a quarter, so nothing is rounded, and there are many repeats,
+// right angles, and points that are exactly the distance apart.
+fn lattice(count: Count, seed: u32) -> List<Point> {
+  var rng = random.new(u64(seed))
+  List.filled_by(count, _ => Point {
+    position: Vec3<F64>.zero().map(_ => F64(rng.below(6)) / 4.0),
+    normal: vec3(F64(rng.below(3) - 1), F64(rng.below(3) - 1), F64(2 * rng.below(2) - 1)),
+  })
+}
+
+fn are_close(one: Point, other: Point, distance: F64) -> Bool {
+  (one.position - other.position).length() <= distance
+}
+
+fn plain_left_out(points: [Point], distance: F64) -> List<Int> {
+  var kept = List<Point>(), left_out = List<Int>()
+  for index, point in points {
+    is_left_out = kept.any(earlier => {
+      earlier.position == point.position
+        or (are_close(earlier, point, distance) and earlier.normal.dot(point.normal) >= 0.0)
+    })
+
+    if is_left_out { left_out.push(index) } else { kept.push(point) }
+  }
+
+  left_out
+}
+
+test "the points that are left out are those that a plain scan leaves out" (
+  count: Count,
+  seed: u32,
+  eighths: Eighths,
+) {
+  (points, distance) = (lattice(count, seed), F64(eighths) / 8.0)
+  expect merged(points, distance).left_out() == plain_left_out(points, distance)
+}
+
+fn kept_points(points: [Point], left_out: [Int]) -> List<Point> {
+  List.filled_by(points.size, i => i).filter(i => not left_out.has(i)).map(i => points[i])
+}
+
+type Digits = Int where -90 <= it <= 90
+
+test "no two kept points are within the distance unless they oppose, at any scale" (
+  count: Count,
+  seed: u32,
+  digits: Digits,
+) {
+  var rng = random.new(u64(seed))
+  scale = F64(10.0).powi(digits)
+  points = List.filled_by(count, _ => Point {
+    position: Vec3<F64>.zero().map(_ => rng.normal() * scale),
+    normal: Vec3<F64>.zero().map(_ => rng.normal()),
+  })
+
+  distance = 2.0 * rng.float() * scale
+  work = merged(points, distance)
+  kept = kept_points(points, work.left_out())
+  for at, one in kept {
+    for other in kept[..at] {
+      expect not are_close(one, other, distance) or one.normal.dot(other.normal) < 0.0
+    }
+  }
+
+  expect work.spacing() == Reconstruction.new(kept).spacing()
+}
+
+test "a sphere that was scanned twice closes, with the distance and radii that README.md advises" (
+  seed: u32,
+) {
+  points = shapes.doubled_sphere(200, seed, 1e-4)
+  offset = Reconstruction.new(points).spacing() else panic("a sphere has many positions")
+  var work = merged(points, 5.0 * offset)
+  spacing = work.spacing() else panic("many of them are kept")
+  for factor in [2.0, 4.0, 8.0, 16.0] { work.roll(factor * spacing) }
+  surface = work.surface()
+  expect surface.holes.is_empty() and surface.unreached == work.left_out()
+  expect surface.faces.size == 2 * (400 - surface.unreached.size) - 4
+  expect surface.unreached.size >= 200
+}

@@ -3,7 +3,7 @@
 import math { tau }
 import random
 import vectors { Vec3, vec3 }
-import ../ballpivot { Face, Point, Surface, reconstruct }
+import ../ballpivot { Face, MergingDistance, Point, Reconstruction, Surface, reconstruct }
 import ../exact
 import ../plain
 import ../shapes
@@ -12,6 +12,7 @@ import ../shapes
 type Shape = rough_sphere | jumble | flat_lattice | solid_lattice
 type Count = Int where 0 <= it <= 50
 type Tenths = Int where 3 <= it <= 25
+type Twentieths = Int where 0 <= it <= 12
 type Radii = List<Tenths> where 1 <= it.size <= 4
 
 fn sample(shape: Shape, count: Count, seed: u32) -> List<Point> {
@@ -30,6 +31,12 @@ fn sample(shape: Shape, count: Count, seed: u32) -> List<Point> {
 }
 
 fn in_units(radii: [Tenths]) -> List<F64> { radii.map(tenths => F64(tenths) / 10.0) }
+
+// Each cloud is tried with no merging, and with this distance.
+fn each_merging(distance: Twentieths) -> MergingDistance {
+  MergingDistance(each(0.0, F64(distance) / 20.0))
+}
+
 fn corners(face: Face) -> List<Int> { [face.a, face.b, face.c] }
 
 fn edges_around(ring: [Int]) -> List<(Int, Int)> {
@@ -54,9 +61,10 @@ test "faces are sound, and all that's missing is reported" (
   count: Count,
   seed: u32,
   radii: Radii,
+  distance: Twentieths,
 ) {
-  points = sample(shape, count, seed)
-  surface = reconstruct(points, in_units(radii))
+  (points, merging) = (sample(shape, count, seed), each_merging(distance))
+  surface = reconstruct(points, in_units(radii), merging)
   edges = edges_of(surface)
   edge_set = Set.of(edges)
   expect edge_set.size == edges.size
@@ -68,6 +76,14 @@ test "faces are sound, and all that's missing is reported" (
 
   used = Set.of(surface.faces.flat_map(corners))
   expect surface.unreached == List.filled_by(count, i => i).filter(i => not used.has(i))
+  expect Reconstruction.new(points, merging).left_out().all(point => not used.has(point))
+}
+
+// A point that's left out is put far from the rest, where the plain ball can't meet it.
+fn kept_positions(points: [Point], merging: MergingDistance) -> List<Vec3<F64>> {
+  var positions = points.map(point => point.position)
+  for point in Reconstruction.new(points, merging).left_out() { positions[point].x += 1e3 }
+  positions
 }
 
 test "each radius only adds faces, and can rest on each" (
@@ -75,12 +91,13 @@ test "each radius only adds faces, and can rest on each" (
   count: Count,
   seed: u32,
   radii: Radii,
+  distance: Twentieths,
 ) {
-  points = sample(shape, count, seed)
-  positions = points.map(point => point.position)
+  (points, merging) = (sample(shape, count, seed), each_merging(distance))
+  positions = kept_positions(points, merging)
   var earlier = List<Face>()
   for at, radius in in_units(radii) {
-    faces = reconstruct(points, in_units(radii[..at + 1])).faces
+    faces = reconstruct(points, in_units(radii[..at + 1]), merging).faces
     expect faces.starts_with(earlier)
 
     // Breaking ties lets the ball overlap a point by a few millionths of its size.
@@ -309,28 +326,30 @@ test "an edge is only left open if the next face would break a rule" (
 }
 
 // Returns how many faces the later radii added.
-fn expect_no_way_on_after_each(points: [Point], radii: [F64]) -> Int {
-  positions = points.map(point => point.position)
+fn expect_no_way_on_after_each(points: [Point], radii: [F64], merging: MergingDistance) -> Int {
+  positions = kept_positions(points, merging)
   for at, radius in radii {
-    surface = reconstruct(points, radii[..at + 1])
+    surface = reconstruct(points, radii[..at + 1], merging)
     expect_dead_ends(points, surface, face => first_empty_touch(positions, face, radius))
   }
 
-  reconstruct(points, radii).faces.size - reconstruct(points, radii[..1]).faces.size
+  reconstruct(points, radii, merging).faces.size
+    - reconstruct(points, radii[..1], merging).faces.size
 }
 
 test "that holds after each later ball too, whether it's larger or smaller" (
   count: Count,
   seed: u32,
   radii: Radii,
+  distance: Twentieths,
 ) {
   points = sample(each(Shape.rough_sphere, Shape.jumble), count, seed)
-  _ = expect_no_way_on_after_each(points, in_units(radii))
+  _ = expect_no_way_on_after_each(points, in_units(radii), each_merging(distance))
 }
 
 test "and on clouds where the later balls do add faces" {
   points = sample(each(Shape.rough_sphere, Shape.jumble), 50, u32(each(0..4)))
-  expect expect_no_way_on_after_each(points, [0.35, 0.5, 0.8, 1.5]) > 0
+  expect expect_no_way_on_after_each(points, [0.35, 0.5, 0.8, 1.5], each_merging(6)) > 0
 }
 
 // Expects that each face which joins an earlier one is where the ball first stops, as it rolls off
