@@ -112,6 +112,10 @@ For any points, radii and merging distance, whether you call `reconstruct` or ro
 - Each edge that has one face is on exactly one hole's border, once, and the way that the missing face
   would run. No other edge is on a border. A border has three or more points, and passes none twice.
 - `unreached` holds the points that are in no face, and no others, in increasing order.
+- No face uses a point that was left out, and `left_out()` lists just those points, in increasing order.
+  Each of them repeats an earlier kept point, or is within the merging distance of one whose normal it
+  doesn't oppose. Those distances and angles are as floating point works them out. The median that
+  sets the limit for a repeat is only tested.
 - Every call ends, and none panics, as long as memory lasts. The one exception is running out of stack,
   while the points are indexed. That's only tested, on clouds that span the whole range of sizes. `roll`
   has no such exception. The proof doesn't say how long a call takes.
@@ -119,7 +123,7 @@ For any points, radii and merging distance, whether you call `reconstruct` or ro
 ## What's only tested
 The proofs don't say that any face gets made, or anything of where the ball is. That's tested on shapes
 with known answers, and against a slow, plain ball on noisy, jumbled and tied clouds:
-- A ball of a given radius rests on each face with no point inside it.
+- A ball of a given radius rests on each face with no kept point inside it.
 - No two faces cross or overlap, on flat, curved and solid clouds.
 - Grids and rings, where the ball touches many points at once, are covered exactly once. For a flat
   grid, that's however uneven its gaps are, and however large the ball is.
@@ -130,7 +134,10 @@ with known answers, and against a slow, plain ball on noisy, jumbled and tied cl
 - No face opposes its points in exact arithmetic either, even if it's needle-thin or at extreme
   coordinates. Where the balls rest at such coordinates is only tested with one far point beside a row.
 - Where holes touch at a point, each gets its own border, whichever way that point faces.
-- Which points count as repeats, and what `spacing()` returns.
-- Which points and radii count as bad. It's proved that a call fails for those and for nothing else.
+- Every point that should be left out is, so no two kept points are within the merging distance unless
+  their normals oppose. That's tested against a plain scan of every pair.
+- Which points count as repeats, however often a position is given, and what `spacing()` returns.
+- Which points, radii and distances count as bad. It's proved that a call fails for those and for
+  nothing else.
 
 All the test clouds are synthetic.

@@ -72,6 +72,10 @@ pub fn reconstruct(points: [Point], radii: [F64], merging: MergingDistance = no_
   claim succeeds
     == (points.all(point => is_valid_point(point)) and radii.all(radius => is_valid_radius(radius)))
   claim if succeeds { is_sound(result, points) }
+  claim if succeeds and Reconstruction.new(points, merging) returns start {
+    every face in result.faces { uses_kept_points(face, start.cloud) }
+  }
+
   claim terminates
   claim never panics except ["deep recursion"]
 
@@ -142,6 +146,7 @@ pub fn Reconstruction.new(
 ) -> Reconstruction fails BadPoint {
   claim succeeds == (old points).all(point => is_valid_point(point))
   claim if succeeds { identical(result.cloud.points, old points) }
+  claim if succeeds { result.cloud.leaves_out_rightly(merging) }
   claim terminates
   claim never panics except ["deep recursion"]
 

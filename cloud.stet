@@ -48,6 +48,8 @@ BadDistance is Shown {
 pub fn MergingDistance.new(distance: F64) -> MergingDistance fails BadDistance {
   claim succeeds == (distance >= 0.0 and distance.is_finite())
   claim if succeeds { result.length == distance }
+  claim terminates
+  claim never panics
 
   if distance < 0.0 or not distance.is_finite() { fail BadDistance { distance } }
   MergingDistance { length: distance }
@@ -75,10 +77,39 @@ pub type Cloud {
 
 pub spec fn Cloud.keeps(self, index: Int) -> Bool { @is_left_out.get(index) == false }
 
+// Each point that's left out repeats an earlier kept one, or merges into one.
+pub spec fn Cloud.leaves_out_rightly(self, merging: MergingDistance) -> Bool {
+  have_stand_ins(@points, @is_left_out, @points.size, merging)
+}
+
+// Whether each marked point has a stand-in, among the unmarked ones before it and before `end`.
+spec fn have_stand_ins(
+  points: [Point],
+  is_left_out: [Bool],
+  end: Int,
+  merging: MergingDistance,
+) -> Bool {
+  is_left_out.size == points.size and every later in 0..points.size {
+    not is_left_out[later] or any kept in 0..min(later, end) {
+      not is_left_out[kept]
+        and may_stand_in(points[kept], points[later], median_size(points) else 0.0, merging)
+    }
+  }
+}
+
+spec fn may_stand_in(kept: Point, later: Point, usual_size: F64, merging: MergingDistance) -> Bool {
+  squared = (later.position - kept.position).length_squared()
+  rounding = max(max(usual_size, kept.position.max_abs_component()) * 1e-14, 1e-100)
+  squared <= rounding * rounding
+    or (squared <= merging.length * merging.length and kept.is_within_right_angle(later))
+}
+
 pub fn Cloud.new(take points: List<Point>, merging: MergingDistance = no_merging) -> Cloud
     fails BadPoint {
   claim succeeds == (old points).all(point => is_valid_point(point))
-  claim if succeeds { identical(result.points, old points) }
+  claim if succeeds {
+    identical(result.points, old points) and result.leaves_out_rightly(merging)
+  }
 
   for index, point in points {
     invariant every done in points[..index] { is_valid_point(done) }
@@ -137,15 +168,20 @@ fn median_size(points: [Point]) -> F64? {
 // come to any one point, however large the distance is.
 fn mark_left_out(points: [Point], tree: KdTree, merging: MergingDistance) -> List<Bool> {
   proved require every entry in tree.entries { 0 <= entry.index < points.size }
+  proved require every point in points { is_valid_point(point) }
 
-  claim result.size == points.size
+  claim have_stand_ins(points, result, points.size, merging)
 
   var is_left_out = List.filled(points.size, false)
   usual_size = median_size(points) else return is_left_out
   for index, point in points {
+    invariant have_stand_ins(points, is_left_out, index, merging)
+
     if is_left_out[index] { continue }
     rounding = repeat_distance(point, usual_size)
     tree.each_within(point.position, max(rounding, merging.length), entry => {
+      invariant not is_left_out[index] and have_stand_ins(points, is_left_out, index + 1, merging)
+
       if entry.index > index and not is_left_out[entry.index] {
         later = points[entry.index]
         is_left_out[entry.index] = are_within(point, later, rounding)

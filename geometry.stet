@@ -31,8 +31,19 @@ pub fn shorter(one: Vector, other: Vector) -> Vector {
 
 // Whether the two normals are at more than a right angle.
 pub fn Point.opposes(self, other: Point) -> Bool {
+  claim if direction(@normal) is not none and direction(other.normal) is not none {
+    result or @is_within_right_angle(other)
+  }
+
   unit = direction(@normal) else return false
-  cosine(unit, other.normal) is some(found) and found < -right_angle_slack
+  found = cosine(unit, other.normal) else return false
+  proof cosine_is_close(@normal, other.normal, found)
+  found < -right_angle_slack
+}
+
+// The rule behind that check, in the separate formula that the rule for faces uses.
+pub spec fn Point.is_within_right_angle(self, other: Point) -> Bool {
+  cosine_between(@normal, other.normal) >= -1.001e-6
 }
 
 pub fn Face.has_corner(self, point: Int) -> Bool { @a == point or @b == point or @c == point }
