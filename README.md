@@ -79,6 +79,7 @@ same as none.
   thinned and loses detail.
 - Choose the radii from the spacing after merging. On a plate that's thinner than its points are apart,
   `spacing()` can be just its thickness, so take the spacing of one side.
+- Merging a million points takes a second or two, whatever the distance.
 
 ## Choosing radii
 Radii are used in the order given, so put the smallest first. To choose them as you go, make a
