@@ -261,8 +261,6 @@ fn Reconstruction.seed(edit self, point: Int, edit ball: Ball) -> Bool {
     across = (partner.position - start.position).unit_perpendicular() else continue
     hinge = Hinge.of(start, partner, across, ball.radius) else continue
     for third in hinge.stops(ball.near) {
-      invariant identical(self, old self)
-
       if not @mesh.is_reached(third) and @add(Face { a: partner.index, b: point, c: third }) {
         return true
       }

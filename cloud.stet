@@ -175,6 +175,7 @@ fn mark_left_out(points: [Point], tree: KdTree, merging: MergingDistance) -> Lis
   var is_left_out = List.filled(points.size, false)
   usual_size = median_size(points) else return is_left_out
   for index, point in points {
+    // Only later points get marked, so a stand-in stays kept.
     invariant have_stand_ins(points, is_left_out, index, merging)
 
     if is_left_out[index] { continue }
@@ -212,8 +213,6 @@ pub fn Cloud.left_out(self) -> List<Int> {
 
   var found = List<Int>()
   for index, is_left_out in @is_left_out {
-    invariant every done: Int { found.has(done) == (0 <= done < index and not @keeps(done)) }
-
     if is_left_out { found.push(index) }
   }
 

@@ -15,7 +15,6 @@ pub fn times(one: Integer, other: Integer) -> Integer {
   proof big.value_of_zeros(product)
   for at, limb in left {
     invariant limbs_value(product) == limbs_value(left[..at]) * limbs_value(right)
-    invariant product.size == left.size + right.size
     invariant every i in at + right.size..product.size { product[i] == 0 }
 
     proof big.prefix_value_step(left, at)
@@ -30,8 +29,6 @@ fn trimmed(take limbs: List<u64>) -> Nat {
   claim result.value() == limbs_value(old limbs)
 
   while limbs.last() == 0 {
-    invariant limbs_value(limbs) == limbs_value(old limbs)
-
     proof big.prefix_value_step(limbs, limbs.size - 1)
     _ = limbs.pop()
   }
@@ -51,17 +48,10 @@ fn add_row(edit total: [u64], start: Size, factor: u64, limbs: [u64]) {
   for at, limb in limbs {
     invariant limbs_value(total) + place_value(2 * (start + at)) * carry
       == limbs_value(old total) + place_value(2 * start) * factor * limbs_value(limbs[..at])
-    invariant every i in start + at..total.size { total[i] == (old total)[i] }
 
     sum = multiply_add(factor, limb, total[start + at], carry)
     proof big.prefix_value_step(limbs, at)
     proof big.value_after_store(total, start + at, sum.low)
-    proof big.limb_and_carry_value(
-      start + at,
-      sum.low,
-      sum.high,
-      factor * limb + total[start + at] + carry,
-    )
     proof places_multiply(start, at)
     total[start + at] = sum.low
     carry = sum.high

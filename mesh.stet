@@ -91,7 +91,6 @@ pub fn Mesh.is_reached(self, point: Int) -> Bool {
     @has_edge(face.a, face.b) and @has_edge(face.b, face.c) and @has_edge(face.c, face.a)
   }
 
-  prove if @outgoing.get(point) is some(ends) and ends.size > 0 { @has_edge(point, ends[0]) }
   not @outgoing[point].is_empty()
 }
 

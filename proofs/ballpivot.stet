@@ -50,6 +50,8 @@ proof fn border_has_three_points(borders: [List<Int>], border: List<Int>, faces:
   if border.size < 3 {
     (first, last) = (border[0], border[border.size - 1])
     prove times_along(borders, first, last) > 0
+
+    // It runs back along the same edge.
     prove times_along(borders, last, first) > 0
   }
 }

@@ -42,8 +42,10 @@ proof fn share_of_largest(part: F64, largest: F64) {
   claim (part / largest).abs() <= 1.0
   claim if part.abs() == largest { (part / largest).abs() == 1.0 }
 
-  // The largest part, of either sign, divides to exactly one.
+  // The largest part divides to exactly one.
   prove if part >= largest { part / largest >= 1.0 }
+
+  // So does a negative one, apart from its sign.
   prove if part <= -largest { part / largest <= -1.0 }
 }
 
