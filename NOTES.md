@@ -1,10 +1,15 @@
 # Notes
 
 ## Open questions
-None.
+1. Should a filling be refused if it only misses another face by rounding? I took it that it should. On
+   a tilted sheet, rounding alone puts an island a hair above or below the hole that it's in, and a
+   filling would lie right on it.
+2. If one of a point's faces has its far edge on another hole's border, may the point be given up? I
+   took it that it may. The wider border runs along that edge, so the filling puts a face back there,
+   and the other hole keeps its border. The two holes aren't joined into one.
 
 ## Rules that must always hold
-They hold with any merging distance.
+They hold with any merging distance, and for a closed surface too, whose added faces need no ball.
 1. Every face joins three different points of mine, and none of my points is moved.
 2. No edge belongs to more than two faces.
 3. Two faces that share an edge agree on which side is outside.
@@ -16,6 +21,13 @@ They hold with any merging distance.
 8. No face uses a point that was left out, and each such point repeats an earlier kept one, or is within
    the merging distance of one that it doesn't oppose.
 9. No two kept points are within the merging distance of each other, unless their normals oppose.
+
+And when holes are closed:
+
+10. A hole is closed whole, or stays with the very same border. Closing opens no new hole, and a rolled
+    face only goes if one of its points was given up.
+11. No face that closing adds crosses or overlaps another face.
+12. Closing changes nothing in the work so far.
 
 ## Other rules
 - Of the points at one position, only the first is kept, whatever their normals, and the rest are left
@@ -50,3 +62,19 @@ They hold with any merging distance.
 - Patches or holes may touch at a single point. Each still gets a border of its own, which passes no
   point twice.
 - No points, or no radii, give a surface with no faces, and aren't an error.
+- Closing takes a limit from 3 to 100, and refuses any other. It tries the holes in the order listed,
+  and one whose border has more points than the limit stays.
+- A filling for a border of n points is n - 2 faces on just those points. Each obeys the rules for
+  directions, straight lines and edges, and meets a face of the surface so far only at the points and
+  edge that they share. Unreached points neither join a filling nor block one.
+- Of such fillings, the one with the least area is used. If that one crosses, overlaps or touches
+  itself, the hole has no filling. Ties go either way, but always the same way for the same input.
+- Two faces count as meeting if moving their points by about 1e-14 of each coordinate could make them.
+- Points are only given up if the caller allows it, and once every hole has been tried. Each hole within
+  the limit that's still open then tries its border's points by increasing index. It gives up the first
+  whose faces form one fan, and leave a border that has three or more points, is within the limit,
+  passes no point twice and has a filling.
+- Those faces are the ones that the point has by then. So a point where holes touched can be given up
+  once the other holes are closed, and an earlier filling's faces go with it.
+- In a closed surface, the rolled faces that remain come first, in their order. A point that was given
+  up is unreached, but isn't left out.
