@@ -68,3 +68,20 @@ test "triangles overlap if they cross or lie on one another, and not if they onl
   expect not overlap([a, b, c], [a, -above, -below])
   expect not overlap([a, b, c], [a + above, b + above, c + above])
 }
+
+// Returns every way to cut a ring of points into triangles, with each running the ring's way.
+pub fn triangulations(ring: [Int]) -> List<List<(Int, Int, Int)>> {
+  if ring.size < 3 { return [[]] }
+  var found = List<List<(Int, Int, Int)>>()
+  for at in 1..ring.size - 1 {
+    for before in triangulations(ring[..at + 1]) {
+      for after in triangulations(ring[at..]) {
+        found.push(before + after + [(ring[0], ring[at], ring[ring.size - 1])])
+      }
+    }
+  }
+
+  found
+}
+
+expect triangulations([0, 1, 2, 3, 4, 5]).size == 14

@@ -1,0 +1,97 @@
+// Finds the faces that close one hole.
+
+import ./contact { Triangle }
+import ./geometry { Face, Point }
+
+// Returns the filling with the least area, of those whose faces agree with their points, have room
+// on their edges and collide with none of `near`. It's none if that one collides with itself.
+pub fn find(
+  border: [Int],
+  points: [Point],
+  take near: List<Triangle>,
+  has_room: pure fn(Face) -> Bool,
+) -> List<Face>? {
+  // Looking for collisions is the slow part, and few faces are ever in the way. So each search only
+  // avoids those that an earlier one ran into, and the first to run into nothing is the best.
+  var obstacles = List<Triangle>()
+  loop {
+    decreases near.size
+
+    faces = try smallest(border, points, face => {
+      face.agrees_with(points)
+        and has_room(face)
+        and not collides_with_any(Triangle.of(face, points), obstacles)
+    })
+
+    triangles = faces.map(face => Triangle.of(face, points))
+    near_count = near.size
+    near.retain(other => {
+      is_hit = triangles.any(triangle => triangle.collides_with(other))
+      if is_hit { obstacles.push(other) }
+      not is_hit
+    })
+
+    if near.size == near_count {
+      return if collides_with_itself(triangles) { none } else { faces }
+    }
+  }
+}
+
+fn collides_with_any(triangle: Triangle, others: [Triangle]) -> Bool {
+  others.any(other => triangle.collides_with(other))
+}
+
+fn collides_with_itself(triangles: [Triangle]) -> Bool {
+  any at in 0..triangles.size { collides_with_any(triangles[at], triangles[..at]) }
+}
+
+// The best filling for a stretch of the border, together with the edge from its end to its start.
+type Piece { area: F64, faces: List<Face> }
+
+// Returns the filling with the least area, of those that only have allowed faces.
+fn smallest(border: [Int], points: [Point], allows: pure fn(Face) -> Bool) -> List<Face>? {
+  // pieces[length - 1][start] is for the stretch of that many edges. One edge needs no face.
+  var pieces = List<List<Piece?>>()
+  pieces.push(List.filled(border.size - 1, some(Piece { area: 0.0, faces: [] })))
+  for length in 2..border.size {
+    row = List.filled_by(border.size - length, start => {
+      best_piece(border, start, start + length, pieces, points, allows)
+    })
+
+    pieces.push(row)
+  }
+
+  pieces[border.size - 2][0]?.faces
+}
+
+// The edge between a stretch's ends has one face, whose third corner splits it into two shorter
+// ones.
+fn best_piece(
+  border: [Int],
+  start: Int,
+  end: Int,
+  pieces: [List<Piece?>],
+  points: [Point],
+  allows: pure fn(Face) -> Bool,
+) -> Piece? {
+  var best: Piece? = none
+  for middle in start + 1..end {
+    before = pieces[middle - start - 1][start] else continue
+    after = pieces[end - middle - 1][middle] else continue
+    face = Face { a: border[start], b: border[middle], c: border[end] }
+    area = before.area + after.area + area_of(face, points)
+    if area < (best?.area else F64.infinity()) and allows(face) {
+      best = Piece { area, faces: before.faces + after.faces + [face] }
+    }
+  }
+
+  best
+}
+
+fn area_of(face: Face, points: [Point]) -> F64 {
+  (a, b, c) = (points[face.a].position, points[face.b].position, points[face.c].position)
+  product = (b - a).cross(geometry.shorter(c - a, c - b))
+
+  // The square of the product's length could overflow.
+  product.dot(geometry.direction(product) else return 0.0) / 2.0
+}

@@ -1,0 +1,98 @@
+import math { tau }
+import random
+import vectors { vec3 }
+import ./exact
+import ./plain
+import ./shapes { facing_up, grid }
+
+type Length = Int where 3 <= it <= 7
+type ObstacleCount = Int where 0 <= it <= 3
+
+fn whole_ring(points: [Point]) -> List<Int> { List.filled_by(points.size, i => i) }
+
+fn unhindered(points: [Point]) -> List<Face>? { find(whole_ring(points), points, [], _ => true) }
+
+fn positions(points: [Point], face: Face) -> List<geometry.Vector> {
+  [face.a, face.b, face.c].map(i => points[i].position)
+}
+
+fn total_area(points: [Point], faces: [Face]) -> F64 {
+  var total = 0.0
+  for face in faces {
+    corners = positions(points, face)
+    total += (corners[1] - corners[0]).cross(corners[2] - corners[0]).length() / 2.0
+  }
+
+  total
+}
+
+fn collide(points: [Point], one: Face, other: Face) -> Bool {
+  exact.collide(positions(points, one), positions(points, other))
+}
+
+test "a bent ring of four takes the diagonal that gives less area, at any scale" {
+  scale = each(1.0, 1e-99, 1e99)
+  var points = [(4.0, 0.0, 0.0), (0.0, 5.0, 1.0), (-4.0, 0.0, 0.0), (0.0, -5.0, 1.0)].map(
+    ((x, y, z)) => facing_up(x * scale, y * scale, z * scale)
+  )
+  expect unhindered(points) == [Face { a: 0, b: 1, c: 2 }, Face { a: 0, b: 2, c: 3 }]
+  points.rotate_left(1)
+  expect unhindered(points) == [Face { a: 1, b: 2, c: 3 }, Face { a: 0, b: 1, c: 3 }]
+}
+
+test "no face lies along a straight side, or faces away from its points" {
+  border = [0, 1, 2, 5, 8, 7, 6, 3]
+  points = if each(false, true) { shapes.tilted(grid(3)) } else { grid(3) }
+  faces = find(border, points, [], _ => true) else panic("a square has a filling")
+  expect faces.size == 6 and faces.all(face => total_area(points, [face]) > 0.49)
+  expect find(border.reversed(), points, [], _ => true) is none
+}
+
+test "a ring that winds around twice has no filling, since each would overlap itself" {
+  points = List.filled_by(8, i => {
+    (angle, radius) = (tau * F64(i) / 4.0, if i < 4 { 2.0 } else { 3.0 })
+    facing_up(radius * angle.cos(), radius * angle.sin())
+  })
+
+  expect smallest(whole_ring(points), points, face => face.agrees_with(points)) is not none
+  expect unhindered(points) is none
+}
+
+test "the filling is the smallest of all that are allowed, and miss the obstacles" (
+  length: Length,
+  count: ObstacleCount,
+  seed: u32,
+) {
+  var rng = random.new(u64(seed))
+  points = List.filled_by(length + 3 * count, i => {
+    angle = tau * F64(i) / F64(length)
+    center = if i < length { vec3(angle.cos(), angle.sin(), 0.0) } else { shapes.up * 0.3 }
+    noise = vec3(rng.normal(), rng.normal(), rng.normal()) * 0.3
+    Point { position: (center + noise).map(x => x.ldexp(30).round().ldexp(-30)), normal: shapes.up }
+  })
+
+  obstacles = List.filled_by(count, i => Face {
+    a: length + 3 * i,
+    b: length + 3 * i + 1,
+    c: length + 3 * i + 2,
+  })
+
+  border = whole_ring(points[..length])
+  best = plain.triangulations(border)
+    .map(faces => faces.map(((a, b, c)) => Face { a, b, c }))
+    .filter(faces => faces.all(face => {
+      face.agrees_with(points)
+        and not face.has_edge(1, 3)
+        and not obstacles.any(other => collide(points, face, other))
+    }))
+    .min_by(faces => total_area(points, faces))
+
+  near = obstacles.map(face => Triangle.of(face, points))
+  found = find(border, points, near, face => not face.has_edge(1, 3))
+  if best is some(faces)
+      and not faces.any(one => faces.any(other => one != other and collide(points, one, other))) {
+    expect found == faces
+  } else {
+    expect found is none
+  }
+}
