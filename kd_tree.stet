@@ -1,6 +1,7 @@
 // Finds the points near a place. It's a tree and not a grid, so that one index serves every radius,
 // however unevenly the points are spread.
 
+import ./bounds { Bounds }
 import ./geometry { Vector }
 
 const leaf_size = 16
@@ -114,5 +115,50 @@ fn KdTree.search(self, center: Vector, first_limit: F64, visit: fn(Entry, F64) -
       squared = (entry.position - center).length_squared()
       if squared <= limit { limit = visit(entry, squared) }
     }
+  }
+}
+
+// For each node of a tree, a box around all that's attached to its entries. It lets the tree find
+// things that have a size, such as faces, and more can be attached at any time.
+pub type Attachments { boxes: List<Bounds> }
+
+pub fn Attachments.new(tree: KdTree) -> Attachments {
+  Attachments { boxes: tree.nodes.map(node => node.bounds()) }
+}
+
+fn Node.bounds(self) -> Bounds { Bounds { low: @low, high: @high } }
+
+// Records that something within these bounds is attached to the tree's entry at this position.
+pub fn Attachments.add(edit self, tree: KdTree, position: Vector, bounds: Bounds) {
+  var at = 0
+  while at < tree.nodes.size {
+    decreases tree.nodes.size - at
+
+    node = tree.nodes[at]
+    if node.bounds().meets(Bounds { low: position, high: position }) {
+      @boxes[at] = @boxes[at].joined(bounds)
+      at += 1
+      if node.after == at { return }
+    } else {
+      at = node.after
+    }
+  }
+}
+
+// Visits each entry that has something attached which meets the bounds, and some others nearby.
+pub fn Attachments.each_near(self, tree: KdTree, bounds: Bounds, visit: fn(Entry)) {
+  var at = 0
+  while at < tree.nodes.size {
+    decreases tree.nodes.size - at
+
+    node = tree.nodes[at]
+    if not @boxes[at].meets(bounds) {
+      at = node.after
+      continue
+    }
+
+    at += 1
+    if node.after > at { continue }
+    for entry in tree.entries[node.start..node.end] { visit(entry) }
   }
 }

@@ -52,3 +52,35 @@ test "the tree may be as deep as the range of the coordinates allows" {
 
   expect KdTree.new(entries).indexes_within(Vector.zero(), 1e101).size == entries.size
 }
+
+test "a search comes to each entry whose attachment meets it, however far that reaches" (
+  seed: u32,
+  count: u8,
+) {
+  entries = lattice_entries(seed, count)
+  tree = KdTree.new(entries)
+  var rng = random.new(u64(seed)), attachments = Attachments.new(tree)
+  var attached = List<(Int, Bounds)>()
+  for entry in entries.first_items(20) {
+    low = vec3(F64(rng.below(20)), F64(rng.below(20)), F64(rng.below(3)))
+    bounds = Bounds { low, high: low + vec3(3.0, 1.0, 0.0) }
+    attachments.add(tree, entry.position, bounds)
+    attached.push((entry.index, bounds))
+  }
+
+  for (_, wanted) in attached {
+    corner = Bounds { low: wanted.high, high: wanted.high }
+    var found = List<Int>()
+    attachments.each_near(tree, corner, entry => found.push(entry.index))
+    expect Set.of(found).size == found.size
+    expect attached.all(((index, bounds)) => found.has(index) or not bounds.meets(corner))
+  }
+}
+
+test "and it passes over most of the others" {
+  tree = KdTree.new(lattice_entries(1, 255))
+  var visits = 0
+  corner = Bounds { low: Vector.zero(), high: vec3(1.0, 1.0, 1.0) }
+  Attachments.new(tree).each_near(tree, corner, _ => { visits += 1 })
+  expect 0 < visits < 50
+}
