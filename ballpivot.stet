@@ -4,6 +4,7 @@ pub module
 
 part proofs/ballpivot
 
+import ./closing { check_limit, close_holes }
 import ./cloud { Cloud, Site, is_valid_point, no_merging }
 import ./geometry { shorter }
 import ./hinge { Hinge }
@@ -12,12 +13,14 @@ import ./junctions
 import ./mesh {
   Mesh, grows_at_open_edges, is_missing, may_follow, reach, run_along, runs_each_edge_once,
 }
+import ./patchwork { Patchwork }
 
 pub type Point = geometry.Point
 pub type Face = geometry.Face
 pub type BadPoint = cloud.BadPoint
 pub type MergingDistance = cloud.MergingDistance
 pub type BadDistance = cloud.BadDistance
+pub type BadLimit = closing.BadLimit
 
 // A radius has to be finite and greater than 0.
 pub data BadRadius { radius: F64 }
@@ -40,6 +43,14 @@ pub data Surface {
   holes: List<List<Int>>,
   // The points that are in no face, in increasing order.
   unreached: List<Int>,
+}
+
+// A surface whose holes have been closed, as far as they can be.
+pub data ClosedSurface {
+  // The rolled faces come first, in their order. The holes are those that stay.
+  surface: Surface,
+  // The faces that no ball made, as indexes into `surface.faces`, in increasing order.
+  added: List<Int>,
 }
 
 // What's promised of every surface that's built over these points.
@@ -83,6 +94,20 @@ pub fn reconstruct(points: [Point], radii: [F64], merging: MergingDistance = no_
   var work = Reconstruction.new(points, merging)
   for radius in radii { work.roll(radius) }
   work.surface()
+}
+
+// Does the same, and then closes each hole that it can whose border has at most `limit` points.
+pub fn reconstruct_closed(
+  points: [Point],
+  radii: [F64],
+  limit: Int,
+  merging: MergingDistance = no_merging,
+) -> ClosedSurface fails BadPoint | BadRadius | BadLimit {
+  _ = check_limit(limit)
+  for radius in radii { check_radius(radius) }
+  var work = Reconstruction.new(points, merging)
+  for radius in radii { work.roll(radius) }
+  work.closed_surface(limit)
 }
 
 // More radii at the end of the list only add faces, after those that the earlier radii make.
@@ -202,6 +227,19 @@ pub fn Reconstruction.surface(self) -> Surface {
   }
 
   Surface { faces: @mesh.faces, holes: borders, unreached: @mesh.unreached() }
+}
+
+// Returns the surface so far, with each hole closed that can be and whose border has at most
+// `limit` points. The work itself stays as it is.
+pub fn Reconstruction.closed_surface(self, limit: Int) -> ClosedSurface fails BadLimit {
+  checked = check_limit(limit)
+  rolled = @surface()
+  var patchwork = Patchwork.of(rolled.faces, @cloud)
+  open = close_holes(edit patchwork, rolled.holes, checked, @cloud)
+  ClosedSurface {
+    surface: Surface { faces: patchwork.faces, holes: open, unreached: rolled.unreached },
+    added: List.filled_by(patchwork.faces.size - rolled.faces.size, i => rolled.faces.size + i),
+  }
 }
 
 // `near` is scratch space for the sites within the ball's reach.

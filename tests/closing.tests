@@ -1,0 +1,139 @@
+// Closes the holes of shapes whose answers are known, using only what a caller can see.
+
+import vectors { Vec3, vec3 }
+import ../ballpivot {
+  BadLimit, ClosedSurface, Face, MergingDistance, Point, Reconstruction, Surface, reconstruct,
+  reconstruct_closed,
+}
+import ../shapes { facing_up, grid, tilted, up }
+
+// The grid without the points whose x and y are both from low to high.
+fn grid_with_gap(low: F64, high: F64) -> List<Point> {
+  grid(10)
+    .filter(point => not (low <= point.position.x <= high and low <= point.position.y <= high))
+}
+
+fn hole_sizes(surface: Surface) -> List<Size> { surface.holes.map(border => border.size) }
+
+fn from_lowest(ring: [Int]) -> List<Int> {
+  var turned = ring.list()
+  turned.rotate_left(ring.find_min_by(point => point) else 0)
+  turned
+}
+
+fn added_faces(closed: ClosedSurface) -> List<List<Int>> {
+  closed.added
+    .map(at => closed.surface.faces[at])
+    .map(face => from_lowest([face.a, face.b, face.c]))
+    .sorted()
+}
+
+fn changes_nothing(points: [Point], radius: F64, limit: Int) -> Bool {
+  reconstruct_closed(points, [radius], limit)
+    == ClosedSurface { surface: reconstruct(points, [radius]), added: [] }
+}
+
+test "a hole is closed if it's within the limit, and a sheet's rim stays" {
+  points = if each(false, true) { tilted(grid_with_gap(4.0, 5.0)) } else { grid_with_gap(4.0, 5.0) }
+  rolled = reconstruct(points, [0.75])
+  expect rolled.faces.size == 148 and hole_sizes(rolled) == [36, 8]
+  expect changes_nothing(points, 0.75, 7)
+
+  closed = reconstruct_closed(points, [0.75], each(8, 100))
+  expect closed.surface.faces.size == 154 and closed.surface.faces.starts_with(rolled.faces)
+  expect closed.added == [148, 149, 150, 151, 152, 153]
+  expect closed.surface.holes == [rolled.holes[0]] and closed.surface.unreached.is_empty()
+}
+
+test "a limit that isn't from 3 to 100 is refused, and named" {
+  limit = each(2, 101, 0, Int.min_value(), Int.max_value())
+  expect reconstruct_closed(grid(3), [1.0], limit) fails BadLimit { .. }
+  work = Reconstruction.new(grid(3))
+  _ = work.closed_surface(limit) catch e {
+    expect e.limit == limit and "{e}" == "the limit {limit} isn't a number of points from 3 to 100"
+    return
+  }
+
+  panic("the limit was accepted")
+}
+
+test "with no points or no radii, there's nothing to close" {
+  expect changes_nothing([], 1.0, 3)
+  expect reconstruct_closed(grid(2), [], 3).surface == reconstruct(grid(2), [])
+}
+
+test "closing changes nothing in the work so far" {
+  points = grid_with_gap(4.0, 5.0)
+  var work = Reconstruction.new(points)
+  work.roll(0.75)
+  expect work.closed_surface(8) == reconstruct_closed(points, [0.75], 8)
+  expect work.surface().faces.size == 148 and work.closed_surface(7).surface == work.surface()
+  work.roll(2.0)
+  expect work.surface().faces.size == 154 and work.surface() == reconstruct(points, [0.75, 2.0])
+}
+
+test "an unreached point neither joins a filling nor blocks it" {
+  var points = grid(10)
+  points[44].normal = -up
+  closed = reconstruct_closed(points, [1.0], 8)
+  expect closed.surface.faces.size == 160 and hole_sizes(closed.surface) == [36]
+  expect closed.surface.unreached == [44]
+}
+
+test "nor does a point that was merged away" {
+  points = grid_with_gap(4.0, 5.0)
+  again = points.map(point => Point { ..point, position: point.position + vec3(0.001, 0.0, 0.0) })
+  closed = reconstruct_closed(points + again, [0.75], 8, merging: MergingDistance(0.01))
+  expect closed.surface.faces.size == 154 and hole_sizes(closed.surface) == [36]
+  expect closed.surface.unreached == List.filled_by(96, i => 96 + i)
+}
+
+test "the filling with the least area is used" {
+  points = [
+    Point { position: vec3(4.0, 0.0, 0.0), normal: vec3(4.0, 0.0, 1.0) },
+    Point { position: vec3(0.0, 5.0, 1.0), normal: vec3(0.0, 4.0, 1.0) },
+    Point { position: vec3(-4.0, 0.0, 0.0), normal: vec3(-4.0, 0.0, 1.0) },
+    Point { position: vec3(0.0, -5.0, 1.0), normal: vec3(0.0, -4.0, 1.0) },
+    Point { position: vec3(0.0, 0.0, -2.0), normal: -up },
+  ]
+
+  rolled = reconstruct(points, [3.8])
+  expect rolled.faces.size == 4 and rolled.holes.map(from_lowest) == [[0, 1, 2, 3]]
+  closed = reconstruct_closed(points, [3.8], 4)
+  expect added_faces(closed) == [[0, 1, 2], [0, 2, 3]] and closed.surface.holes.is_empty()
+}
+
+fn island_at(z: F64) -> List<Point> {
+  grid_with_gap(3.0, 6.0) + [facing_up(4.0, 4.0, z), facing_up(5.0, 4.0, z), facing_up(4.0, 5.0, z)]
+}
+
+test "a hole stays if an island lies in it, even where rounding lifts the island" {
+  points = each(island_at(0.0), tilted(island_at(0.0)), tilted(tilted(tilted(island_at(0.0)))))
+  rolled = reconstruct(points, [0.75])
+  expect rolled.faces.size == 117 and hole_sizes(rolled).sorted() == [3, 16, 36]
+  expect changes_nothing(points, 0.75, 20)
+}
+
+test "or if one stands through it" {
+  standing = [vec3(4.0, 4.0, -0.5), vec3(5.0, 4.0, -0.5), vec3(4.5, 4.0, 0.5)].map(
+    position => Point { position, normal: vec3(0.0, -1.0, 0.0) }
+  )
+  points = grid_with_gap(3.0, 6.0) + standing
+  rolled = reconstruct(points, [0.75])
+  expect rolled.faces.size == 117 and hole_sizes(rolled).sorted() == [3, 16, 36]
+  expect changes_nothing(points, 0.75, 20)
+}
+
+test "but it's closed under an island that's above it" {
+  closed = reconstruct_closed(island_at(each(1.0, 1e-9)), [0.75], 20)
+  expect closed.added.size == 14 and closed.surface.faces.size == 117 + 14
+  expect hole_sizes(closed.surface) == [36, 3]
+}
+
+test "two holes that touch are both closed, and the border that touches them stays" {
+  xs = [36.0, 39.0, 12.0, 24.0, 0.0, 27.0, 33.0, 17.0, 5.0, 31.0, 0.0, 28.0]
+  ys = [55.0, 47.0, 32.0, 52.0, 23.0, 16.0, 30.0, 0.0, 15.0, 10.0, 11.0, 49.0]
+  closed = reconstruct_closed(List.filled_by(12, i => facing_up(xs[i], ys[i])), [12.0], 3)
+  expect added_faces(closed) == [[2, 6, 11], [2, 8, 5]] and closed.surface.faces.size == 13
+  expect closed.surface.holes.map(from_lowest) == [[0, 1, 6, 9, 7, 10, 4, 2, 3]]
+}
