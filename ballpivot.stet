@@ -47,10 +47,12 @@ pub data Surface {
 
 // A surface whose holes have been closed, as far as they can be.
 pub data ClosedSurface {
-  // The rolled faces come first, in their order. The holes are those that stay.
+  // The rolled faces that remain come first, in their order. The holes are those that stay.
   surface: Surface,
   // The faces that no ball made, as indexes into `surface.faces`, in increasing order.
   added: List<Int>,
+  // The points whose faces were taken away, in increasing order. They're among the unreached.
+  given_up: List<Int>,
 }
 
 // What's promised of every surface that's built over these points.
@@ -101,13 +103,14 @@ pub fn reconstruct_closed(
   points: [Point],
   radii: [F64],
   limit: Int,
+  may_give_up_points: Bool = false,
   merging: MergingDistance = no_merging,
 ) -> ClosedSurface fails BadPoint | BadRadius | BadLimit {
   _ = check_limit(limit)
   for radius in radii { check_radius(radius) }
   var work = Reconstruction.new(points, merging)
   for radius in radii { work.roll(radius) }
-  work.closed_surface(limit)
+  work.closed_surface(limit, may_give_up_points)
 }
 
 // More radii at the end of the list only add faces, after those that the earlier radii make.
@@ -230,15 +233,24 @@ pub fn Reconstruction.surface(self) -> Surface {
 }
 
 // Returns the surface so far, with each hole closed that can be and whose border has at most
-// `limit` points. The work itself stays as it is.
-pub fn Reconstruction.closed_surface(self, limit: Int) -> ClosedSurface fails BadLimit {
+// `limit` points. If it's allowed, a hole that has no filling is widened by giving up one of its
+// points. The work itself stays as it is.
+pub fn Reconstruction.closed_surface(
+  self,
+  limit: Int,
+  may_give_up_points: Bool = false,
+) -> ClosedSurface fails BadLimit {
   checked = check_limit(limit)
   rolled = @surface()
   var patchwork = Patchwork.of(rolled.faces, @cloud)
-  open = close_holes(edit patchwork, rolled.holes, checked, @cloud)
+  open = close_holes(edit patchwork, rolled.holes, checked, may_give_up_points, @cloud)
+  faces = patchwork.faces()
+  first_added = rolled.faces.count(face => patchwork.keeps(face))
+  added = List.filled_by(faces.size - first_added, i => first_added + i)
   ClosedSurface {
-    surface: Surface { faces: patchwork.faces, holes: open, unreached: rolled.unreached },
-    added: List.filled_by(patchwork.faces.size - rolled.faces.size, i => rolled.faces.size + i),
+    surface: Surface { faces, holes: open, unreached: patchwork.unreached() },
+    added,
+    given_up: patchwork.given_up(),
   }
 }
 

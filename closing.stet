@@ -20,31 +20,86 @@ pub fn check_limit(limit: Int) -> Limit fails BadLimit {
   Limit.of(limit) else fail BadLimit { limit }
 }
 
-// Tries each hole in order, and returns those that stay.
+// Closes each hole that it can, and returns those that stay.
 pub fn close_holes(
   edit patchwork: Patchwork,
   holes: [List<Int>],
+  limit: Limit,
+  may_give_up_points: Bool,
+  cloud: Cloud,
+) -> List<List<Int>> {
+  open = close_each(edit patchwork, holes, :as_it_is, limit, cloud)
+  if may_give_up_points { close_each(edit patchwork, open, :widened, limit, cloud) } else { open }
+}
+
+// How a hole is to be filled.
+type Way = as_it_is | widened
+
+// Tries each hole within the limit in order, and returns those that stay.
+fn close_each(
+  edit patchwork: Patchwork,
+  holes: [List<Int>],
+  way: Way,
   limit: Limit,
   cloud: Cloud,
 ) -> List<List<Int>> {
   var open = List<List<Int>>()
   for border in holes {
-    if border.size <= limit and filling_for(border, patchwork, cloud) is some(faces) {
-      patchwork.add(faces, cloud)
-    } else {
-      open.push(border)
+    is_closed = border.size <= limit and match way {
+      :as_it_is => fill(edit patchwork, border, none, cloud)
+      :widened => widen_and_fill(edit patchwork, border, limit, cloud)
     }
+
+    if not is_closed { open.push(border) }
   }
 
   open
 }
 
-fn filling_for(border: [Int], patchwork: Patchwork, cloud: Cloud) -> List<Face>? {
+// Gives up the border's first point, by index, that lets the hole be filled. Says whether one did.
+fn widen_and_fill(edit patchwork: Patchwork, border: [Int], limit: Limit, cloud: Cloud) -> Bool {
+  for at in List.filled_by(border.size, at => at).sorted_by(at => border[at]) {
+    wider = widened(border, at, patchwork.faces_at(border[at])) else continue
+    if 3 <= wider.size <= limit
+        and Set.of(wider).size == wider.size
+        and fill(edit patchwork, wider, border[at], cloud) {
+      return true
+    }
+  }
+
+  false
+}
+
+// Returns the border that's left if the point border[at] and its faces are taken away. It's none
+// unless they form one fan, which they don't where holes touch.
+fn widened(border: [Int], at: Int, take faces: List<Face>) -> List<Int>? {
+  point = border[at]
+
+  // The rest of the border runs from one side of the fan to the other, and its far edges lead back.
+  var wider = border[at + 1..] + border[..at], here = wider[wider.size - 1]
+  while faces.find_where(face => face.has_edge(point, here)) is some(found) {
+    decreases faces.size
+
+    face = faces.remove(found)
+    here = if face.a == point { face.c } else if face.b == point { face.a } else { face.b }
+    wider.push(here)
+  }
+
+  if faces.is_empty() and wider.pop() == wider.first() { wider } else { none }
+}
+
+// If the border has a filling once `without` is given up, does both. Says whether it had one.
+fn fill(edit patchwork: Patchwork, border: [Int], without: Int?, cloud: Cloud) -> Bool {
   var bounds = bounds_of(cloud.points[border[0]].position)
   for point in border {
     bounds = bounds.joined(bounds_of(cloud.points[point].position))
   }
 
-  near = patchwork.faces_near(bounds, cloud)
-  filling.find(border, cloud.points, near, face => patchwork.has_room_for(face))
+  near = patchwork.faces_near(bounds, without, cloud)
+  faces = filling.find(border, cloud.points, near, face => patchwork.has_room_for(face, without))
+    else return false
+
+  if without is some(point) { patchwork.give_up(point) }
+  patchwork.add(faces, cloud)
+  true
 }

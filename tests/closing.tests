@@ -28,18 +28,18 @@ fn added_faces(closed: ClosedSurface) -> List<List<Int>> {
     .sorted()
 }
 
-fn changes_nothing(points: [Point], radius: F64, limit: Int) -> Bool {
-  reconstruct_closed(points, [radius], limit)
-    == ClosedSurface { surface: reconstruct(points, [radius]), added: [] }
+fn changes_nothing(points: [Point], radius: F64, limit: Int, may_give_up_points: Bool) -> Bool {
+  reconstruct_closed(points, [radius], limit, may_give_up_points)
+    == ClosedSurface { surface: reconstruct(points, [radius]), added: [], given_up: [] }
 }
 
 test "a hole is closed if it's within the limit, and a sheet's rim stays" {
   points = if each(false, true) { tilted(grid_with_gap(4.0, 5.0)) } else { grid_with_gap(4.0, 5.0) }
   rolled = reconstruct(points, [0.75])
   expect rolled.faces.size == 148 and hole_sizes(rolled) == [36, 8]
-  expect changes_nothing(points, 0.75, 7)
+  expect changes_nothing(points, 0.75, 7, each(false, true))
 
-  closed = reconstruct_closed(points, [0.75], each(8, 100))
+  closed = reconstruct_closed(points, [0.75], each(8, 100), each(false, true))
   expect closed.surface.faces.size == 154 and closed.surface.faces.starts_with(rolled.faces)
   expect closed.added == [148, 149, 150, 151, 152, 153]
   expect closed.surface.holes == [rolled.holes[0]] and closed.surface.unreached.is_empty()
@@ -58,7 +58,7 @@ test "a limit that isn't from 3 to 100 is refused, and named" {
 }
 
 test "with no points or no radii, there's nothing to close" {
-  expect changes_nothing([], 1.0, 3)
+  expect changes_nothing([], 1.0, 3, each(false, true))
   expect reconstruct_closed(grid(2), [], 3).surface == reconstruct(grid(2), [])
 }
 
@@ -75,9 +75,9 @@ test "closing changes nothing in the work so far" {
 test "an unreached point neither joins a filling nor blocks it" {
   var points = grid(10)
   points[44].normal = -up
-  closed = reconstruct_closed(points, [1.0], 8)
+  closed = reconstruct_closed(points, [1.0], 8, each(false, true))
   expect closed.surface.faces.size == 160 and hole_sizes(closed.surface) == [36]
-  expect closed.surface.unreached == [44]
+  expect closed.surface.unreached == [44] and closed.given_up.is_empty()
 }
 
 test "nor does a point that was merged away" {
@@ -111,7 +111,7 @@ test "a hole stays if an island lies in it, even where rounding lifts the island
   points = each(island_at(0.0), tilted(island_at(0.0)), tilted(tilted(tilted(island_at(0.0)))))
   rolled = reconstruct(points, [0.75])
   expect rolled.faces.size == 117 and hole_sizes(rolled).sorted() == [3, 16, 36]
-  expect changes_nothing(points, 0.75, 20)
+  expect changes_nothing(points, 0.75, 20, each(false, true))
 }
 
 test "or if one stands through it" {
@@ -121,7 +121,7 @@ test "or if one stands through it" {
   points = grid_with_gap(3.0, 6.0) + standing
   rolled = reconstruct(points, [0.75])
   expect rolled.faces.size == 117 and hole_sizes(rolled).sorted() == [3, 16, 36]
-  expect changes_nothing(points, 0.75, 20)
+  expect changes_nothing(points, 0.75, 20, each(false, true))
 }
 
 test "but it's closed under an island that's above it" {
@@ -136,4 +136,41 @@ test "two holes that touch are both closed, and the border that touches them sta
   closed = reconstruct_closed(List.filled_by(12, i => facing_up(xs[i], ys[i])), [12.0], 3)
   expect added_faces(closed) == [[2, 6, 11], [2, 8, 5]] and closed.surface.faces.size == 13
   expect closed.surface.holes.map(from_lowest) == [[0, 1, 6, 9, 7, 10, 4, 2, 3]]
+}
+
+// Point 0 faces away from the face 0 1 2. The others face their positions, plus the lean along x.
+fn octahedron(lean: F64) -> List<Point> {
+  axes = [vec3(1.0, 0.0, 0.0), vec3(0.0, 1.0, 0.0), up].list()
+  var points = (axes + axes.map(axis => -axis)).map(position => Point {
+    position,
+    normal: position + vec3(lean, 0.0, 0.0),
+  })
+
+  points[0].normal = vec3(1.0, -0.8, -0.8)
+  points
+}
+
+test "a point that holds a hole open is given up, if that's allowed and within the limit" {
+  points = octahedron(0.2)
+  var work = Reconstruction.new(points)
+  work.roll(1.0)
+  rolled = work.surface()
+  expect rolled.faces.size == 7 and rolled.holes.map(from_lowest) == [[0, 1, 2]]
+  expect work.closed_surface(4).surface == rolled
+  expect reconstruct_closed(points, [1.0], 4).surface == rolled
+  expect changes_nothing(points, 1.0, 3, true)
+
+  closed = work.closed_surface(4, may_give_up_points: true)
+  expect closed == reconstruct_closed(points, [1.0], 4, may_give_up_points: true)
+  expect closed.surface.faces.size == 6 and closed.added == [4, 5]
+  expect closed.surface.faces.starts_with(rolled.faces.filter(face => not face.has_corner(0)))
+  expect closed.surface.holes.is_empty()
+  expect closed.given_up == [0] and closed.surface.unreached == [0]
+  expect work.left_out().is_empty() and work.surface() == rolled
+}
+
+test "nothing is taken away if no wider border has a filling" {
+  rolled = reconstruct(octahedron(0.0), [1.0])
+  expect rolled.faces.size == 7 and rolled.holes.map(from_lowest) == [[0, 1, 2]]
+  expect changes_nothing(octahedron(0.0), 1.0, 100, true)
 }
