@@ -1,0 +1,238 @@
+// Checks closing on awkward clouds, against its rules and against a slow, plain way to do it.
+
+import random
+import vectors { Vec3, vec3 }
+import ../ballpivot { ClosedSurface, Face, MergingDistance, Point, Reconstruction, Surface }
+import ../exact
+import ../plain
+import ../shapes
+
+// A lattice is full of ties, and of faces in one plane. The other shapes have neither.
+type Shape = rough_sphere | rough_sheet | jumble | flat_lattice | solid_lattice
+type Count = Int where 0 <= it <= 80
+type Tenths = Int where 3 <= it <= 12
+type Twentieths = Int where 0 <= it <= 6
+type Limit = Int where 3 <= it <= 100
+
+// The plain way tries every filling, and there are 132 for a border of 8.
+type SmallLimit = Int where 3 <= it <= 8
+
+// Positions are rounded, so that `exact.collide` can take them.
+fn sample(shape: Shape, count: Count, seed: u32) -> List<Point> {
+  var rng = random.new(u64(seed))
+  List.filled_by(count, _ => {
+    any_way = vec3(rng.normal(), rng.normal(), rng.normal())
+    noise = vec3(rng.normal(), rng.normal(), rng.normal())
+    cell = vec3(F64(rng.below(8)), F64(rng.below(8)), F64(rng.below(3))) / 2.0
+    outward = any_way / any_way.length()
+    (position, normal) = match shape {
+      :rough_sphere => (outward + noise * 0.12, outward + noise.cross(outward) * 0.5)
+      :rough_sheet => (vec3(cell.x, cell.y, 0.0) + noise * 0.2, shapes.up + any_way * 0.5)
+      :jumble => (noise * 0.7, any_way)
+      :flat_lattice => (vec3(cell.x, cell.y, 0.0), shapes.up)
+      :solid_lattice => (cell, cell - vec3(1.75, 1.75, 0.5) + any_way)
+    }
+
+    Point { position: position.map(x => x.ldexp(30).round().ldexp(-30)), normal }
+  })
+}
+
+fn corners(face: Face) -> List<Int> { [face.a, face.b, face.c] }
+
+fn edges_around(ring: [Int]) -> List<(Int, Int)> {
+  List.filled_by(ring.size, i => (ring[i], ring[(i + 1) % ring.size]))
+}
+
+fn edges_of(faces: [Face]) -> List<(Int, Int)> {
+  faces.flat_map(face => edges_around(corners(face)))
+}
+
+fn positions(points: [Point], face: Face) -> List<Vec3<F64>> {
+  corners(face).map(i => points[i].position)
+}
+
+fn outside(points: [Point], face: Face) -> Vec3<F64> {
+  at = positions(points, face)
+  (at[1] - at[0]).cross(at[2] - at[0])
+}
+
+fn agrees(points: [Point], face: Face) -> Bool {
+  outward = outside(points, face).normalize() else return false
+  cosines = corners(face).map(i => outward.dot(points[i].normal) / points[i].normal.length())
+  cosines.all(cosine => cosine >= -1e-6) and cosines.any(cosine => cosine > 1e-6)
+}
+
+fn collide(points: [Point], one: Face, other: Face) -> Bool {
+  (own, others) = (positions(points, one), positions(points, other))
+
+  // Most pairs are plainly apart, which spares them the big integers.
+  for axis in 0..3 {
+    for (lower, upper) in [(own, others), (others, own)] {
+      if lower.all(low => upper.all(high => low.component(axis) < high.component(axis))) {
+        return false
+      }
+    }
+  }
+
+  own.all(corner => others.has(corner)) or exact.collide(own, others)
+}
+
+// Rules 1 to 4, and 7.
+fn expect_sound(points: [Point], surface: Surface) {
+  edges = edges_of(surface.faces)
+  edge_set = Set.of(edges)
+  expect edge_set.size == edges.size and surface.faces.all(face => agrees(points, face))
+
+  missing = edges.map(((from, to)) => (to, from)).filter(edge => not edge_set.has(edge))
+  expect surface.holes.flat_map(border => edges_around(border)).sorted() == missing.sorted()
+
+  used = Set.of(surface.faces.flat_map(corners))
+  expect surface.unreached == List.filled_by(points.size, i => i).filter(i => not used.has(i))
+}
+
+// Rules 10 and 11, and what the caller is told.
+fn expect_only_closed(points: [Point], rolled: Surface, closed: ClosedSurface, limit: Int) {
+  ClosedSurface { surface, added, given_up } = closed
+  expect surface.holes == rolled.holes.filter(border => surface.holes.has(border))
+  gone = rolled.holes.filter(border => not surface.holes.has(border))
+  expect gone.all(border => border.size <= limit)
+  expect given_up.is_sorted() and given_up.all(point => gone.any(border => border.has(point)))
+  expect surface.unreached == (rolled.unreached + given_up).sorted()
+
+  kept = rolled.faces.filter(face => not corners(face).any(point => given_up.has(point)))
+  expect surface.faces.starts_with(kept)
+  expect added == List.filled_by(surface.faces.size - kept.size, i => kept.size + i)
+  for at in added {
+    expect not surface.faces[..at].any(other => collide(points, surface.faces[at], other))
+  }
+}
+
+test "a closed surface keeps the rules, whatever the cloud's shape" (
+  shape: Shape,
+  count: Count,
+  seed: u32,
+  tenths: Tenths,
+  distance: Twentieths,
+  limit: Limit,
+  is_tilted: Bool,
+) {
+  points = sample(shape, count, seed)
+  given = if is_tilted { shapes.tilted(points) } else { points }
+  var work = Reconstruction.new(given, MergingDistance(F64(distance) / 20.0))
+  work.roll(F64(tenths) / 10.0)
+  may_give_up_points = each(false, true)
+  closed = work.closed_surface(limit, may_give_up_points)
+  expect_sound(given, closed.surface)
+  expect_only_closed(points, work.surface(), closed, limit)
+  expect may_give_up_points or closed.given_up.is_empty()
+  expect work.left_out().all(point => closed.surface.unreached.has(point))
+}
+
+fn plain_filling(points: [Point], border: [Int], others: [Face]) -> List<Face>? {
+  taken = Set.of(edges_of(others))
+  by_area = plain.triangulations(border)
+    .map(faces => faces.map(((a, b, c)) => Face { a, b, c }))
+    .filter(faces => faces.all(face => agrees(points, face)))
+    .filter(faces => not taken.has_any(Set.of(edges_of(faces))))
+    .sorted_by(faces => faces.map(face => outside(points, face).length()).sum())
+  best = try by_area.first_where(faces => {
+    faces.all(face => not others.any(other => collide(points, face, other)))
+  })
+
+  crosses = best.any(one => best.any(other => one != other and collide(points, one, other)))
+  if crosses { none } else { best }
+}
+
+// Joins the border's edges that aren't at the point to the far edges of the point's faces. It's
+// none unless they make one loop that passes no point twice.
+fn plain_wider(border: [Int], point: Int, faces: [Face]) -> List<Int>? {
+  edges = (edges_around(border) + edges_of(faces.filter(face => corners(face).has(point)))).filter(
+    ((from, to)) => from != point and to != point
+  )
+  next = Map.of_pairs(edges)
+  var ring: List<Int> = [edges[0].0]
+  for at in 1..edges.size { ring.push(try next.get(ring[at - 1])) }
+  if edges_around(ring).sorted() == edges.sorted() { ring } else { none }
+}
+
+// Returns the faces, the holes that stay and the points that were given up.
+fn plain_closed(
+  points: [Point],
+  rolled: Surface,
+  limit: Int,
+  may_give_up_points: Bool,
+) -> (List<Face>, List<List<Int>>, List<Int>) {
+  var faces = rolled.faces, holes = rolled.holes, given_up = List<Int>()
+  for border in rolled.holes.filter(border => border.size <= limit) {
+    faces += plain_filling(points, border, faces) else continue
+    holes.retain(other => other != border)
+  }
+
+  for border in holes.filter(border => may_give_up_points and border.size <= limit) {
+    for point in border.sorted() {
+      if holes.count(other => other.has(point)) > 1 { continue }
+      wider = plain_wider(border, point, faces) else continue
+      if wider.size < 3 or wider.size > limit { continue }
+      rest = faces.filter(face => not corners(face).has(point))
+      faces = rest + (plain_filling(points, wider, rest) else continue)
+      holes.retain(other => other != border)
+      given_up.push(point)
+      break
+    }
+  }
+
+  (faces, holes, given_up.sorted())
+}
+
+// The faces in a form that doesn't depend on their order, or on which corner comes first.
+fn canonical(faces: [Face]) -> List<List<(Int, Int)>> {
+  faces.map(face => edges_of([face]).sorted()).sorted()
+}
+
+fn expect_as_plain(points: [Point], radius: F64, limit: Int, may_give_up: Bool) -> ClosedSurface {
+  var work = Reconstruction.new(points)
+  work.roll(radius)
+  closed = work.closed_surface(limit, may_give_up)
+  (faces, holes, given_up) = plain_closed(points, work.surface(), limit, may_give_up)
+  expect closed.surface.holes == holes and closed.given_up == given_up
+  expect canonical(closed.surface.faces) == canonical(faces)
+  closed
+}
+
+test "where no areas tie, closing does just what the plain way does" (
+  count: Count,
+  seed: u32,
+  tenths: Tenths,
+  limit: SmallLimit,
+  may_give_up_points: Bool,
+) {
+  points = sample(each(Shape.rough_sphere, Shape.rough_sheet, Shape.jumble), count, seed)
+  _ = expect_as_plain(points, F64(tenths) / 10.0, limit, may_give_up_points)
+}
+
+test "that's so on crowded clouds too, where many points are given up" {
+  shape = each(Shape.rough_sphere, Shape.rough_sheet)
+  var given_up = 0
+  for seed in 0..40 {
+    given_up += expect_as_plain(sample(shape, 80, u32(seed)), 0.5, 8, true).given_up.size
+  }
+
+  expect given_up >= 20
+}
+
+// Coordinates of very different sizes, whose products overflow or vanish if they can.
+const extremes = [0.0, 1.0, -1.0, 1e-320, 1e-99, -1e-99, 1.0000000000001, 1e15, 1e100, -1e100]
+
+test "extreme coordinates still give a consistent answer" (seed: u32) {
+  set_time_limit(120s)
+  var rng = random.new(u64(seed))
+  points = List.filled_by(20, _ => Point {
+    position: Vec3<F64>.zero().map(_ => extremes[rng.below(extremes.size)]),
+    normal: vec3(rng.normal(), rng.normal(), rng.normal()),
+  })
+
+  surface = ballpivot.reconstruct_closed(points, [1.0, 1e15, 1e100], 100, true).surface
+  edges = edges_of(surface.faces)
+  missing = edges.map(((from, to)) => (to, from)).filter(edge => not edges.has(edge))
+  expect surface.holes.flat_map(border => edges_around(border)).sorted() == missing.sorted()
+}
