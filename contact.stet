@@ -4,8 +4,9 @@
 // Exact arithmetic would be the wrong tool: on a tilted sheet, it would find room for one face a
 // hair above another.
 
+import vectors { Axis, Vec2, vec2 }
 import ./bounds { Bounds }
-import ./geometry { Face, Point, Vector }
+import ./geometry { Face, Point, Vector, shorter }
 
 // How far off a coordinate may be, as a share of its size. That's also several times the error of
 // the formulas below, which have fewer than 10 roundings of 1.1e-16 each.
@@ -15,19 +16,14 @@ const rounding = 1e-14
 const underflow = 1e-307
 
 // A face, with its place in space.
-pub type Triangle {
-  pub readonly face: Face,
-  pub readonly bounds: Bounds,
-  a: Vector,
-  b: Vector,
-  c: Vector,
-}
+pub type Triangle { pub readonly face: Face, pub readonly bounds: Bounds, corners: Corners }
 
 pub fn Triangle.of(face: Face, points: [Point]) -> Triangle {
   require face.is_within(points.size)
 
   (a, b, c) = (points[face.a].position, points[face.b].position, points[face.c].position)
-  Triangle { face, bounds: bounds_of(a).joined(bounds_of(b)).joined(bounds_of(c)), a, b, c }
+  bounds = bounds_of(a).joined(bounds_of(b)).joined(bounds_of(c))
+  Triangle { face, bounds, corners: Corners.of(a, b, c) }
 }
 
 // Returns a box around all that the position could be, but for rounding.
@@ -39,42 +35,65 @@ pub fn bounds_of(position: Vector) -> Bounds {
 // Whether the two cross, overlap or touch, other than at the points and the edge that they share.
 pub fn Triangle.collides_with(self, other: Triangle) -> Bool {
   if not @bounds.meets(other.bounds) { return false }
+  shared = [@face.a, @face.b, @face.c].count(point => other.face.has_corner(point))
+  if shared == 3 { return true }
   (one, two) = (@turned_to(other.face), other.turned_to(@face))
-  match [@face.a, @face.b, @face.c].count(point => other.face.has_corner(point)) {
+
+  // This settles most pairs, and is much quicker than the rest.
+  if one.has_beyond_an_edge(two) or two.has_beyond_an_edge(one) { return false }
+  match shared {
     0 => not (one.edges_miss(two) and two.edges_miss(one))
     // If they had more than that point in common, a line from it would run through both until it
     // came to the far edge of one.
     1 => not (one.is_missed_by(two.b, two.c) and two.is_missed_by(one.b, one.c))
-    2 => side(one.a, one.b, one.c, two.c) == 0
-      and (turn(one.a, one.b, one.c) - turn(one.a, one.b, two.c)).max_abs_component() < 2.0
-    else => true
+    else => side(one.a, one.b, one.c, two.c) == 0
   }
 }
 
-type Corners { a: Vector, b: Vector, c: Vector }
+// The triangle is best seen along the axis `view`, and from there its corners turn `inward`.
+type Corners { a: Vector, b: Vector, c: Vector, view: Axis, inward: Sign }
+
+fn Corners.of(a: Vector, b: Vector, c: Vector) -> Corners {
+  view = (b - a).cross(shorter(c - a, c - b)).dominant_axis()
+  Corners { a, b, c, view, inward: turn(a, b, c, view) }
+}
 
 // Returns the corners, starting with those that the other face has too.
 fn Triangle.turned_to(self, other: Face) -> Corners {
+  Corners { a, b, c, .. } = @corners
   if other.has_corner(@face.b) and not other.has_corner(@face.a) {
-    Corners { a: @b, b: @c, c: @a }
+    Corners { ..@corners, a: b, b: c, c: a }
   } else if other.has_corner(@face.c) and not other.has_corner(@face.b) {
-    Corners { a: @c, b: @a, c: @b }
+    Corners { ..@corners, a: c, b: a, c: b }
   } else {
-    Corners { a: @a, b: @b, c: @c }
+    @corners
   }
 }
 
+fn Corners.edges(self) -> [(Vector, Vector); 3] { [(@a, @b), (@b, @c), (@c, @a)] }
+
+// Whether the position is clearly seen to be on the outer side of this edge of the triangle.
+fn Corners.is_beyond(self, start: Vector, end: Vector, position: Vector) -> Bool {
+  turn(start, end, position, @view) * @inward < 0
+}
+
+// Whether all of the other is seen to be beyond one edge, except for that edge's own ends.
+fn Corners.has_beyond_an_edge(self, other: Corners) -> Bool {
+  @edges().any(((start, end)) => [other.a, other.b, other.c].all(corner => {
+    corner == start or corner == end or @is_beyond(start, end, corner)
+  }))
+}
+
 fn Corners.edges_miss(self, other: Corners) -> Bool {
-  other.is_missed_by(@a, @b) and other.is_missed_by(@b, @c) and other.is_missed_by(@c, @a)
+  @edges().all(((from, to)) => other.is_missed_by(from, to))
 }
 
 // Whether the segment clearly has no point in the triangle.
 fn Corners.is_missed_by(self, from: Vector, to: Vector) -> Bool {
-  // A segment in the triangle's plane can be seen to miss it, from along one of the axes.
-  if agree(turn(from, to, @a), turn(from, to, @b), turn(from, to, @c)) { return true }
-  inward = turn(@a, @b, @c)
-  for (start, end) in [(@a, @b), (@b, @c), (@c, @a)] {
-    if agree(turn(start, end, from), turn(start, end, to), -inward) { return true }
+  // A segment in the triangle's plane can be seen to miss it.
+  if [@a, @b, @c].sum(corner => turn(from, to, corner, @view)).abs() == 3 { return true }
+  for (start, end) in @edges() {
+    if @is_beyond(start, end, from) and @is_beyond(start, end, to) { return true }
   }
 
   // Any other stays on one side of the plane, or goes through it outside the triangle.
@@ -83,22 +102,22 @@ fn Corners.is_missed_by(self, from: Vector, to: Vector) -> Bool {
   passes.has(1) and passes.has(-1)
 }
 
-// Whether three turns clearly go the same way, seen along some axis.
-fn agree(first: Vector, second: Vector, third: Vector) -> Bool {
-  (first + second + third).max_abs_component() == 3.0
+// Which way the three positions turn, seen along the axis. It's 1 or -1, or 0 if it isn't clear.
+fn turn(a: Vector, b: Vector, c: Vector, view: Axis) -> Sign {
+  match view {
+    0 => flat_turn(vec2(a.y, a.z), vec2(b.y, b.z), vec2(c.y, c.z))
+    1 => flat_turn(a.xz(), b.xz(), c.xz())
+    else => flat_turn(a.xy(), b.xy(), c.xy())
+  }
 }
 
-// Which way the three positions turn, seen along each axis. Each is 1 or -1, or 0 if it isn't
-// clear.
-fn turn(a: Vector, b: Vector, c: Vector) -> Vector {
-  (u, v) = (Offset.of(a, b), Offset.of(a, c).or_shorter(Offset.of(b, c)))
-  product = u.vector.cross(v.vector)
-  error = cross_size(u.blur, v.vector) + cross_size(u.vector, v.blur)
-  Vector {
-    x: F64(clear_sign(product.x, error.x + underflow)),
-    y: F64(clear_sign(product.y, error.y + underflow)),
-    z: F64(clear_sign(product.z, error.z + underflow)),
-  }
+// This is `side` with one dimension less.
+fn flat_turn(a: Vec2<F64>, b: Vec2<F64>, c: Vec2<F64>) -> Sign {
+  near = if (c - a).length_squared() <= (c - b).length_squared() { a } else { b }
+  (u, v) = (b - a, c - near)
+  (u_size, v_size) = (a.abs().max(b.abs()), near.abs().max(c.abs()))
+  error = u_size.x * v.y.abs() + u_size.y * v.x.abs() + v_size.x * u.y.abs() + v_size.y * u.x.abs()
+  clear_sign(u.cross(v), error * rounding + underflow)
 }
 
 // Which side of the plane through a, b and c has d. It's 1 or -1, or 0 if it isn't clear.
