@@ -1,7 +1,7 @@
 // Closes a surface's holes with faces that need no ball.
 
 import ./cloud { Cloud }
-import ./contact { bounds_of }
+import ./contact { Triangle, bounds_of }
 import ./filling
 import ./geometry { Face }
 import ./patchwork { Patchwork }
@@ -45,9 +45,10 @@ fn close_each(
 ) -> List<List<Int>> {
   var open = List<List<Int>>()
   for border in holes {
+    var obstacles = List<Triangle>()
     is_closed = border.size <= limit and match way {
-      :as_it_is => fill(edit patchwork, border, none, cloud)
-      :widened => widen_and_fill(edit patchwork, border, limit, cloud)
+      :as_it_is => fill(edit patchwork, border, none, edit obstacles, cloud)
+      :widened => widen_and_fill(edit patchwork, border, limit, edit obstacles, cloud)
     }
 
     if not is_closed { open.push(border) }
@@ -57,12 +58,18 @@ fn close_each(
 }
 
 // Gives up the border's first point, by index, that lets the hole be filled. Says whether one did.
-fn widen_and_fill(edit patchwork: Patchwork, border: [Int], limit: Limit, cloud: Cloud) -> Bool {
+fn widen_and_fill(
+  edit patchwork: Patchwork,
+  border: [Int],
+  limit: Limit,
+  edit obstacles: List<Triangle>,
+  cloud: Cloud,
+) -> Bool {
   for at in List.filled_by(border.size, at => at).sorted_by(at => border[at]) {
     wider = widened(border, at, patchwork.faces_at(border[at])) else continue
     if 3 <= wider.size <= limit
         and Set.of(wider).size == wider.size
-        and fill(edit patchwork, wider, border[at], cloud) {
+        and fill(edit patchwork, wider, border[at], edit obstacles, cloud) {
       return true
     }
   }
@@ -88,17 +95,28 @@ fn widened(border: [Int], at: Int, take faces: List<Face>) -> List<Int>? {
   if faces.is_empty() and wider.pop() == wider.first() { wider } else { none }
 }
 
-// If the border has a filling once `without` is given up, does both. Says whether it had one.
-fn fill(edit patchwork: Patchwork, border: [Int], without: Int?, cloud: Cloud) -> Bool {
+// If the border has a filling once `without` is given up, does both. Says whether it had one. The
+// obstacles are faces that were in the way of earlier tries at this hole, and so probably still
+// are.
+fn fill(
+  edit patchwork: Patchwork,
+  border: [Int],
+  without: Int?,
+  edit obstacles: List<Triangle>,
+  cloud: Cloud,
+) -> Bool {
   var bounds = bounds_of(cloud.points[border[0]].position)
   for point in border {
     bounds = bounds.joined(bounds_of(cloud.points[point].position))
   }
 
   near = patchwork.faces_near(bounds, without, cloud)
-  faces = filling.find(border, cloud.points, near, face => patchwork.has_room_for(face, without))
-    else return false
+  obstacles.retain(obstacle => patchwork.would_keep(obstacle.face, without))
+  found = filling.find(border, cloud.points, near, edit obstacles, face => {
+    patchwork.has_room_for(face, without)
+  })
 
+  faces = found else return false
   if without is some(point) { patchwork.give_up(point) }
   patchwork.add(faces, cloud)
   true

@@ -5,15 +5,17 @@ import ./geometry { Face, Point }
 
 // Returns the filling with the least area, of those whose faces agree with their points, have room
 // on their edges and collide with none of `near`. It's none if that one collides with itself.
+//
+// Looking for collisions is the slow part, and few faces are ever in the way. So each search only
+// avoids the `obstacles`, which earlier ones ran into, and the first to run into nothing is the
+// best.
 pub fn find(
   border: [Int],
   points: [Point],
   take near: List<Triangle>,
+  edit obstacles: List<Triangle>,
   has_room: pure fn(Face) -> Bool,
 ) -> List<Face>? {
-  // Looking for collisions is the slow part, and few faces are ever in the way. So each search only
-  // avoids those that an earlier one ran into, and the first to run into nothing is the best.
-  var obstacles = List<Triangle>()
   loop {
     decreases near.size
 

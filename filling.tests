@@ -10,7 +10,10 @@ type ObstacleCount = Int where 0 <= it <= 3
 
 fn whole_ring(points: [Point]) -> List<Int> { List.filled_by(points.size, i => i) }
 
-fn unhindered(points: [Point]) -> List<Face>? { find(whole_ring(points), points, [], _ => true) }
+fn unhindered(border: [Int], points: [Point]) -> List<Face>? {
+  var obstacles = List<Triangle>()
+  find(border, points, [], edit obstacles, _ => true)
+}
 
 fn positions(points: [Point], face: Face) -> List<geometry.Vector> {
   [face.a, face.b, face.c].map(i => points[i].position)
@@ -35,17 +38,19 @@ test "a bent ring of four takes the diagonal that gives less area, at any scale"
   var points = [(4.0, 0.0, 0.0), (0.0, 5.0, 1.0), (-4.0, 0.0, 0.0), (0.0, -5.0, 1.0)].map(
     ((x, y, z)) => facing_up(x * scale, y * scale, z * scale)
   )
-  expect unhindered(points) == [Face { a: 0, b: 1, c: 2 }, Face { a: 0, b: 2, c: 3 }]
+  expect unhindered(whole_ring(points), points)
+    == [Face { a: 0, b: 1, c: 2 }, Face { a: 0, b: 2, c: 3 }]
   points.rotate_left(1)
-  expect unhindered(points) == [Face { a: 1, b: 2, c: 3 }, Face { a: 0, b: 1, c: 3 }]
+  expect unhindered(whole_ring(points), points)
+    == [Face { a: 1, b: 2, c: 3 }, Face { a: 0, b: 1, c: 3 }]
 }
 
 test "no face lies along a straight side, or faces away from its points" {
   border = [0, 1, 2, 5, 8, 7, 6, 3]
   points = if each(false, true) { shapes.tilted(grid(3)) } else { grid(3) }
-  faces = find(border, points, [], _ => true) else panic("a square has a filling")
+  faces = unhindered(border, points) else panic("a square has a filling")
   expect faces.size == 6 and faces.all(face => total_area(points, [face]) > 0.49)
-  expect find(border.reversed(), points, [], _ => true) is none
+  expect unhindered(border.reversed(), points) is none
 }
 
 test "a ring that winds around twice has no filling, since each would overlap itself" {
@@ -55,7 +60,7 @@ test "a ring that winds around twice has no filling, since each would overlap it
   })
 
   expect smallest(whole_ring(points), points, face => face.agrees_with(points)) is not none
-  expect unhindered(points) is none
+  expect unhindered(whole_ring(points), points) is none
 }
 
 test "the filling is the smallest of all that are allowed, and miss the obstacles" (
@@ -88,7 +93,8 @@ test "the filling is the smallest of all that are allowed, and miss the obstacle
     .min_by(faces => total_area(points, faces))
 
   near = obstacles.map(face => Triangle.of(face, points))
-  found = find(border, points, near, face => not face.has_edge(1, 3))
+  var known = near.first_items(each(0, 1)).list()
+  found = find(border, points, near, edit known, face => not face.has_edge(1, 3))
   if best is some(faces)
       and not faces.any(one => faces.any(other => one != other and collide(points, one, other))) {
     expect found == faces

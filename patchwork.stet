@@ -46,7 +46,7 @@ pub fn Patchwork.keeps(self, face: Face) -> Bool {
 }
 
 // The same, if `without` were given up too.
-fn Patchwork.would_keep(self, face: Face, without: Int?) -> Bool {
+pub fn Patchwork.would_keep(self, face: Face, without: Int?) -> Bool {
   @keeps(face) and not (without is some(point) and face.has_corner(point))
 }
 
