@@ -5,10 +5,10 @@ pub module
 part proofs/ballpivot
 
 import ./closing { check_limit, close_holes }
-import ./cloud { Cloud, Site, is_valid_point, no_merging }
+import ./cloud { Cloud, Site, is_valid_point, no_merging, uses_kept_points }
 import ./geometry { shorter }
 import ./hinge { Hinge }
-import ./holes { is_simple, times_along }
+import ./holes { are_holes_of, times_along }
 import ./junctions
 import ./mesh {
   Mesh, grows_at_open_edges, is_missing, may_follow, reach, run_along, runs_each_edge_once,
@@ -55,13 +55,17 @@ pub data ClosedSurface {
   given_up: List<Int>,
 }
 
-// What's promised of every surface that's built over these points.
+// What's promised of every surface that's rolled over these points.
 pub spec fn is_sound(surface: Surface, points: [Point]) -> Bool {
+  is_consistent(surface, points) and grows_at_open_edges(surface.faces)
+}
+
+// The part of that which holds for a closed surface too.
+pub spec fn is_consistent(surface: Surface, points: [Point]) -> Bool {
   (every face in surface.faces {
     face.is_within(points.size) and face.is_turned_outward(points)
   })
     and runs_each_edge_once(surface.faces)
-    and grows_at_open_edges(surface.faces)
     and are_holes_of(surface.holes, surface.faces)
     and (every i in 1..surface.unreached.size { surface.unreached[i - 1] < surface.unreached[i] })
     and every point: Int {
@@ -70,12 +74,21 @@ pub spec fn is_sound(surface: Surface, points: [Point]) -> Bool {
     }
 }
 
-// Each edge that has one face is on exactly one border, which runs the way that the missing face
-// would, and no other edge is on any. A border has three or more points, and passes none twice.
-spec fn are_holes_of(borders: [List<Int>], faces: [Face]) -> Bool {
-  (every from: Int, to: Int {
-    times_along(borders, from, to) == Int(is_missing(faces, from, to))
-  }) and every border in borders { border.size >= 3 and is_simple(border) }
+// What's promised of a surface that's closed from this rolled one.
+pub spec fn is_closed_from(closed: ClosedSurface, rolled: Surface, limit: Int) -> Bool {
+  ClosedSurface { surface, added, given_up } = closed
+  kept = rolled.faces.filter(
+    face => not (given_up.has(face.a) or given_up.has(face.b) or given_up.has(face.c))
+  )
+  surface.faces.starts_with(kept)
+    and added.size == surface.faces.size - kept.size
+    and (every i, at in added { at == kept.size + i })
+    and (every border in surface.holes { rolled.holes.has(border) })
+    and (every border in rolled.holes { border.size <= limit or surface.holes.has(border) })
+    and (every i in 1..given_up.size { given_up[i - 1] < given_up[i] })
+    and every point in given_up {
+      surface.unreached.has(point) and not rolled.unreached.has(point)
+    }
 }
 
 // Rolls a ball of each radius over the points, in the order given. Put the smallest first, so that
@@ -92,10 +105,7 @@ pub fn reconstruct(points: [Point], radii: [F64], merging: MergingDistance = no_
   claim terminates
   claim never panics except ["deep recursion"]
 
-  for radius in radii { check_radius(radius) }
-  var work = Reconstruction.new(points, merging)
-  for radius in radii { work.roll(radius) }
-  work.surface()
+  roll_each(points, radii, merging).surface()
 }
 
 // Does the same, and then closes each hole that it can whose border has at most `limit` points.
@@ -106,11 +116,33 @@ pub fn reconstruct_closed(
   may_give_up_points: Bool = false,
   merging: MergingDistance = no_merging,
 ) -> ClosedSurface fails BadPoint | BadRadius | BadLimit {
+  claim succeeds
+    == (3 <= limit <= 100
+      and points.all(point => is_valid_point(point))
+      and radii.all(radius => is_valid_radius(radius)))
+  claim if succeeds { is_consistent(result.surface, points) }
+  claim if succeeds and reconstruct(points, radii, merging) returns rolled {
+    is_closed_from(result, rolled, limit)
+  }
+
+  claim if succeeds { may_give_up_points or result.given_up.is_empty() }
+  claim if succeeds and Reconstruction.new(points, merging) returns start {
+    every face in result.surface.faces { uses_kept_points(face, start.cloud) }
+  }
+
+  claim terminates
+  claim never panics except ["deep recursion"]
+
   _ = check_limit(limit)
+  roll_each(points, radii, merging).closed_surface(limit, may_give_up_points)
+}
+
+fn roll_each(points: [Point], radii: [F64], merging: MergingDistance) -> Reconstruction
+    fails BadPoint | BadRadius {
   for radius in radii { check_radius(radius) }
   var work = Reconstruction.new(points, merging)
   for radius in radii { work.roll(radius) }
-  work.closed_surface(limit, may_give_up_points)
+  work
 }
 
 // More radii at the end of the list only add faces, after those that the earlier radii make.
@@ -158,10 +190,6 @@ pub type Reconstruction { cloud: Cloud, mesh: Mesh }
   claim every face in @mesh.faces { face.is_turned_outward(@cloud.points) }
   claim every face in @mesh.faces { uses_kept_points(face, @cloud) }
   claim every method { @grew_from(old self) }
-
-spec fn uses_kept_points(face: Face, cloud: Cloud) -> Bool {
-  cloud.keeps(face.a) and cloud.keeps(face.b) and cloud.keeps(face.c)
-}
 
 // The points are as they were, and so is each face that had been made.
 spec fn Reconstruction.grew_from(self, earlier: Reconstruction) -> Bool {
@@ -240,17 +268,37 @@ pub fn Reconstruction.closed_surface(
   limit: Int,
   may_give_up_points: Bool = false,
 ) -> ClosedSurface fails BadLimit {
+  claim succeeds == (3 <= limit <= 100)
+  claim if succeeds { is_consistent(result.surface, @cloud.points) }
+  claim if succeeds { is_closed_from(result, @surface(), limit) }
+  claim if succeeds {
+    every face in result.surface.faces { uses_kept_points(face, @cloud) }
+  }
+
+  claim if succeeds { may_give_up_points or result.given_up.is_empty() }
+  claim terminates
+  claim never panics
+
   checked = check_limit(limit)
   rolled = @surface()
   var patchwork = Patchwork.of(rolled.faces, @cloud)
   open = close_holes(edit patchwork, rolled.holes, checked, may_give_up_points, @cloud)
-  faces = patchwork.faces()
-  first_added = rolled.faces.count(face => patchwork.keeps(face))
+  prove every border in rolled.holes {
+    every point in border { reach(rolled.faces, point) }
+  } by {
+    closing.borders_are_reached(rolled.holes, rolled.faces, border)
+  }
+
+  (faces, given_up) = (patchwork.faces(), patchwork.given_up())
+  prove every point in given_up { patchwork.is_given_up.get(point) == true }
+  prove every point in given_up { reach(rolled.faces, point) and not reach(faces, point) }
+  prove given_up.first() is none or may_give_up_points
+  first_added = patchwork.count_remaining(rolled.faces.size)
   added = List.filled_by(faces.size - first_added, i => first_added + i)
   ClosedSurface {
     surface: Surface { faces, holes: open, unreached: patchwork.unreached() },
     added,
-    given_up: patchwork.given_up(),
+    given_up,
   }
 }
 

@@ -1,10 +1,14 @@
 // Closes a surface's holes with faces that need no ball.
 
+part proofs/closing
+
 import ./cloud { Cloud }
 import ./contact { Triangle, bounds_of }
-import ./filling
+import ./filling { is_border }
 import ./geometry { Face }
-import ./patchwork { Patchwork }
+import ./holes { are_holes_of, is_simple, net_along, net_around, sides, steps, times_along }
+import ./mesh { is_missing, reach, run_along, runs_each_edge_once }
+import ./patchwork { Patchwork, faces_split, having }
 
 // The most points that a border may have, if its hole is to be closed.
 pub type Limit = Int where 3 <= it <= 100
@@ -20,6 +24,21 @@ pub fn check_limit(limit: Int) -> Limit fails BadLimit {
   Limit.of(limit) else fail BadLimit { limit }
 }
 
+// Each border that stays is one of the holes, and so is each that's over the limit.
+pub spec fn are_some_of(open: [List<Int>], holes: [List<Int>], limit: Int) -> Bool {
+  (every border in open { holes.has(border) })
+    and every border in holes { border.size <= limit or open.has(border) }
+}
+
+// Faces were only made after the earlier ones, and points were only given up from these borders.
+pub spec fn follows(later: Patchwork, earlier: Patchwork, holes: [List<Int>]) -> Bool {
+  later.made.starts_with(earlier.made)
+    and later.is_given_up.size == earlier.is_given_up.size
+    and every point, is_given_up in later.is_given_up {
+      not is_given_up or earlier.is_given_up[point] or any border in holes { border.has(point) }
+    }
+}
+
 // Closes each hole that it can, and returns those that stay.
 pub fn close_holes(
   edit patchwork: Patchwork,
@@ -28,6 +47,12 @@ pub fn close_holes(
   may_give_up_points: Bool,
   cloud: Cloud,
 ) -> List<List<Int>> {
+  proved require patchwork.is_over(cloud) and are_holes_of(holes, patchwork.remaining())
+
+  claim patchwork.is_over(cloud) and are_holes_of(result, patchwork.remaining())
+  claim are_some_of(result, holes, limit) and follows(patchwork, old patchwork, holes)
+  claim may_give_up_points or patchwork.is_given_up == (old patchwork).is_given_up
+
   open = close_each(edit patchwork, holes, :as_it_is, limit, cloud)
   if may_give_up_points { close_each(edit patchwork, open, :widened, limit, cloud) } else { open }
 }
@@ -43,12 +68,29 @@ fn close_each(
   limit: Limit,
   cloud: Cloud,
 ) -> List<List<Int>> {
+  proved require patchwork.is_over(cloud) and are_holes_of(holes, patchwork.remaining())
+
+  claim patchwork.is_over(cloud) and are_holes_of(result, patchwork.remaining())
+  claim are_some_of(result, holes, limit) and follows(patchwork, old patchwork, holes)
+  claim way is :widened or patchwork.is_given_up == (old patchwork).is_given_up
+
   var open = List<List<Int>>()
-  for border in holes {
+  for at, border in holes {
+    invariant patchwork.is_over(cloud) and are_holes_of(open + holes[at..], patchwork.remaining())
+    invariant are_some_of(open, holes[..at], limit) and follows(patchwork, old patchwork, holes)
+    invariant way is :widened or patchwork.is_given_up == (old patchwork).is_given_up
+
+    spec before = patchwork.remaining()
+    prove open + holes[at..] == open + [border] + holes[at + 1..]
+    proof borders_are_reached(open + holes[at..], before, border)
     var obstacles = List<Triangle>()
     is_closed = border.size <= limit and match way {
       :as_it_is => fill(edit patchwork, border, none, edit obstacles, cloud)
       :widened => widen_and_fill(edit patchwork, border, limit, edit obstacles, cloud)
+    }
+
+    prove if is_closed { are_holes_of(open + holes[at + 1..], patchwork.remaining()) } by {
+      one_hole_closes(open, border, holes[at + 1..], before, patchwork.remaining())
     }
 
     if not is_closed { open.push(border) }
@@ -65,7 +107,20 @@ fn widen_and_fill(
   edit obstacles: List<Triangle>,
   cloud: Cloud,
 ) -> Bool {
+  proved require patchwork.is_over(cloud) and is_border(border, cloud.points.size)
+  proved require every point in border { reach(patchwork.remaining(), point) }
+
+  claim patchwork.is_over(cloud) and follows(patchwork, old patchwork, [border])
+  claim if result {
+    adds_outline(patchwork.remaining(), (old patchwork).remaining(), border)
+  } else {
+    identical(patchwork, old patchwork)
+  }
+
   for at in List.filled_by(border.size, at => at).sorted_by(at => border[at]) {
+    invariant identical(patchwork, old patchwork)
+
+    proof faces_split(patchwork.remaining(), border[at])
     wider = widened(border, at, patchwork.faces_at(border[at])) else continue
     if 3 <= wider.size <= limit
         and Set.of(wider).size == wider.size
@@ -80,18 +135,47 @@ fn widen_and_fill(
 // Returns the border that's left if the point border[at] and its faces are taken away. It's none
 // unless they form one fan, which they don't where holes touch.
 fn widened(border: [Int], at: Int, take faces: List<Face>) -> List<Int>? {
+  proved require 3 <= border.size <= 100 and is_simple(border) and 0 <= at < border.size
+  proved require every face in faces { face.is_within(Int.max_value()) }
+
+  claim if result is some(wider) {
+    every from: Int, to: Int {
+      net_around(wider, from, to) == net_around(border, from, to) + net_along(old faces, from, to)
+    }
+  }
+
+  claim if result is some(wider) {
+    every corner in wider {
+      corner != border[at] and (border.has(corner) or reach(old faces, corner))
+    }
+  }
+
   point = border[at]
 
   // The rest of the border runs from one side of the fan to the other, and its far edges lead back.
   var wider = border[at + 1..] + border[..at], here = wider[wider.size - 1]
+  proof turning_keeps_outline(border, at)
   while faces.find_where(face => face.has_edge(point, here)) is some(found) {
+    invariant wider.last() == here and wider.first() == border[(at + 1) % border.size]
+    invariant every face in faces { (old faces).has(face) }
+    invariant every corner in wider {
+      corner != point and (border.has(corner) or reach(old faces, corner))
+    }
+
+    invariant every from: Int, to: Int {
+      net_around(wider + [point], from, to) + net_along(faces, from, to)
+        == net_around(border, from, to) + net_along(old faces, from, to)
+    }
+
     decreases faces.size
 
     face = faces.remove(found)
     here = if face.a == point { face.c } else if face.b == point { face.a } else { face.b }
+    proof ring_takes_corner(wider, here, point)
     wider.push(here)
   }
 
+  proof spike_is_nothing(wider, point)
   if faces.is_empty() and wider.pop() == wider.first() { wider } else { none }
 }
 
@@ -105,13 +189,32 @@ fn fill(
   edit obstacles: List<Triangle>,
   cloud: Cloud,
 ) -> Bool {
+  proved require patchwork.is_over(cloud) and is_border(border, cloud.points.size)
+  proved require every point in border { reach(patchwork.remaining(), point) and without != point }
+  proved require if without is some(point) { 0 <= point < cloud.points.size }
+
+  claim patchwork.is_over(cloud) and patchwork.made.starts_with((old patchwork).made)
+  claim every point, is_given_up in patchwork.is_given_up {
+    is_given_up == ((old patchwork).is_given_up[point] or (result and without == point))
+  }
+
+  claim if result {
+    adds_outline(patchwork.remaining(), (old patchwork).remaining_without(without), border)
+  } else {
+    identical(patchwork, old patchwork)
+  }
+
+  prove every point in border { not patchwork.is_given_up[point] and cloud.keeps(point) }
   var bounds = bounds_of(cloud.points[border[0]].position)
   for point in border {
     bounds = bounds.joined(bounds_of(cloud.points[point].position))
   }
 
   near = patchwork.faces_near(bounds, without, cloud)
-  obstacles.retain(obstacle => patchwork.would_keep(obstacle.face, without))
+  if without is some(point) {
+    obstacles.retain(obstacle => not obstacle.face.has_corner(point))
+  }
+
   found = filling.find(border, cloud.points, near, edit obstacles, face => {
     patchwork.has_room_for(face, without)
   })

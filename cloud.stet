@@ -2,7 +2,7 @@
 
 import random
 import sorted
-import ./geometry { Point, Vector, direction }
+import ./geometry { Face, Point, Vector, direction }
 import ./kd_tree { Entry, KdTree }
 
 // Distances get squared. These bounds keep the squares well inside the range of an F64.
@@ -76,6 +76,10 @@ pub type Cloud {
   claim every entry in @tree.entries { @keeps(entry.index) }
 
 pub spec fn Cloud.keeps(self, index: Int) -> Bool { @is_left_out.get(index) == false }
+
+pub spec fn uses_kept_points(face: Face, cloud: Cloud) -> Bool {
+  cloud.keeps(face.a) and cloud.keeps(face.b) and cloud.keeps(face.c)
+}
 
 // Each point that's left out repeats an earlier kept one, or merges into one.
 pub spec fn Cloud.leaves_out_rightly(self, merging: MergingDistance) -> Bool {

@@ -1,7 +1,27 @@
 // Finds the faces that close one hole.
 
+part proofs/filling
+
 import ./contact { Triangle }
 import ./geometry { Face, Point }
+import ./holes { is_simple, net_along, net_around, steps }
+import ./mesh { run_along, runs_each_edge_once }
+
+// Whether these are n - 2 faces on the border's n points, which have the border as their outline.
+pub spec fn fills(faces: [Face], border: [Int]) -> Bool {
+  faces.size == border.size - 2
+    and (every face in faces {
+      border.has(face.a) and border.has(face.b) and border.has(face.c)
+    })
+    and runs_each_edge_once(faces)
+    and every from: Int, to: Int { net_along(faces, from, to) == net_around(border, from, to) }
+}
+
+pub spec fn is_border(border: [Int], point_count: Int) -> Bool {
+  3 <= border.size <= 100
+    and is_simple(border)
+    and every point in border { 0 <= point < point_count }
+}
 
 // Returns the filling with the least area, of those whose faces agree with their points, have room
 // on their edges and collide with none of `near`. It's none if that one collides with itself.
@@ -16,6 +36,14 @@ pub fn find(
   edit obstacles: List<Triangle>,
   has_room: pure fn(Face) -> Bool,
 ) -> List<Face>? {
+  proved require is_border(border, points.size)
+
+  claim if result is some(faces) {
+    fills(faces, border) and every face in faces { face.agrees_with(points) and has_room(face) }
+  }
+
+  claim never panics
+
   loop {
     decreases near.size
 
@@ -25,6 +53,7 @@ pub fn find(
         and not collides_with_any(Triangle.of(face, points), obstacles)
     })
 
+    prove every face in faces { face.is_within(points.size) }
     triangles = faces.map(face => Triangle.of(face, points))
     near_count = near.size
     near.retain(other => {
@@ -52,10 +81,27 @@ type Piece { area: F64, faces: List<Face> }
 
 // Returns the filling with the least area, of those that only have allowed faces.
 fn smallest(border: [Int], points: [Point], allows: pure fn(Face) -> Bool) -> List<Face>? {
+  proved require is_border(border, points.size)
+
+  claim if result is some(faces) {
+    fills(faces, border) and every face in faces { allows(face) }
+  }
+
+  claim never panics
+
   // pieces[length - 1][start] is for the stretch of that many edges. One edge needs no face.
   var pieces = List<List<Piece?>>()
   pieces.push(List.filled(border.size - 1, some(Piece { area: 0.0, faces: [] })))
   for length in 2..border.size {
+    invariant pieces.size == length - 1 and are_pieces_of(pieces, border)
+    invariant every row in pieces {
+      every piece in row {
+        if piece is some(found) {
+          every face in found.faces { allows(face) }
+        }
+      }
+    }
+
     row = List.filled_by(border.size - length, start => {
       best_piece(border, start, start + length, pieces, points, allows)
     })
@@ -76,6 +122,23 @@ fn best_piece(
   points: [Point],
   allows: pure fn(Face) -> Bool,
 ) -> Piece? {
+  proved require is_border(border, points.size) and 0 <= start < end < border.size
+  proved require pieces.size == end - start - 1 and are_pieces_of(pieces, border)
+  proved require every row in pieces {
+    every piece in row {
+      if piece is some(found) {
+        every face in found.faces { allows(face) }
+      }
+    }
+  }
+
+  claim if result is some(piece) {
+    fills_stretch(piece.faces, border[start..end + 1])
+      and every face in piece.faces { allows(face) }
+  }
+
+  claim never panics
+
   var best: Piece? = none
   for middle in start + 1..end {
     before = pieces[middle - start - 1][start] else continue
@@ -83,6 +146,7 @@ fn best_piece(
     face = Face { a: border[start], b: border[middle], c: border[end] }
     area = before.area + after.area + area_of(face, points)
     if area < (best?.area else F64.infinity()) and allows(face) {
+      proof pieces_join(border, start, middle, end, before.faces, after.faces)
       best = Piece { area, faces: before.faces + after.faces + [face] }
     }
   }
@@ -91,6 +155,8 @@ fn best_piece(
 }
 
 fn area_of(face: Face, points: [Point]) -> F64 {
+  proved require face.is_within(points.size)
+
   (a, b, c) = (points[face.a].position, points[face.b].position, points[face.c].position)
   product = (b - a).cross(geometry.shorter(c - a, c - b))
 

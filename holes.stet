@@ -2,8 +2,9 @@
 
 part proofs/holes
 
+import ./geometry { Face }
 import ./junctions { Turns }
-import ./mesh { surplus }
+import ./mesh { is_missing, surplus }
 
 // The edges from each point of the path to the next, and from its last point to `end`.
 pub spec fn steps(path: [Int], end: Int) -> [(Int, Int)] {
@@ -23,6 +24,24 @@ pub spec fn times_along(borders: [List<Int>], from: Int, to: Int) -> Int {
 
 pub spec fn is_simple(border: [Int]) -> Bool {
   border.size > 0 and border.all_distinct(point => point)
+}
+
+// Each edge that has one face is on exactly one border, which runs the way that the missing face
+// would, and no other edge is on any. A border has three or more points, and passes none twice.
+pub spec fn are_holes_of(borders: [List<Int>], faces: [Face]) -> Bool {
+  (every from: Int, to: Int {
+    times_along(borders, from, to) == Int(is_missing(faces, from, to))
+  }) and every border in borders { border.size >= 3 and is_simple(border) }
+}
+
+// How many more times the border runs along this edge than back along it.
+pub spec fn net_around(border: [Int], from: Int, to: Int) -> Int {
+  sides(border).count_of((from, to)) - sides(border).count_of((to, from))
+}
+
+// The same for faces. An edge between two of them counts for nothing, so this leaves their outline.
+pub spec fn net_along(faces: [Face], from: Int, to: Int) -> Int {
+  faces.sum(face => Int(face.has_edge(from, to)) - Int(face.has_edge(to, from)))
 }
 
 // Returns loops that use each edge once, and don't pass any point twice. As many of the edges have

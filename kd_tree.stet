@@ -122,7 +122,11 @@ fn KdTree.search(self, center: Vector, first_limit: F64, visit: fn(Entry, F64) -
 // things that have a size, such as faces, and more can be attached at any time.
 pub type Attachments { boxes: List<Bounds> }
 
+pub spec fn Attachments.fit(self, tree: KdTree) -> Bool { @boxes.size == tree.nodes.size }
+
 pub fn Attachments.new(tree: KdTree) -> Attachments {
+  claim result.fit(tree)
+
   Attachments { boxes: tree.nodes.map(node => node.bounds()) }
 }
 
@@ -130,6 +134,10 @@ fn Node.bounds(self) -> Bounds { Bounds { low: @low, high: @high } }
 
 // Records that something within these bounds is attached to the tree's entry at this position.
 pub fn Attachments.add(edit self, tree: KdTree, position: Vector, bounds: Bounds) {
+  proved require @fit(tree)
+
+  claim @fit(tree)
+
   var at = 0
   while at < tree.nodes.size {
     decreases tree.nodes.size - at
@@ -147,6 +155,8 @@ pub fn Attachments.add(edit self, tree: KdTree, position: Vector, bounds: Bounds
 
 // Visits each entry that has something attached which meets the bounds, and some others nearby.
 pub fn Attachments.each_near(self, tree: KdTree, bounds: Bounds, visit: fn(Entry)) {
+  proved require @fit(tree)
+
   var at = 0
   while at < tree.nodes.size {
     decreases tree.nodes.size - at

@@ -38,7 +38,7 @@ pub proof fn faces_are_limited(mesh: Mesh) {
   pigeonhole_in_range(mesh.faces, face => face.a * count + face.b, 0, count * count)
 }
 
-spec fn have_same_edge(one: Face, other: Face) -> Bool {
+pub spec fn have_same_edge(one: Face, other: Face) -> Bool {
   other.has_edge(one.a, one.b) or other.has_edge(one.b, one.c) or other.has_edge(one.c, one.a)
 }
 

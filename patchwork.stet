@@ -1,22 +1,56 @@
 // A copy of the rolled faces that closing can change, and can search by point and by place.
 
+part proofs/patchwork
+
 import ./bounds { Bounds }
-import ./cloud { Cloud }
+import ./cloud { Cloud, uses_kept_points }
 import ./contact { Triangle }
 import ./geometry { Face }
+import ./holes { net_along }
 import ./kd_tree { Attachments }
+import ./mesh { have_same_edge, reach, runs_each_edge_once }
 
 // Giving up a point only marks it, since it would be slow to take its faces out of a long list.
 pub type Patchwork {
-  made: List<Face>,
-  is_given_up: List<Bool>,
+  pub readonly made: List<Face>,
+  pub readonly is_given_up: List<Bool>,
   // The faces that were made at each point.
   around: List<List<Face>>,
   // Each face is attached to its first corner.
   attachments: Attachments,
 }
+  claim @around.size == @is_given_up.size
+  claim every face in @made { face.is_within(@around.size) }
+  claim every point, faces in @around { faces == having(@made, point) }
+  claim runs_each_edge_once(@remaining())
+
+// The faces that remain, in the order that they were made.
+pub spec fn Patchwork.remaining(self) -> [Face] { avoiding(@made, @is_given_up) }
+
+// Those that would remain, if `without` were given up too.
+pub spec fn Patchwork.remaining_without(self, without: Int?) -> [Face] {
+  if without is some(point) { lacking(@remaining(), point) } else { @remaining() }
+}
+
+// Whether it was made for this cloud, and each face obeys the rules for the cloud's points.
+pub spec fn Patchwork.is_over(self, cloud: Cloud) -> Bool {
+  @around.size == cloud.points.size
+    and @attachments.fit(cloud.tree)
+    and every face in @made { is_allowed(face, cloud) }
+}
+
+pub spec fn is_allowed(face: Face, cloud: Cloud) -> Bool {
+  face.is_within(cloud.points.size)
+    and face.is_turned_outward(cloud.points)
+    and uses_kept_points(face, cloud)
+}
 
 pub fn Patchwork.of(faces: [Face], cloud: Cloud) -> Patchwork {
+  proved require runs_each_edge_once(faces) and every face in faces { is_allowed(face, cloud) }
+
+  claim result.is_over(cloud) and result.made == faces and result.remaining() == faces
+  claim not result.is_given_up.has(true)
+
   var patchwork = Patchwork {
     made: [],
     is_given_up: List.filled(cloud.points.size, false),
@@ -29,45 +63,105 @@ pub fn Patchwork.of(faces: [Face], cloud: Cloud) -> Patchwork {
 }
 
 pub fn Patchwork.add(edit self, faces: [Face], cloud: Cloud) {
-  for face in faces {
+  proved require @is_over(cloud) and runs_each_edge_once(@remaining() + faces)
+  proved require every face in faces { is_allowed(face, cloud) and avoids(face, @is_given_up) }
+
+  claim @is_over(cloud) and @is_given_up == old @is_given_up
+  claim @made == old @made + faces and @remaining() == (old self).remaining() + faces
+
+  for at, face in faces {
+    invariant @made == old @made + faces[..at] and @around.size == cloud.points.size
+    invariant @attachments.fit(cloud.tree)
+    invariant every point, listed in @around { listed == having(@made, point) }
+
     @made.push(face)
-    for corner in [face.a, face.b, face.c] { @around[corner].push(face) }
+    @around[face.a].push(face)
+    @around[face.b].push(face)
+    @around[face.c].push(face)
     bounds = Triangle.of(face, cloud.points).bounds
     @attachments.add(cloud.tree, cloud.points[face.a].position, bounds)
   }
 }
 
 // Takes away all of the point's faces.
-pub fn Patchwork.give_up(edit self, point: Int) { @is_given_up[point] = true }
+pub fn Patchwork.give_up(edit self, point: Int) {
+  proved require 0 <= point < @is_given_up.size
+
+  claim @remaining() == (old self).remaining_without(point)
+
+  spec before = @is_given_up
+  @is_given_up[point] = true
+  proof marking_takes_faces(@made, before, @is_given_up, point)
+  proof fewer_faces_run_once(avoiding(@made, before), point)
+}
 
 // Whether none of the face's points has been given up.
-pub fn Patchwork.keeps(self, face: Face) -> Bool {
+fn Patchwork.keeps(self, face: Face) -> Bool {
+  require face.is_within(@is_given_up.size)
+
+  claim result == avoids(face, @is_given_up)
+
   not (@is_given_up[face.a] or @is_given_up[face.b] or @is_given_up[face.c])
 }
 
 // The same, if `without` were given up too.
-pub fn Patchwork.would_keep(self, face: Face, without: Int?) -> Bool {
+fn Patchwork.would_keep(self, face: Face, without: Int?) -> Bool {
+  require face.is_within(@is_given_up.size)
+
   @keeps(face) and not (without is some(point) and face.has_corner(point))
 }
 
 // Returns the faces that remain, in the order that they were made.
-pub fn Patchwork.faces(self) -> List<Face> { @made.filter(face => @keeps(face)) }
+pub fn Patchwork.faces(self) -> List<Face> {
+  claim result == @remaining()
+
+  @made.filter(face => @keeps(face))
+}
+
+// Returns how many of the first faces that were made remain.
+pub fn Patchwork.count_remaining(self, first: Size) -> Size {
+  proved require first <= @made.size
+
+  claim result == avoiding(@made[..first], @is_given_up).size
+
+  @made[..first].count(face => @keeps(face))
+}
 
 pub fn Patchwork.faces_at(self, point: Int) -> List<Face> {
+  proved require 0 <= point < @is_given_up.size
+
+  claim result == having(@remaining(), point)
+
+  proof filters_commute(@made, @is_given_up, point)
   @around[point].filter(face => @keeps(face))
 }
 
 // Returns the points that were given up, in increasing order.
 pub fn Patchwork.given_up(self) -> List<Int> {
+  claim every point: Int { result.has(point) == (@is_given_up.get(point) == true) }
+  claim every i in 1..result.size { result[i - 1] < result[i] }
+
   points_where(@is_given_up.size, point => @is_given_up[point])
 }
 
 // Returns the points that are in no face, in increasing order.
 pub fn Patchwork.unreached(self) -> List<Int> {
+  claim every point: Int {
+    result.has(point) == (0 <= point < @is_given_up.size and not reach(@remaining(), point))
+  }
+
+  claim every i in 1..result.size { result[i - 1] < result[i] }
+
   points_where(@around.size, point => not @around[point].any(face => @keeps(face)))
 }
 
 fn points_where(count: Size, is_wanted: pure fn(Int) -> Bool) -> List<Int> {
+  claim every point: Int {
+    result.has(point) == (0 <= point < count and is_wanted(point))
+  }
+
+  claim every i in 1..result.size { result[i - 1] < result[i] }
+
   var found = List<Int>()
   for point in 0..count {
     if is_wanted(point) { found.push(point) }
@@ -76,16 +170,36 @@ fn points_where(count: Size, is_wanted: pure fn(Int) -> Bool) -> List<Int> {
   found
 }
 
-// Whether no face runs along any of this one's edges in the same direction, besides those at the
-// point `without`.
+// Whether it joins three of the points, and no face runs along any of its edges in the same
+// direction, besides those at the point `without`.
 pub fn Patchwork.has_room_for(self, face: Face, without: Int?) -> Bool {
-  [(face.a, face.b), (face.b, face.c), (face.c, face.a)].all(((from, to)) => {
-    not @around[from].any(other => other.has_edge(from, to) and @would_keep(other, without))
-  })
+  claim if result {
+    every other in @remaining_without(without) { not have_same_edge(face, other) }
+  }
+
+  claim never panics
+
+  face.is_within(@around.size)
+    and not @has_edge(face.a, face.b, without)
+    and not @has_edge(face.b, face.c, without)
+    and not @has_edge(face.c, face.a, without)
+}
+
+fn Patchwork.has_edge(self, from: Int, to: Int, without: Int?) -> Bool {
+  proved require 0 <= from < @around.size
+
+  claim never panics
+
+  prove every face in @around[from] { face.is_within(@is_given_up.size) }
+  @around[from].any(face => face.has_edge(from, to) and @would_keep(face, without))
 }
 
 // Returns each face whose own bounds meet these, besides those at the point `without`.
 pub fn Patchwork.faces_near(self, bounds: Bounds, without: Int?, cloud: Cloud) -> List<Triangle> {
+  proved require @is_over(cloud)
+
+  claim never panics
+
   var near = List<Triangle>()
   @attachments.each_near(cloud.tree, bounds, entry => {
     for face in @around[entry.index] {

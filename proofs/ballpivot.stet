@@ -1,6 +1,6 @@
 part of ballpivot
 
-// This lemma and the next follow the loop of rolls in `reconstruct`, to compare its runs on a list
+// This lemma and the next follow the loop of rolls in `roll_each`, to compare its runs on a list
 // of radii and on that list's first `count`.
 proof fn rolls_start_alike(
   points: [Point],
@@ -10,12 +10,12 @@ proof fn rolls_start_alike(
   rolls: Int,
 ) {
   require 0 <= rolls <= count <= radii.size
-  require reconstruct.given(points, radii, merging).loop(2).reaches(rolls)
-  require reconstruct.given(points, radii[..count], merging).loop(2).reaches(rolls)
+  require roll_each.given(points, radii, merging).loop(2).reaches(rolls)
+  require roll_each.given(points, radii[..count], merging).loop(2).reaches(rolls)
 
   claim identical(
-    reconstruct.given(points, radii, merging).after(rolls).work,
-    reconstruct.given(points, radii[..count], merging).after(rolls).work,
+    roll_each.given(points, radii, merging).after(rolls).work,
+    roll_each.given(points, radii[..count], merging).after(rolls).work,
   )
 
   if rolls > 0 { rolls_start_alike(points, radii, merging, count, rolls - 1) }
@@ -29,10 +29,10 @@ proof fn rolls_only_add(
   rolls: Int,
 ) {
   require 0 <= count <= rolls <= radii.size
-  require reconstruct.given(points, radii, merging).loop(2).reaches(rolls)
+  require roll_each.given(points, radii, merging).loop(2).reaches(rolls)
 
-  spec earlier = reconstruct.given(points, radii, merging).after(count).work
-  claim reconstruct.given(points, radii, merging).after(rolls).work.grew_from(earlier)
+  spec earlier = roll_each.given(points, radii, merging).after(count).work
+  claim roll_each.given(points, radii, merging).after(rolls).work.grew_from(earlier)
 
   if rolls > count { rolls_only_add(points, radii, merging, count, rolls - 1) }
 }

@@ -26,7 +26,7 @@ spec fn is_without(rest: [(Int, Int)], edges: [(Int, Int)], here: Int, next: Int
     }
 }
 
-proof fn steps_split(path: [Int], place: Int, end: Int) {
+pub proof fn steps_split(path: [Int], place: Int, end: Int) {
   require 0 <= place < path.size
 
   claim steps(path, end) == steps(path[..place], path[place]) + steps(path[place..], end)
