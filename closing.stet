@@ -77,8 +77,6 @@ fn close_each(
   var open = List<List<Int>>()
   for at, border in holes {
     invariant patchwork.is_over(cloud) and are_holes_of(open + holes[at..], patchwork.remaining())
-    invariant are_some_of(open, holes[..at], limit) and follows(patchwork, old patchwork, holes)
-    invariant way is :widened or patchwork.is_given_up == (old patchwork).is_given_up
 
     spec before = patchwork.remaining()
     prove open + holes[at..] == open + [border] + holes[at + 1..]

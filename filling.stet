@@ -53,7 +53,6 @@ pub fn find(
         and not collides_with_any(Triangle.of(face, points), obstacles)
     })
 
-    prove every face in faces { face.is_within(points.size) }
     triangles = faces.map(face => Triangle.of(face, points))
     near_count = near.size
     near.retain(other => {

@@ -71,7 +71,6 @@ pub fn Patchwork.add(edit self, faces: [Face], cloud: Cloud) {
 
   for at, face in faces {
     invariant @made == old @made + faces[..at] and @around.size == cloud.points.size
-    invariant @attachments.fit(cloud.tree)
     invariant every point, listed in @around { listed == having(@made, point) }
 
     @made.push(face)
@@ -92,7 +91,6 @@ pub fn Patchwork.give_up(edit self, point: Int) {
   spec before = @is_given_up
   @is_given_up[point] = true
   proof marking_takes_faces(@made, before, @is_given_up, point)
-  proof fewer_faces_run_once(avoiding(@made, before), point)
 }
 
 // Whether none of the face's points has been given up.

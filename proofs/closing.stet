@@ -18,8 +18,6 @@ pub proof fn borders_are_reached(holes: [List<Int>], faces: [Face], border: List
 
   prove every at, point in border { reach(faces, point) } by {
     next = border.get(at + 1) else border[0]
-    prove sides(border)[at] == (point, next)
-    prove sides(border).count_of((point, next)) > 0
     prove times_along(holes, point, next) > 0
   }
 }
@@ -68,9 +66,6 @@ proof fn turning_keeps_outline(border: [Int], at: Int) {
     split = border.size - at - 1
     holes.steps_split(border, at + 1, border[0])
     holes.steps_split(turned, split, turned[0])
-    prove turned[..split] == border[at + 1..] and turned[split..] == border[..at + 1]
-  } else {
-    prove turned == border
   }
 }
 

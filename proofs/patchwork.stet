@@ -27,12 +27,6 @@ proof fn marking_takes_faces(faces: [Face], before: [Bool], after: [Bool], point
   claim avoiding(faces, after) == lacking(avoiding(faces, before), point)
 }
 
-proof fn fewer_faces_run_once(faces: [Face], point: Int) {
-  require runs_each_edge_once(faces)
-
-  claim runs_each_edge_once(lacking(faces, point))
-}
-
 proof fn filters_commute(faces: [Face], is_marked: [Bool], point: Int) {
   claim avoiding(having(faces, point), is_marked) == having(avoiding(faces, is_marked), point)
 }
