@@ -1,7 +1,7 @@
 # ballpivot
 A Stet package that builds a triangle surface over a cloud of points, by the ball-pivoting algorithm.
 It rests a ball on three points, rolls it over each open edge until it touches another point, and adds
-a triangle there. Larger balls then bridge the sparse patches.
+a triangle there. Larger balls then bridge the sparse patches, and it can close the holes that are left.
 
 Add it to a project with `stet add PATH/TO/THIS/FOLDER local/ballpivot`.
 
@@ -98,6 +98,57 @@ file. Build it with `stet build demo/main.stet -o tmp/demo`, and run `tmp/demo >
   rare, but a grid that was scanned twice, a hair apart, needs it in every cell, and takes some 15 to 40
   times as long unless it's merged.
 
+## Closing holes
+Printing a scan or measuring its volume needs a closed surface, and rolling often leaves small holes that
+no ball reaches. To close them, give a limit, which is the most points that a hole's border may have:
+
+```stet
+closed = reconstruct_closed(points, [1.0, 2.0, 4.0], 20)
+is_watertight = closed.surface.holes.is_empty()
+
+// Or after any roll. This one may also give up a noisy point that holds a hole open.
+var work = Reconstruction.new(points)
+work.roll(1.0)
+tighter = work.closed_surface(20, may_give_up_points: true)
+```
+
+`reconstruct_closed` takes `may_give_up_points` too, and a `merging:` distance. Both calls fail with
+`BadLimit` unless the limit is from 3 to 100. Closing changes nothing in `work`, so you can ask again
+with another limit, or roll on.
+
+| Field | What it holds |
+|-|-|
+| `surface` | A `Surface`. The rolled faces that remain come first, in their order, and its `holes` are those that stay |
+| `added` | The faces that no ball made, as indexes into `surface.faces`, in increasing order |
+| `given_up` | The points that were given up, in increasing order. They're unreached, but aren't among `left_out()` |
+
+The holes are taken in order. A border of n points gets the n - 2 faces on those points that have the
+least area, of those that obey the rules for a face and run into no other. If points may be given up,
+each hole that's still open then tries its points by increasing index. The first whose faces can be
+taken away, to leave a wider border with a filling, is given up.
+
+To choose the limit, look at the sizes of the rolled surface's `holes`.
+- Take one that's above the holes you want closed, and below any real opening, such as a cup's mouth.
+  A filling adds no points, so it's a flat patch, and a large one cuts off whatever bulged there.
+- Leave room for giving up a point, which usually makes a border 2 to 5 points longer. For the holes
+  that noise leaves, about 20 is a good start. If the object has no real openings, use 100.
+- Closing 20,000 small holes among a million points takes about 2 s, and some 350 MB more than rolling.
+  The work on a hole grows with the cube of its border. One that stays costs the most if points may be
+  given up, since each is tried: with an island in it, that's 2 ms for 16 points, and over 1 s for 96.
+
+A hole is closed whole, or stays with the very same border. It stays if:
+- Its border is over the limit.
+- Every filling has a face that opposes one of its points. That's the usual cause on a noisy scan, and
+  giving up points mends most of those. It's also why a flat sheet's rim stays.
+- Every filling has three points in a line, or an edge that another face already has.
+- Every filling crosses or touches another face, such as an island in the hole. Faces that only miss
+  by rounding, which is about 1e-14 of their coordinates, count as touching. Unreached points never
+  block a filling.
+- The filling with the least area crosses, overlaps or touches itself. No larger one is tried.
+
+Giving up a point doesn't help if its faces form more than one fan, as where open holes touch, or if the
+wider border has under three points, is over the limit, passes a point twice or has no filling either.
+
 ## What's proved
 For any points, radii and merging distance, whether you call `reconstruct` or roll one ball at a time:
 - Each face joins three different points of yours, and the package's copy of the points never changes.
@@ -119,7 +170,18 @@ For any points, radii and merging distance, whether you call `reconstruct` or ro
   sets the limit for a repeat is only tested.
 - Every call ends, and none panics, as long as memory lasts. The one exception is running out of stack,
   while the points are indexed. That's only tested, on clouds that span the whole range of sizes. `roll`
-  has no such exception. The proof doesn't say how long a call takes.
+  and `closed_surface` have no such exception. The proof doesn't say how long a call takes.
+
+For a closed surface, with any limit, and whether or not points may be given up:
+- What's said above of a face's three points, its edges and its points' directions still holds, and so
+  does what's said of borders and of `unreached`. No face uses a point that was left out.
+- Each hole is one of the rolled surface's, with the very same border, and each that's over the limit
+  stays.
+- The faces begin with the rolled ones that have no given-up point, unchanged and in their order, and
+  `added` lists just the rest.
+- `given_up` is in increasing order, and is empty unless you allow it. Each of its points was in a rolled
+  face, and is now unreached.
+- A limit is refused just if it isn't from 3 to 100. Closing only reads the work, so it can't change it.
 
 ## What's only tested
 The proofs don't say that any face gets made, or anything of where the ball is. That's tested on shapes
@@ -140,5 +202,13 @@ with known answers, and against a slow, plain ball on noisy, jumbled and tied cl
 - Which points count as repeats, however often a position is given, and what `spacing()` returns.
 - Which points, radii and distances count as bad. It's proved that a call fails for those and for
   nothing else.
+
+Nor do they say that any hole gets closed, or where a filling is. That's tested on shapes with known
+answers, and against a plain way that tries every filling, for borders of up to 8 points:
+- A hole is closed if it has a filling, by the one with the least area, and the right point is given up.
+- No added face crosses, overlaps or touches another, except at the points and edge that they share.
+  That's tested in exact arithmetic, on flat, tilted, noisy and jumbled clouds, with any limit. The
+  check for one pair of faces is also tested on needles. The bounds on its error aren't proved.
+- The holes that stay keep their order, and `unreached` only changes by the points that were given up.
 
 All the test clouds are synthetic.
