@@ -64,9 +64,13 @@ fn tiles(across: Size, tile: Size, gap: Size, has_islands: Bool) -> List<Point> 
 fn main() -> u8 {
   (before, after, given_up) = close("sphere", noisy_sphere(), [0.004, 0.008, 0.016])
   is_right = before > 10_000 and after < before / 10 and given_up > 1000
+
+  // slow/million_islands.sh passes `all`, for 10,000 islands.
+  across = if Env.args().any(arg => arg == "all") { 100 } else { 30 }
+  island_holes = 2 * across * across + 1
   results = [
     close("gaps", tiles(100, 11, 4, false), [0.75]) == (10_001, 1, 0),
-    close("islands", tiles(100, 11, 4, true), [0.75]) == (20_001, 20_001, 0),
+    close("islands", tiles(across, 11, 4, true), [0.75]) == (island_holes, island_holes, 0),
     close("wide gaps", tiles(10, 30, 24, false), [0.75]) == (101, 1, 0),
     close("wide islands", tiles(1, 30, 24, true), [0.75]) == (3, 3, 0),
   ]
