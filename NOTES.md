@@ -1,12 +1,10 @@
 # Notes
 
 ## Open questions
-1. Should a filling be refused if it only misses another face by rounding? I took it that it should. On
-   a tilted sheet, rounding alone puts an island a hair above or below the hole that it's in, and a
-   filling would lie right on it.
-2. If one of a point's faces has its far edge on another hole's border, may the point be given up? I
-   took it that it may. The wider border runs along that edge, so the filling puts a face back there,
-   and the other hole keeps its border. The two holes aren't joined into one.
+1. A speck can touch a larger piece at two or more points, as when it bridges a hole. It then has no
+   rim of its own, and shares its borders with that piece. Should it still be dropped? I took it that
+   it should. What's left of those borders is joined up, so a hole that stays can have a border that the
+   rolled surface didn't list, and that can be over the limit where its parts weren't.
 
 ## Rules that must always hold
 They hold with any merging distance, and for a closed surface too, whose added faces need no ball.
@@ -24,10 +22,13 @@ They hold with any merging distance, and for a closed surface too, whose added f
 
 And when holes are closed:
 
-10. A hole is closed whole, or stays with the very same border. Closing opens no new hole, and a rolled
-    face only goes if one of its points was given up.
+10. A hole is closed whole, or stays with the very same border, unless that runs along a speck. Closing
+    opens no edge that wasn't open, and a rolled face only goes if it's in a speck or one of its points
+    was given up.
 11. No face that closing adds crosses or overlaps another face.
 12. Closing changes nothing in the work so far.
+13. Dropping specks takes a piece whole or not at all, and never takes one that has enough faces.
+14. Unless points may be given up to widen a hole, each point that's given up was only in specks.
 
 ## Other rules
 - Of the points at one position, only the first is kept, whatever their normals, and the rest are left
@@ -62,6 +63,13 @@ And when holes are closed:
 - Patches or holes may touch at a single point. Each still gets a border of its own, which passes no
   point twice.
 - No points, or no radii, give a surface with no faces, and aren't an error.
+- A piece is all the faces that are joined through shared edges, and sharing a point doesn't join them.
+  A speck is a piece of the rolled surface with fewer faces than the caller's number, even if it's closed
+  or is the only piece. A negative number is refused, and no number, 0 or 1 drops nothing.
+- Specks are dropped before any hole is tried, whatever the limit. Their rims go too, and they block no
+  filling. The points that this leaves in no face are given up, even if no hole may be widened.
+- The borders that run along no speck stay as they are, in their order. Any that are joined up from
+  what's left of the others come after them.
 - Closing takes a limit from 3 to 100, and refuses any other. It tries the holes in the order listed,
   and one whose border has more points than the limit stays.
 - A filling for a border of n points is n - 2 faces on just those points. Each obeys the rules for
@@ -70,11 +78,13 @@ And when holes are closed:
 - Of such fillings, the one with the least area is used. If that one crosses, overlaps or touches
   itself, the hole has no filling. Ties go either way, but always the same way for the same input.
 - Two faces count as meeting if moving their points by about 1e-14 of each coordinate could make them.
-- Points are only given up if the caller allows it, and once every hole has been tried. Each hole within
-  the limit that's still open then tries its border's points by increasing index. It gives up the first
-  whose faces form one fan, and leave a border that has three or more points, is within the limit,
-  passes no point twice and has a filling.
+- Points are only given up to widen a hole if the caller allows it, and once every hole has been tried.
+  Each hole within the limit that's still open then tries its border's points by increasing index. It
+  gives up the first whose faces form one fan, and leave a border that has three or more points, is
+  within the limit, passes no point twice and has a filling.
 - Those faces are the ones that the point has by then. So a point where holes touched can be given up
   once the other holes are closed, and an earlier filling's faces go with it.
+- One of them may have its far edge on another hole's border. The filling puts a face back there, so
+  the other hole keeps its border, and the two aren't joined.
 - In a closed surface, the rolled faces that remain come first, in their order. A point that was given
   up is unreached, but isn't left out.
