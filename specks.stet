@@ -1,6 +1,8 @@
-// Finds the pieces of a surface that have too few faces.
+// Drops the pieces of a surface that have too few faces.
 
-import ./geometry { Face }
+import ./geometry { Face, Point }
+import ./holes
+import ./junctions
 
 // The fewest faces that a piece may have. It's checked as it's made, so the calls that take one
 // have no new way to fail.
@@ -24,6 +26,21 @@ pub fn FewestFaces.new(count: Int) -> FewestFaces fails BadFewest {
 
   if count < 0 { fail BadFewest { fewest: count } }
   FewestFaces { count }
+}
+
+// Takes away the faces of each speck, and their edges from the borders of the holes.
+pub fn drop_specks(
+  edit faces: List<Face>,
+  edit borders: List<List<Int>>,
+  fewest: FewestFaces,
+  points: [Point],
+) {
+  // Every piece has a face, so there's no need to look for them.
+  if fewest.count <= 1 { return }
+
+  (kept, dropped) = split(faces, fewest, points.size)
+  borders = borders_left(borders, kept, dropped, points)
+  faces = kept
 }
 
 // Returns the faces that aren't in specks, and those that are, each in their order.
@@ -65,8 +82,7 @@ fn piece_from(
   var piece: List<Int> = [first], next = 0
   is_seen[first] = true
   while next < piece.size {
-    Face { a, b, c } = faces[piece[next]]
-    for (from, to) in [(b, a), (c, b), (a, c)] {
+    for (from, to) in reversed_edges(faces[piece[next]]) {
       neighbor = face_along(from, to, faces, around) else continue
       if is_seen[neighbor] { continue }
       is_seen[neighbor] = true
@@ -82,4 +98,32 @@ fn piece_from(
 // Returns the index of the face that runs along this edge, if one does.
 fn face_along(from: Int, to: Int, faces: [Face], around: [List<Int>]) -> Int? {
   around[from].first_where(at => faces[at].has_edge(from, to))
+}
+
+// Returns the borders that run along no dropped face, and then what's left of the others, joined up
+// again. There's something left where a speck touched a kept piece at several points.
+fn borders_left(
+  borders: [List<Int>],
+  kept: [Face],
+  dropped: [Face],
+  points: [Point],
+) -> List<List<Int>> {
+  gone = Set.of(dropped.flat_map(face => reversed_edges(face).list()))
+  var intact = List<List<Int>>(), loose = List<(Int, Int)>(), missing = List<(Int, Int)>()
+  for border in borders {
+    left = edges_around(border).filter(edge => not gone.has(edge))
+    if left.size == border.size { intact.push(border) } else { loose.extend(left) }
+    missing.extend(left)
+  }
+
+  intact + holes.trace(loose, junctions.turns(missing, kept, points))
+}
+
+// The face's edges, the way that a neighbor or a border runs along them.
+fn reversed_edges(face: Face) -> [(Int, Int); 3] {
+  [(face.b, face.a), (face.c, face.b), (face.a, face.c)]
+}
+
+fn edges_around(border: [Int]) -> List<(Int, Int)> {
+  List.filled_by(border.size, i => (border[i], border.get(i + 1) else border[0]))
 }
