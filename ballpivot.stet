@@ -14,6 +14,9 @@ import ./mesh {
   Mesh, grows_at_open_edges, is_missing, may_follow, reach, run_along, runs_each_edge_once,
 }
 import ./patchwork { Patchwork }
+import ./specks {
+  comes_from, drop_specks, is_in_speck, no_dropping, runs_along_speck, without_specks,
+}
 
 pub type Point = geometry.Point
 pub type Face = geometry.Face
@@ -21,6 +24,8 @@ pub type BadPoint = cloud.BadPoint
 pub type MergingDistance = cloud.MergingDistance
 pub type BadDistance = cloud.BadDistance
 pub type BadLimit = closing.BadLimit
+pub type FewestFaces = specks.FewestFaces
+pub type BadFewest = specks.BadFewest
 
 // A radius has to be finite and greater than 0.
 pub data BadRadius { radius: F64 }
@@ -51,7 +56,8 @@ pub data ClosedSurface {
   surface: Surface,
   // The faces that no ball made, as indexes into `surface.faces`, in increasing order.
   added: List<Int>,
-  // The points whose faces were taken away, in increasing order. They're among the unreached.
+  // The points whose faces were all taken away, with specks or to widen a hole, in increasing
+  // order. They're among the unreached.
   given_up: List<Int>,
 }
 
@@ -74,21 +80,43 @@ pub spec fn is_consistent(surface: Surface, points: [Point]) -> Bool {
     }
 }
 
-// What's promised of a surface that's closed from this rolled one.
+// What's promised of a surface that's closed from this rolled one, if nothing is dropped.
 pub spec fn is_closed_from(closed: ClosedSurface, rolled: Surface, limit: Int) -> Bool {
+  is_closed_without_specks(closed, rolled, limit, 0)
+}
+
+// The same, if the pieces that have fewer faces than `fewest` are dropped first.
+pub spec fn is_closed_without_specks(
+  closed: ClosedSurface,
+  rolled: Surface,
+  limit: Int,
+  fewest: Int,
+) -> Bool {
   ClosedSurface { surface, added, given_up } = closed
-  kept = rolled.faces.filter(
-    face => not (given_up.has(face.a) or given_up.has(face.b) or given_up.has(face.c))
-  )
+  kept = without_specks(rolled.faces, fewest)
+    .filter(face => not (given_up.has(face.a) or given_up.has(face.b) or given_up.has(face.c)))
   surface.faces.starts_with(kept)
     and added.size == surface.faces.size - kept.size
     and (every i, at in added { at == kept.size + i })
-    and (every border in surface.holes { rolled.holes.has(border) })
-    and (every border in rolled.holes { border.size <= limit or surface.holes.has(border) })
+    and (every border in surface.holes { comes_from(border, rolled.holes, rolled.faces, fewest) })
+    and (every border in rolled.holes {
+      border.size <= limit
+        or surface.holes.has(border)
+        or runs_along_speck(border, rolled.faces, fewest)
+    })
     and (every i in 1..given_up.size { given_up[i - 1] < given_up[i] })
-    and every point in given_up {
-      surface.unreached.has(point) and not rolled.unreached.has(point)
+    and every point: Int {
+      given_up.has(point) == (surface.unreached.has(point) and not rolled.unreached.has(point))
     }
+}
+
+// Whether each face at any of these points is in a speck.
+pub spec fn are_only_in_specks(points: [Int], faces: [Face], fewest: Int) -> Bool {
+  every point in points {
+    every face in faces {
+      not face.has_corner(point) or is_in_speck(face, faces, fewest)
+    }
+  }
 }
 
 // Rolls a ball of each radius over the points, in the order given. Put the smallest first, so that
@@ -108,13 +136,15 @@ pub fn reconstruct(points: [Point], radii: [F64], merging: MergingDistance = no_
   roll_each(points, radii, merging).surface()
 }
 
-// Does the same, and then closes each hole that it can whose border has at most `limit` points.
+// Does the same, drops each piece with fewer faces than `fewest`, and then closes each hole that it
+// can whose border has at most `limit` points.
 pub fn reconstruct_closed(
   points: [Point],
   radii: [F64],
   limit: Int,
   may_give_up_points: Bool = false,
   merging: MergingDistance = no_merging,
+  fewest: FewestFaces = no_dropping,
 ) -> ClosedSurface fails BadPoint | BadRadius | BadLimit {
   claim succeeds
     == (3 <= limit <= 100
@@ -122,10 +152,15 @@ pub fn reconstruct_closed(
       and radii.all(radius => is_valid_radius(radius)))
   claim if succeeds { is_consistent(result.surface, points) }
   claim if succeeds and reconstruct(points, radii, merging) returns rolled {
-    is_closed_from(result, rolled, limit)
+    is_closed_without_specks(result, rolled, limit, fewest.count)
+      and (fewest.count > 1 or is_closed_from(result, rolled, limit))
+      and (may_give_up_points or are_only_in_specks(result.given_up, rolled.faces, fewest.count))
   }
 
-  claim if succeeds { may_give_up_points or result.given_up.is_empty() }
+  claim if succeeds {
+    may_give_up_points or fewest.count > 1 or result.given_up.is_empty()
+  }
+
   claim if succeeds and Reconstruction.new(points, merging) returns start {
     every face in result.surface.faces { uses_kept_points(face, start.cloud) }
   }
@@ -134,7 +169,7 @@ pub fn reconstruct_closed(
   claim never panics except ["deep recursion"]
 
   _ = check_limit(limit)
-  roll_each(points, radii, merging).closed_surface(limit, may_give_up_points)
+  roll_each(points, radii, merging).closed_surface(limit, may_give_up_points, fewest)
 }
 
 fn roll_each(points: [Point], radii: [F64], merging: MergingDistance) -> Reconstruction
@@ -260,46 +295,50 @@ pub fn Reconstruction.surface(self) -> Surface {
   Surface { faces: @mesh.faces, holes: borders, unreached: @mesh.unreached() }
 }
 
-// Returns the surface so far, with each hole closed that can be and whose border has at most
-// `limit` points. If it's allowed, a hole that has no filling is widened by giving up one of its
-// points. The work itself stays as it is.
+// Returns the surface so far, without the pieces that have fewer faces than `fewest`, and with each
+// hole closed that can be and whose border has at most `limit` points. If it's allowed, a hole that
+// has no filling is widened by giving up one of its points. The work itself stays as it is.
 pub fn Reconstruction.closed_surface(
   self,
   limit: Int,
   may_give_up_points: Bool = false,
+  fewest: FewestFaces = no_dropping,
 ) -> ClosedSurface fails BadLimit {
   claim succeeds == (3 <= limit <= 100)
   claim if succeeds { is_consistent(result.surface, @cloud.points) }
-  claim if succeeds { is_closed_from(result, @surface(), limit) }
+  claim if succeeds {
+    is_closed_without_specks(result, @surface(), limit, fewest.count)
+  }
+
+  claim if succeeds {
+    fewest.count > 1 or is_closed_from(result, @surface(), limit)
+  }
+
   claim if succeeds {
     every face in result.surface.faces { uses_kept_points(face, @cloud) }
   }
 
-  claim if succeeds { may_give_up_points or result.given_up.is_empty() }
+  claim if succeeds {
+    may_give_up_points or are_only_in_specks(result.given_up, @mesh.faces, fewest.count)
+  }
+
+  claim if succeeds {
+    may_give_up_points or fewest.count > 1 or result.given_up.is_empty()
+  }
+
   claim terminates
   claim never panics
 
   checked = check_limit(limit)
-  rolled = @surface()
-  var patchwork = Patchwork.of(rolled.faces, @cloud)
-  open = close_holes(edit patchwork, rolled.holes, checked, may_give_up_points, @cloud)
-  prove every border in rolled.holes {
-    every point in border { reach(rolled.faces, point) }
-  } by {
-    closing.borders_are_reached(rolled.holes, rolled.faces, border)
-  }
-
-  (faces, given_up) = (patchwork.faces(), patchwork.given_up())
-  prove every point in given_up { patchwork.is_given_up.get(point) == true }
-  prove every point in given_up { reach(rolled.faces, point) and not reach(faces, point) }
-  prove given_up.first() is none or may_give_up_points
-  first_added = patchwork.count_remaining(rolled.faces.size)
+  var start = @surface()
+  drop_specks(edit start.faces, edit start.holes, fewest, @cloud.points)
+  var patchwork = Patchwork.of(start.faces, @cloud)
+  open = close_holes(edit patchwork, start.holes, checked, may_give_up_points, @cloud)
+  (faces, unreached) = (patchwork.faces(), patchwork.unreached())
+  given_up = unreached.filter(point => @mesh.is_reached(point))
+  first_added = patchwork.count_remaining(start.faces.size)
   added = List.filled_by(faces.size - first_added, i => first_added + i)
-  ClosedSurface {
-    surface: Surface { faces, holes: open, unreached: patchwork.unreached() },
-    added,
-    given_up,
-  }
+  ClosedSurface { surface: Surface { faces, holes: open, unreached }, added, given_up }
 }
 
 // `near` is scratch space for the sites within the ball's reach.

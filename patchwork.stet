@@ -134,14 +134,6 @@ pub fn Patchwork.faces_at(self, point: Int) -> List<Face> {
   @around[point].filter(face => @keeps(face))
 }
 
-// Returns the points that were given up, in increasing order.
-pub fn Patchwork.given_up(self) -> List<Int> {
-  claim every point: Int { result.has(point) == (@is_given_up.get(point) == true) }
-  claim every i in 1..result.size { result[i - 1] < result[i] }
-
-  points_where(@is_given_up.size, point => @is_given_up[point])
-}
-
 // Returns the points that are in no face, in increasing order.
 pub fn Patchwork.unreached(self) -> List<Int> {
   claim every point: Int {

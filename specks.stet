@@ -1,7 +1,7 @@
 // Drops the pieces of a surface that have too few faces.
 
 import ./geometry { Face, Point }
-import ./holes
+import ./holes { sides }
 import ./junctions
 
 // The fewest faces that a piece may have. It's checked as it's made, so the calls that take one
@@ -26,6 +26,43 @@ pub fn FewestFaces.new(count: Int) -> FewestFaces fails BadFewest {
 
   if count < 0 { fail BadFewest { fewest: count } }
   FewestFaces { count }
+}
+
+pub spec fn share_an_edge(one: Face, other: Face) -> Bool {
+  other.has_edge(one.b, one.a) or other.has_edge(one.c, one.b) or other.has_edge(one.a, one.c)
+}
+
+// Whether the part is made of whole pieces, so that no face outside it shares an edge with it.
+pub spec fn is_whole(part: [Face], faces: [Face]) -> Bool {
+  every one in part {
+    every other in faces { not share_an_edge(one, other) or part.has(other) }
+  }
+}
+
+// Whether the face's piece has fewer faces than this. That's the smallest whole part that it's in.
+pub spec fn is_in_speck(face: Face, faces: [Face], fewest: Int) -> Bool {
+  any part: List<Face> {
+    part.has(face) and is_whole(part, faces) and part.size < fewest
+  }
+}
+
+pub spec fn without_specks(faces: [Face], fewest: Int) -> [Face] {
+  faces.filter(face => not is_in_speck(face, faces, fewest))
+}
+
+pub spec fn runs_along_speck(border: [Int], faces: [Face], fewest: Int) -> Bool {
+  any (from, to) in sides(border) {
+    any face in faces { face.has_edge(to, from) and is_in_speck(face, faces, fewest) }
+  }
+}
+
+// Whether it's one of the holes, or is made of edges from those that run along specks.
+pub spec fn comes_from(border: List<Int>, holes: [List<Int>], faces: [Face], fewest: Int) -> Bool {
+  holes.has(border) or every edge in sides(border) {
+    any hole in holes {
+      sides(hole).has(edge) and runs_along_speck(hole, faces, fewest)
+    }
+  }
 }
 
 // Takes away the faces of each speck, and their edges from the borders of the holes.
