@@ -146,14 +146,13 @@ fn borders_left(
   points: [Point],
 ) -> List<List<Int>> {
   gone = Set.of(dropped.flat_map(face => reversed_edges(face).list()))
-  var intact = List<List<Int>>(), loose = List<(Int, Int)>(), missing = List<(Int, Int)>()
+  var intact = List<List<Int>>(), loose = List<(Int, Int)>()
   for border in borders {
     left = edges_around(border).filter(edge => not gone.has(edge))
     if left.size == border.size { intact.push(border) } else { loose.extend(left) }
-    missing.extend(left)
   }
 
-  intact + holes.trace(loose, junctions.turns(missing, kept, points))
+  intact + holes.trace(loose, junctions.turns(loose, kept, points, settled: intact))
 }
 
 // The face's edges, the way that a neighbor or a border runs along them.
