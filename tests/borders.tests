@@ -3,8 +3,9 @@
 import math { tau }
 import random
 import vectors { vec3 }
-import ../ballpivot { Point, Surface, reconstruct }
+import ../ballpivot { FewestFaces, Point, Surface, reconstruct }
 import ../shapes
+import ../specks { drop_specks }
 
 type Edge = (Int, Int)
 
@@ -39,6 +40,12 @@ fn clockwise_turn(points: [Point], back: Int, here: Int, next: Int) -> F64 {
   (from.y.atan2(from.x) - to.y.atan2(to.x)).floor_mod(tau)
 }
 
+// The faces and holes that closing starts from, if a piece has to have six faces.
+fn without_specks(take surface: Surface, points: [Point]) -> Surface {
+  drop_specks(edit surface.faces, edit surface.holes, FewestFaces(6), points)
+  surface
+}
+
 test "on a flat sheet, a border keeps to one hole however its points lean" (seed: u32) {
   var rng = random.new(u64(seed))
   points = List.filled_by(150, _ => Point {
@@ -46,21 +53,17 @@ test "on a flat sheet, a border keeps to one hole however its points lean" (seed
     normal: vec3(rng.normal(), rng.normal(), F64(rng.below(3))),
   })
 
-  expect_one_hole_each(reconstruct(points, [0.65]), ((back, here), exits) => {
-    exits.sorted_by(next => clockwise_turn(points, back, here, next)).first_items(1).list()
-  })
+  rolled = reconstruct(points, [0.65])
+  for surface in [rolled, without_specks(rolled, points)] {
+    expect_one_hole_each(surface, ((back, here), exits) => {
+      exits.sorted_by(next => clockwise_turn(points, back, here, next)).first_items(1).list()
+    })
+  }
 }
 
 // The faces around such a point make two or more fans. A border that came along one fan and left by
 // the same one would go around those faces, and not around a hole.
-test "on a rough sphere, a border crosses from one fan of faces to another" (seed: u32) {
-  var rng = random.new(u64(seed))
-  points = shapes.sphere(300, seed).map(point => Point {
-    ..point,
-    position: point.position + vec3(rng.normal(), rng.normal(), rng.normal()) * 0.15,
-  })
-
-  surface = reconstruct(points, [0.2])
+fn expect_to_cross_fans(surface: Surface) {
   var third = Map<Edge, Int>()
   for face in surface.faces {
     (a, b, c) = (face.a, face.b, face.c)
@@ -72,4 +75,31 @@ test "on a rough sphere, a border crosses from one fan of faces to another" (see
     while third.get((here, own)) is some(corner) { own = corner }
     exits.filter(next => next != own or exits.size == 1)
   })
+}
+
+fn expect_rough_sphere_to_cross_fans(seed: u32) {
+  var rng = random.new(u64(seed))
+  points = shapes.sphere(300, seed).map(point => Point {
+    ..point,
+    position: point.position + vec3(rng.normal(), rng.normal(), rng.normal()) * 0.15,
+  })
+
+  rolled = reconstruct(points, [0.2])
+  expect_to_cross_fans(rolled)
+
+  // The borders that run along no speck have to stay, so a joined one can't go on along their
+  // edges.
+  left = without_specks(rolled, points)
+  expect_to_cross_fans(Surface {
+    ..left,
+    holes: left.holes.filter(border => not rolled.holes.has(border)),
+  })
+}
+
+test "on a rough sphere, a border crosses from one fan of faces to another" (seed: u32) {
+  expect_rough_sphere_to_cross_fans(seed)
+}
+
+test "a joined border goes around a rim that stays, where a twisted speck had set that rim apart" {
+  expect_rough_sphere_to_cross_fans(480805214)
 }

@@ -2,10 +2,13 @@
 
 import random
 import vectors { Vec3, vec3 }
-import ../ballpivot { ClosedSurface, Face, MergingDistance, Point, Reconstruction, Surface }
+import ../ballpivot {
+  ClosedSurface, Face, FewestFaces, MergingDistance, Point, Reconstruction, Surface,
+}
 import ../exact
 import ../plain
 import ../shapes
+import ../specks { drop_specks }
 
 // A lattice is full of ties, and of faces in one plane. The other shapes have neither.
 type Shape = rough_sphere | rough_sheet | jumble | flat_lattice | solid_lattice
@@ -13,6 +16,7 @@ type Count = Int where 0 <= it <= 80
 type Tenths = Int where 3 <= it <= 12
 type Twentieths = Int where 0 <= it <= 6
 type Limit = Int where 3 <= it <= 100
+type Fewest = Int where 0 <= it <= 12
 
 // The plain way tries every filling, and there are 132 for a border of 8.
 type SmallLimit = Int where 3 <= it <= 8
@@ -218,6 +222,100 @@ test "that's so on crowded clouds too, where many points are given up" {
   }
 
   expect given_up >= 20
+}
+
+// Grows the face's piece until no other face shares an edge with it.
+fn plain_piece(face: Face, faces: [Face]) -> List<Face> {
+  var piece: List<Face> = [face]
+  loop {
+    edges = Set.of(edges_of(piece))
+    joining = faces.filter(other => {
+      not piece.has(other) and edges_of([other]).any(((from, to)) => edges.has((to, from)))
+    })
+
+    if joining.is_empty() { return piece }
+    piece += joining
+  }
+}
+
+fn plain_without_specks(faces: [Face], fewest: Int) -> List<Face> {
+  var sizes = Map<Face, Int>()
+  for face in faces {
+    if sizes.has(face) { continue }
+    piece = plain_piece(face, faces)
+    for member in piece { sizes[member] = piece.size }
+  }
+
+  faces.filter(face => sizes[face] >= fewest)
+}
+
+// Returns the surface whose holes closing should try, and how many of its borders were joined up.
+// No rule says where such a border starts, so they come from the package, and are checked here.
+fn expect_dropped(points: [Point], rolled: Surface, fewest: Int) -> (Surface, Int) {
+  var faces = rolled.faces, holes = rolled.holes
+  drop_specks(edit faces, edit holes, FewestFaces(fewest), points)
+  expect faces == plain_without_specks(rolled.faces, fewest)
+
+  (edges, used) = (Set.of(edges_of(faces)), Set.of(faces.flat_map(corners)))
+  intact =
+    rolled.holes.filter(border => edges_around(border).all(((from, to)) => edges.has((to, from))))
+  expect holes.starts_with(intact)
+  expect holes.all(border => border.size >= 3 and Set.of(border).size == border.size)
+
+  unreached = List.filled_by(points.size, i => i).filter(i => not used.has(i))
+  start = Surface { faces, holes, unreached }
+  expect_sound(points, start)
+  (start, holes.size - intact.size)
+}
+
+// Expects that just the specks' points are given up by dropping, and returns the rest of the
+// answer.
+fn past_dropping(closed: ClosedSurface, rolled: Surface, start: Surface) -> ClosedSurface {
+  lost = start.unreached.filter(point => not rolled.unreached.has(point))
+  widened = closed.given_up.filter(point => not lost.has(point))
+  expect closed.given_up == (lost + widened).sorted()
+  ClosedSurface { ..closed, given_up: widened }
+}
+
+test "just the specks are dropped, and what's left is closed by the same rules" (
+  shape: Shape,
+  count: Count,
+  seed: u32,
+  tenths: Tenths,
+  distance: Twentieths,
+  limit: Limit,
+  fewest: Fewest,
+  may_give_up_points: Bool,
+) {
+  points = sample(shape, count, seed)
+  var work = Reconstruction.new(points, MergingDistance(F64(distance) / 20.0))
+
+  // A small ball leaves specks, and the next one brings other pieces up to their points.
+  for radius in [F64(tenths) / 20.0, F64(tenths) / 10.0] { work.roll(radius) }
+  (start, _) = expect_dropped(points, work.surface(), fewest)
+  closed = work.closed_surface(limit, may_give_up_points, FewestFaces(fewest))
+  rest = past_dropping(closed, work.surface(), start)
+  expect_sound(points, closed.surface)
+  expect_only_closed(points, start, rest, limit)
+  expect may_give_up_points or rest.given_up.is_empty()
+}
+
+test "where specks share borders with larger pieces, closing still does what the plain way does" {
+  (shape, may_give_up) = (each(Shape.rough_sphere, Shape.rough_sheet), each(false, true))
+  var all_joined = 0
+  for seed in 0..40 {
+    points = sample(shape, 80, u32(seed))
+    var work = Reconstruction.new(points)
+    for radius in [0.25, 0.4] { work.roll(radius) }
+    (start, joined) = expect_dropped(points, work.surface(), 8)
+    closed = work.closed_surface(8, may_give_up, FewestFaces(8))
+    (faces, holes, given_up) = plain_closed(points, start, 8, may_give_up)
+    expect closed.surface.holes == holes and canonical(closed.surface.faces) == canonical(faces)
+    expect past_dropping(closed, work.surface(), start).given_up == given_up
+    all_joined += joined
+  }
+
+  expect all_joined >= 10
 }
 
 // Coordinates of very different sizes, whose products overflow or vanish if they can.
