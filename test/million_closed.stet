@@ -1,8 +1,8 @@
 // Closes ten thousand or more small holes among a million points, and then holes of nearly 100
 // points, and says how long each took. A hole that an island blocks costs the most, since every one
-// of its points is tried.
+// of its points is tried. Last, it drops ten thousand such islands as specks.
 
-import ballpivot { ClosedSurface, Point, Reconstruction, Surface }
+import ballpivot { ClosedSurface, FewestFaces, Point, Reconstruction, Surface }
 import random
 import vectors { vec3 }
 
@@ -26,6 +26,27 @@ fn close(name: Str, points: [Point], radii: [F64]) -> (Int, Int, Int) {
   }
 
   (before, after, given_up.size)
+}
+
+// Returns how many faces and holes there are without the specks, and how many points were given up.
+fn drop(name: Str, work: Reconstruction, fewest: Int) -> (Int, Int, Int) {
+  start = Clock.monotonic()
+  ClosedSurface { surface, given_up, .. } = work.closed_surface(100, true, FewestFaces(fewest))
+  time = Clock.monotonic() - start
+  Console.print(
+    "{name}: {surface.holes.size} holes stay, {given_up.size} points given up, in {time}"
+  )
+  (surface.faces.size, surface.holes.size, given_up.size)
+}
+
+// Each island has four points and two faces. Each gap is closed with 14 faces, where the full grid
+// would have 46.
+fn drops_islands() -> Bool {
+  points = tiles(100, 11, 4, true)
+  var work = Reconstruction.new(points)
+  work.roll(0.75)
+  drop("specks", work, 3) == (2 * 1099 * 1099 - 10_000 * (46 - 14), 1, 40_000)
+    and drop("all specks", work, Int.max_value()) == (0, 0, points.size)
 }
 
 fn faces_when_closed(surface: Surface) -> Int {
@@ -73,6 +94,7 @@ fn main() -> u8 {
     close("islands", tiles(across, 11, 4, true), [0.75]) == (island_holes, island_holes, 0),
     close("wide gaps", tiles(10, 30, 24, false), [0.75]) == (101, 1, 0),
     close("wide islands", tiles(1, 30, 24, true), [0.75]) == (3, 3, 0),
+    drops_islands(),
   ]
 
   if is_right and results.all(is_so => is_so) { 0 } else { 1 }
