@@ -8,12 +8,12 @@ import ./closing { check_limit, close_holes }
 import ./cloud { Cloud, Site, is_valid_point, no_merging, uses_kept_points }
 import ./geometry { shorter }
 import ./hinge { Hinge }
-import ./holes { are_holes_of, times_along }
+import ./holes { are_holes_of, sides, times_along }
 import ./junctions
 import ./mesh {
   Mesh, grows_at_open_edges, is_missing, may_follow, reach, run_along, runs_each_edge_once,
 }
-import ./patchwork { Patchwork }
+import ./patchwork { Patchwork, avoiding, avoids }
 import ./specks {
   comes_from, drop_specks, is_in_speck, no_dropping, runs_along_speck, without_specks,
 }
@@ -289,7 +289,7 @@ pub fn Reconstruction.surface(self) -> Surface {
   missing = @mesh.missing_edges()
   borders = holes.trace(missing, junctions.turns(missing, @mesh.faces, @cloud.points))
   prove every border in borders { border.size >= 3 } by {
-    border_has_three_points(borders, border, @mesh.faces)
+    holes.border_has_three_points(borders, border, @mesh.faces)
   }
 
   Surface { faces: @mesh.faces, holes: borders, unreached: @mesh.unreached() }
@@ -326,19 +326,53 @@ pub fn Reconstruction.closed_surface(
     may_give_up_points or fewest.count > 1 or result.given_up.is_empty()
   }
 
+  // Whatever is taken away, no face is left with an edge open that wasn't open before.
+  claim if succeeds {
+    every from: Int, to: Int {
+      not is_missing(result.surface.faces, from, to) or is_missing(@mesh.faces, from, to)
+    }
+  }
+
   claim terminates
   claim never panics
 
   checked = check_limit(limit)
   var start = @surface()
+  spec rolled = start
   drop_specks(edit start.faces, edit start.holes, fewest, @cloud.points)
   var patchwork = Patchwork.of(start.faces, @cloud)
   open = close_holes(edit patchwork, start.holes, checked, may_give_up_points, @cloud)
   (faces, unreached) = (patchwork.faces(), patchwork.unreached())
+  prove every from: Int, to: Int {
+    if is_missing(faces, from, to) { is_missing(rolled.faces, from, to) }
+  } by {
+    prove times_along(open, from, to) > 0
+    prove any border in open { sides(border).has((from, to)) }
+    prove times_along(start.holes, from, to) > 0
+    prove is_missing(start.faces, from, to)
+    specks.dropping_opens_no_edge(rolled.faces, fewest.count, from, to)
+  }
+
   given_up = unreached.filter(point => @mesh.is_reached(point))
+  prove every point: Int {
+    given_up.has(point) == (reach(rolled.faces, point) and not reach(faces, point))
+  }
+
+  prove every i in 1..given_up.size { given_up[i - 1] < given_up[i] } by {
+    filter_keeps_order(unreached, point => reach(rolled.faces, point))
+  }
+
+  prove patchwork.made[..start.faces.size] == start.faces
+  proof marks_are_given_up(patchwork.made, start.faces, patchwork.is_given_up, given_up)
+  prove if not may_give_up_points { faces.starts_with(start.faces) }
+  prove if not may_give_up_points { are_only_in_specks(given_up, rolled.faces, fewest.count) }
+  prove if not may_give_up_points and fewest.count <= 1 { given_up.first() is none }
   first_added = patchwork.count_remaining(start.faces.size)
   added = List.filled_by(faces.size - first_added, i => first_added + i)
-  ClosedSurface { surface: Surface { faces, holes: open, unreached }, added, given_up }
+  closed = ClosedSurface { surface: Surface { faces, holes: open, unreached }, added, given_up }
+  prove is_closed_without_specks(closed, rolled, limit, fewest.count)
+  proof one_drops_nothing(closed, rolled, limit)
+  closed
 }
 
 // `near` is scratch space for the sites within the ball's reach.

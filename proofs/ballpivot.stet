@@ -37,21 +37,45 @@ proof fn rolls_only_add(
   if rolls > count { rolls_only_add(points, radii, merging, count, rolls - 1) }
 }
 
-// A shorter border would run along one edge both ways, but an edge can only be missing one way.
-proof fn border_has_three_points(borders: [List<Int>], border: List<Int>, faces: [Face]) {
-  require borders.has(border), border.size > 0
-  require every point in border { Int.min_value() <= point <= Int.max_value() }
-  require every from: Int, to: Int {
-    times_along(borders, from, to) == Int(is_missing(faces, from, to))
+proof fn filter_keeps_order(points: [Int], is_wanted: fn(Int) -> Bool) {
+  require every i in 1..points.size { points[i - 1] < points[i] }
+
+  spec wanted = points.filter(is_wanted)
+  claim every i in 1..wanted.size { wanted[i - 1] < wanted[i] }
+  claim if wanted.size > 0 { wanted[wanted.size - 1] <= points[points.size - 1] }
+
+  if points.size > 0 { filter_keeps_order(points[..points.size - 1], is_wanted) }
+}
+
+// The first faces that remain are just those that have no point which is now in no face.
+proof fn marks_are_given_up(made: [Face], first: [Face], is_marked: [Bool], given_up: [Int]) {
+  require made.starts_with(first)
+  require every face in first {
+    every point in [face.a, face.b, face.c] {
+      given_up.has(point) == not reach(avoiding(made, is_marked), point)
+    }
   }
 
-  claim border.size >= 3
+  claim avoiding(made, is_marked).starts_with(avoiding(first, is_marked))
+  claim avoiding(first, is_marked) == first.filter(
+    face => not (given_up.has(face.a) or given_up.has(face.b) or given_up.has(face.c))
+  )
 
-  if border.size < 3 {
-    (first, last) = (border[0], border[border.size - 1])
-    prove times_along(borders, first, last) > 0
-
-    // It runs back along the same edge.
-    prove times_along(borders, last, first) > 0
+  prove made == first + made[first.size..]
+  prove every face in first {
+    avoids(face, is_marked)
+      == not (given_up.has(face.a) or given_up.has(face.b) or given_up.has(face.c))
+  } by {
+    prove if avoids(face, is_marked) { avoiding(made, is_marked).has(face) }
+    prove every point in [face.a, face.b, face.c] {
+      is_marked.get(point) != true or given_up.has(point)
+    }
   }
+}
+
+proof fn one_drops_nothing(closed: ClosedSurface, rolled: Surface, limit: Int) {
+  claim is_closed_without_specks(closed, rolled, limit, 1) == is_closed_from(closed, rolled, limit)
+
+  prove without_specks(rolled.faces, 1) == rolled.faces
+  prove without_specks(rolled.faces, 0) == rolled.faces
 }

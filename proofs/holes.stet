@@ -31,3 +31,22 @@ pub proof fn steps_split(path: [Int], place: Int, end: Int) {
 
   claim steps(path, end) == steps(path[..place], path[place]) + steps(path[place..], end)
 }
+
+// A shorter border would run along one edge both ways, but an edge can only be missing one way.
+pub proof fn border_has_three_points(borders: [List<Int>], border: List<Int>, faces: [Face]) {
+  require borders.has(border), border.size > 0
+  require every point in border { Int.min_value() <= point <= Int.max_value() }
+  require every from: Int, to: Int {
+    times_along(borders, from, to) == Int(is_missing(faces, from, to))
+  }
+
+  claim border.size >= 3
+
+  if border.size < 3 {
+    (first, last) = (border[0], border[border.size - 1])
+    prove times_along(borders, first, last) > 0
+
+    // It runs back along the same edge.
+    prove times_along(borders, last, first) > 0
+  }
+}
