@@ -88,7 +88,6 @@ pub fn drop_specks(
   claim terminates
   claim never panics
 
-  proof dropping_leaves_whole_pieces(faces, fewest.count)
   proof dropping_keeps_edges_apart(faces, fewest.count)
 
   // Every piece has a face, so there's no need to look for them.
@@ -99,12 +98,6 @@ pub fn drop_specks(
     is_missing(kept, from, to) == (is_missing(faces, from, to) and not run_along(dropped, to, from))
   } by {
     dropping_opens_no_edge(faces, fewest.count, from, to)
-  }
-
-  prove every border in borders {
-    runs_along(border, dropped) == runs_along_speck(border, faces, fewest.count)
-  } by {
-    speck_borders_agree(border, faces, fewest.count)
   }
 
   borders = borders_left(borders, kept, dropped, points)
@@ -124,7 +117,6 @@ fn split(faces: [Face], fewest: FewestFaces, point_count: Size) -> (List<Face>, 
   var is_seen = List.filled(faces.size, false), is_dropped = List.filled(faces.size, false)
   var kept = List<Face>(), dropped = List<Face>()
   for at, face in faces {
-    invariant is_dropped.size == faces.size and marks_whole_pieces(is_seen, faces)
     invariant every i in 0..faces.size {
       not is_seen[i] or is_dropped[i] == is_in_speck(faces[i], faces, fewest.count)
     }
@@ -137,7 +129,6 @@ fn split(faces: [Face], fewest: FewestFaces, point_count: Size) -> (List<Face>, 
       proof size_decides(piece, faces, fewest.count)
       spec before = is_dropped
       for done, member in piece {
-        invariant is_dropped.size == faces.size
         invariant every i in 0..faces.size {
           is_dropped[i] == if piece[..done].has(i) { piece.size < fewest.count } else { before[i] }
         }
@@ -161,8 +152,6 @@ fn faces_by_point(faces: [Face], point_count: Size) -> List<List<Int>> {
 
   var around = List.filled(point_count, List<Int>())
   for at, face in faces {
-    invariant around.size == point_count and lists_by_point(around, faces[..at])
-
     around[face.a].push(at)
     around[face.b].push(at)
     around[face.c].push(at)

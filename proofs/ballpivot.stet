@@ -61,15 +61,9 @@ proof fn marks_are_given_up(made: [Face], first: [Face], is_marked: [Bool], give
     face => not (given_up.has(face.a) or given_up.has(face.b) or given_up.has(face.c))
   )
 
-  prove made == first + made[first.size..]
   prove every face in first {
     avoids(face, is_marked)
       == not (given_up.has(face.a) or given_up.has(face.b) or given_up.has(face.c))
-  } by {
-    prove if avoids(face, is_marked) { avoiding(made, is_marked).has(face) }
-    prove every point in [face.a, face.b, face.c] {
-      is_marked.get(point) != true or given_up.has(point)
-    }
   }
 }
 

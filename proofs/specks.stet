@@ -51,10 +51,6 @@ proof fn neighbor_joins(piece: [Int], member: Int, neighbor: Int, faces: [Face])
   require share_an_edge(faces[piece[member]], faces[neighbor]), not piece.has(neighbor)
 
   claim is_joined_up(piece + [neighbor], faces)
-
-  longer = piece + [neighbor]
-  prove longer[member] == piece[member] and longer[piece.size] == neighbor
-  prove every i in 0..piece.size { longer[i] == piece[i] }
 }
 
 // A whole part has either all of a piece's faces or none.
@@ -102,12 +98,6 @@ proof fn size_decides(piece: [Int], faces: [Face], fewest: Int) {
   }
 }
 
-proof fn specks_are_whole(one: Face, other: Face, faces: [Face], fewest: Int) {
-  require faces.has(one), faces.has(other), share_an_edge(one, other)
-
-  claim is_in_speck(one, faces, fewest) == is_in_speck(other, faces, fewest)
-}
-
 spec fn specks_of(faces: [Face], fewest: Int) -> [Face] {
   faces.filter(face => is_in_speck(face, faces, fewest))
 }
@@ -124,16 +114,6 @@ proof fn dropping_keeps_edges_apart(faces: [Face], fewest: Int) {
 
 proof fn dropping_leaves_whole_pieces(faces: [Face], fewest: Int) {
   claim is_whole(without_specks(faces, fewest), faces)
-
-  prove every one in faces {
-    every other in faces {
-      if share_an_edge(one, other) {
-        is_in_speck(one, faces, fewest) == is_in_speck(other, faces, fewest)
-      }
-    }
-  } by {
-    specks_are_whole(one, other, faces, fewest)
-  }
 }
 
 pub proof fn dropping_opens_no_edge(faces: [Face], fewest: Int, from: Int, to: Int) {
@@ -143,15 +123,6 @@ pub proof fn dropping_opens_no_edge(faces: [Face], fewest: Int, from: Int, to: I
     == (is_missing(faces, from, to) and not run_along(specks_of(faces, fewest), to, from))
 
   dropping_leaves_whole_pieces(faces, fewest)
-  prove every one in faces {
-    every other in faces {
-      not (one.has_edge(to, from) and other.has_edge(to, from)) or one == other
-    }
-  }
-}
-
-proof fn speck_borders_agree(border: [Int], faces: [Face], fewest: Int) {
-  claim runs_along(border, specks_of(faces, fewest)) == runs_along_speck(border, faces, fewest)
 }
 
 proof fn steps_balance(path: [Int], end: Int, point: Int) {
@@ -188,10 +159,7 @@ proof fn all_sides_fit(borders: [List<Int>]) {
 
   claim fit_in_ints(all_sides(borders))
 
-  if borders.last() is some(last) {
-    all_sides_fit(borders[..borders.size - 1])
-    prove fit_in_ints(sides(last))
-  }
+  if borders.last() is some(last) { all_sides_fit(borders[..borders.size - 1]) }
 }
 
 // The missing edges balance at each point, and so does each border, so the loose ones do too.
