@@ -343,30 +343,19 @@ pub fn Reconstruction.closed_surface(
   var patchwork = Patchwork.of(start.faces, @cloud)
   open = close_holes(edit patchwork, start.holes, checked, may_give_up_points, @cloud)
   (faces, unreached) = (patchwork.faces(), patchwork.unreached())
-  prove every from: Int, to: Int {
-    if is_missing(faces, from, to) { is_missing(rolled.faces, from, to) }
-  } by {
-    prove times_along(open, from, to) > 0
-    prove any border in open { sides(border).has((from, to)) }
-    prove times_along(start.holes, from, to) > 0
-    prove is_missing(start.faces, from, to)
-    specks.dropping_opens_no_edge(rolled.faces, fewest.count, from, to)
-  }
+  proof no_edge_opens(rolled.faces, fewest.count, start.holes, faces, open)
 
-  given_up = unreached.filter(point => @mesh.is_reached(point))
+  given_up = @mesh.reached_among(unreached)
   prove every point: Int {
     given_up.has(point) == (reach(rolled.faces, point) and not reach(faces, point))
   }
 
-  prove every i in 1..given_up.size { given_up[i - 1] < given_up[i] } by {
-    filter_keeps_order(unreached, point => reach(rolled.faces, point))
+  proof marks_are_given_up(patchwork.made, start.faces, patchwork.is_given_up, given_up)
+  prove may_give_up_points or are_only_in_specks(given_up, rolled.faces, fewest.count)
+  prove if not may_give_up_points and fewest.count <= 1 { given_up.is_empty() } by {
+    speck_points_need_specks(given_up, rolled.faces, fewest.count)
   }
 
-  prove patchwork.made[..start.faces.size] == start.faces
-  proof marks_are_given_up(patchwork.made, start.faces, patchwork.is_given_up, given_up)
-  prove if not may_give_up_points { faces.starts_with(start.faces) }
-  prove if not may_give_up_points { are_only_in_specks(given_up, rolled.faces, fewest.count) }
-  prove if not may_give_up_points and fewest.count <= 1 { given_up.first() is none }
   first_added = patchwork.count_remaining(start.faces.size)
   added = List.filled_by(faces.size - first_added, i => first_added + i)
   closed = ClosedSurface { surface: Surface { faces, holes: open, unreached }, added, given_up }

@@ -146,6 +146,32 @@ pub fn Mesh.unreached(self) -> List<Int> {
   points
 }
 
+// Returns those of these points that are in a face. Both lists are in increasing order.
+pub fn Mesh.reached_among(self, points: [Int]) -> List<Int> {
+  proved require every point in points { 0 <= point < @point_count() }
+  proved require every i in 1..points.size { points[i - 1] < points[i] }
+
+  claim every point: Int {
+    result.has(point) == (points.has(point) and reach(@faces, point))
+  }
+
+  claim every i in 1..result.size { result[i - 1] < result[i] }
+  claim never panics
+
+  var reached = List<Int>()
+  for at, point in points {
+    invariant every done: Int {
+      reached.has(done) == (points[..at].has(done) and reach(@faces, done))
+    }
+
+    invariant reached.is_empty() or (at > 0 and reached[reached.size - 1] <= points[at - 1])
+
+    if @is_reached(point) { reached.push(point) }
+  }
+
+  reached
+}
+
 // Whether the edge has one face, which runs along it the other way.
 pub spec fn is_missing(faces: [Face], from: Int, to: Int) -> Bool {
   run_along(faces, to, from) and not run_along(faces, from, to)

@@ -37,16 +37,6 @@ proof fn rolls_only_add(
   if rolls > count { rolls_only_add(points, radii, merging, count, rolls - 1) }
 }
 
-proof fn filter_keeps_order(points: [Int], is_wanted: fn(Int) -> Bool) {
-  require every i in 1..points.size { points[i - 1] < points[i] }
-
-  spec wanted = points.filter(is_wanted)
-  claim every i in 1..wanted.size { wanted[i - 1] < wanted[i] }
-  claim if wanted.size > 0 { wanted[wanted.size - 1] <= points[points.size - 1] }
-
-  if points.size > 0 { filter_keeps_order(points[..points.size - 1], is_wanted) }
-}
-
 // The first faces that remain are just those that have no point which is now in no face.
 proof fn marks_are_given_up(made: [Face], first: [Face], is_marked: [Bool], given_up: [Int]) {
   require made.starts_with(first)
@@ -67,9 +57,44 @@ proof fn marks_are_given_up(made: [Face], first: [Face], is_marked: [Bool], give
   }
 }
 
+// An edge that's open in the end is on a border that was tried, so it was open after dropping too.
+proof fn no_edge_opens(
+  rolled: [Face],
+  fewest: Int,
+  tried: [List<Int>],
+  faces: [Face],
+  open: [List<Int>],
+) {
+  require runs_each_edge_once(rolled), are_holes_of(tried, without_specks(rolled, fewest))
+  require are_holes_of(open, faces), every border in open { tried.has(border) }
+
+  claim every from: Int, to: Int {
+    not is_missing(faces, from, to) or is_missing(rolled, from, to)
+  }
+
+  prove every from: Int, to: Int {
+    if is_missing(faces, from, to) { is_missing(rolled, from, to) }
+  } by {
+    prove times_along(open, from, to) > 0
+    prove any border in open { sides(border).has((from, to)) }
+    prove times_along(tried, from, to) > 0
+    specks.dropping_opens_no_edge(rolled, fewest, from, to)
+  }
+}
+
+// No piece has fewer faces than one.
 proof fn one_drops_nothing(closed: ClosedSurface, rolled: Surface, limit: Int) {
   claim is_closed_without_specks(closed, rolled, limit, 1) == is_closed_from(closed, rolled, limit)
 
   prove without_specks(rolled.faces, 1) == rolled.faces
   prove without_specks(rolled.faces, 0) == rolled.faces
+}
+
+proof fn speck_points_need_specks(points: [Int], faces: [Face], fewest: Int) {
+  require fewest <= 1, are_only_in_specks(points, faces, fewest)
+  require if points.first() is some(point) { reach(faces, point) }
+
+  claim points.is_empty()
+
+  prove every face in faces { not is_in_speck(face, faces, fewest) }
 }
