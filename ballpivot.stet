@@ -8,7 +8,7 @@ import ./closing { check_limit, close_holes }
 import ./cloud { Cloud, Site, is_valid_point, no_merging, uses_kept_points }
 import ./geometry { shorter }
 import ./hinge { Hinge }
-import ./holes { are_holes_of, sides, times_along }
+import ./holes { are_holes_of }
 import ./junctions
 import ./mesh {
   Mesh, grows_at_open_edges, is_missing, may_follow, reach, run_along, runs_each_edge_once,

@@ -159,13 +159,7 @@ pub fn Mesh.reached_among(self, points: [Int]) -> List<Int> {
   claim never panics
 
   var reached = List<Int>()
-  for at, point in points {
-    invariant every done: Int {
-      reached.has(done) == (points[..at].has(done) and reach(@faces, done))
-    }
-
-    invariant reached.is_empty() or (at > 0 and reached[reached.size - 1] <= points[at - 1])
-
+  for point in points {
     if @is_reached(point) { reached.push(point) }
   }
 

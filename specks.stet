@@ -88,8 +88,6 @@ pub fn drop_specks(
   claim terminates
   claim never panics
 
-  proof dropping_keeps_edges_apart(faces, fewest.count)
-
   // Every piece has a face, so there's no need to look for them.
   if fewest.count <= 1 { return }
 

@@ -75,9 +75,6 @@ proof fn no_edge_opens(
   prove every from: Int, to: Int {
     if is_missing(faces, from, to) { is_missing(rolled, from, to) }
   } by {
-    prove times_along(open, from, to) > 0
-    prove any border in open { sides(border).has((from, to)) }
-    prove times_along(tried, from, to) > 0
     specks.dropping_opens_no_edge(rolled, fewest, from, to)
   }
 }
@@ -95,6 +92,4 @@ proof fn speck_points_need_specks(points: [Int], faces: [Face], fewest: Int) {
   require if points.first() is some(point) { reach(faces, point) }
 
   claim points.is_empty()
-
-  prove every face in faces { not is_in_speck(face, faces, fewest) }
 }

@@ -106,12 +106,6 @@ spec fn runs_along(border: [Int], faces: [Face]) -> Bool {
   any (from, to) in sides(border) { run_along(faces, to, from) }
 }
 
-proof fn dropping_keeps_edges_apart(faces: [Face], fewest: Int) {
-  require runs_each_edge_once(faces)
-
-  claim runs_each_edge_once(without_specks(faces, fewest))
-}
-
 proof fn dropping_leaves_whole_pieces(faces: [Face], fewest: Int) {
   claim is_whole(without_specks(faces, fewest), faces)
 }
