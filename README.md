@@ -1,7 +1,8 @@
 # ballpivot
 A Stet package that builds a triangle surface over a cloud of points, by the ball-pivoting algorithm.
 It rests a ball on three points, rolls it over each open edge until it touches another point, and adds
-a triangle there. Larger balls then bridge the sparse patches, and it can close the holes that are left.
+a triangle there. Larger balls then bridge the sparse patches, and it can drop specks and close the
+holes that are left.
 
 Add it to a project with `stet add PATH/TO/THIS/FOLDER local/ballpivot`.
 
@@ -120,7 +121,7 @@ with another limit, or roll on.
 |-|-|
 | `surface` | A `Surface`. The rolled faces that remain come first, in their order, and its `holes` are those that stay |
 | `added` | The faces that no ball made, as indexes into `surface.faces`, in increasing order |
-| `given_up` | The points that were given up, in increasing order. They're unreached, but aren't among `left_out()` |
+| `given_up` | The points that were given up, to widen a hole or with a speck, in increasing order. They're unreached, but aren't among `left_out()` |
 
 The holes are taken in order. A border of n points gets the n - 2 faces on those points that have the
 least area, of those that obey the rules for a face and run into no other. If points may be given up,
@@ -136,18 +137,48 @@ To choose the limit, look at the sizes of the rolled surface's `holes`.
   The work on a hole grows with the cube of its border. One that stays costs the most if points may be
   given up, since each is tried: with an island in it, that's 2 ms for 16 points, and over 1 s for 96.
 
-A hole is closed whole, or stays with the very same border. It stays if:
+A hole that's tried is closed whole, or stays with the very same border. It stays if:
 - Its border is over the limit.
 - Every filling has a face that opposes one of its points. That's the usual cause on a noisy scan, and
   giving up points mends most of those. It's also why a flat sheet's rim stays.
 - Every filling has three points in a line, or an edge that another face already has.
 - Every filling crosses or touches another face, such as an island in the hole. Faces that only miss
   by rounding, which is about 1e-14 of their coordinates, count as touching. Unreached points never
-  block a filling.
+  block a filling, and nor do specks that you drop.
 - The filling with the least area crosses, overlaps or touches itself. No larger one is tried.
 
 Giving up a point doesn't help if its faces form more than one fan, as where open holes touch, or if the
 wider border has under three points, is over the limit, passes a point twice or has no filling either.
+
+## Dropping specks
+Noise and dust leave specks of a few faces. Their rims count as holes, and they block fillings. To drop
+them, give either way of closing the fewest faces that a piece may have:
+
+```stet
+closed = reconstruct_closed(points, [1.0, 2.0, 4.0], 20, fewest: FewestFaces(10))
+
+// Or after any roll:
+cleaner = work.closed_surface(20, fewest: FewestFaces(100))
+```
+
+A piece is all the faces that are joined through shared edges. Each piece of the rolled surface that has
+fewer faces is dropped before any hole is tried, whatever the limit. The points that this leaves in no
+face are in `given_up`, even without `may_give_up_points`. `FewestFaces` fails with `BadFewest` if the
+number is negative. With no number, 0 or 1, nothing is dropped.
+
+- Choose a number that's above the largest speck, and no more than the faces of the smallest part that
+  you want. A piece has up to about two faces for each point. Noise mostly leaves specks of under 10
+  faces, so 10 to 100 is a good start for a scan of one object.
+- To check it, close the same `work` with a few numbers and no widening, and compare `given_up.size`.
+  That levels off once all the specks are gone, and jumps when a real part goes.
+- Only size counts. A small part is dropped even if it's closed or is the only piece, and the faces
+  that closing would add don't count toward it.
+- Roll all your radii first. A ball that's too small breaks a sparse patch into small pieces, which a
+  larger one would join to the rest.
+- A speck that only touches a larger piece at points is still dropped, and those points stay. If it
+  bridged a hole, the borders on either side of it are joined. Such a border is tried and listed after
+  the others, and it's the joined border that has to be within the limit.
+- Dropping 10,000 specks among a million points adds under a second to closing, whatever the number.
 
 ## What's proved
 For any points, radii and merging distance, whether you call `reconstruct` or roll one ball at a time:
@@ -172,16 +203,19 @@ For any points, radii and merging distance, whether you call `reconstruct` or ro
   while the points are indexed. That's only tested, on clouds that span the whole range of sizes. `roll`
   and `closed_surface` have no such exception. The proof doesn't say how long a call takes.
 
-For a closed surface, with any limit, and whether or not points may be given up:
+For a closed surface, with any limit and any fewest faces, and whether or not holes may be widened:
 - What's said above of a face's three points, its edges and its points' directions still holds, and so
   does what's said of borders and of `unreached`. No face uses a point that was left out.
-- Each hole is one of the rolled surface's, with the very same border, and each that's over the limit
-  stays.
-- The faces begin with the rolled ones that have no given-up point, unchanged and in their order, and
-  `added` lists just the rest.
-- `given_up` is in increasing order, and is empty unless you allow it. Each of its points was in a rolled
-  face, and is now unreached.
-- A limit is refused just if it isn't from 3 to 100. Closing only reads the work, so it can't change it.
+- Dropping takes every piece that has too few faces, whole, and no face of any other piece.
+- No edge is open that wasn't open before. Each hole is one of the rolled surface's, with the very same
+  border, or is made of edges from borders that ran along specks. Each rolled hole that's over the limit
+  stays, unless it ran along a speck.
+- The faces begin with the rolled ones that are in no speck and have no given-up point, unchanged and in
+  their order, and `added` lists just the rest.
+- `given_up` lists just the points that were in a rolled face and are now unreached, in increasing order.
+  Unless holes may be widened, each of them was only in specks.
+- A limit is refused just if it isn't from 3 to 100, and the fewest faces just if it's negative. Closing
+  only reads the work, so it can't change it.
 
 ## What's only tested
 The proofs don't say that any face gets made, or anything of where the ball is. That's tested on shapes
@@ -209,6 +243,8 @@ answers, and against a plain way that tries every filling, for borders of up to 
 - No added face crosses, overlaps or touches another, except at the points and edge that they share.
   That's tested in exact arithmetic, on flat, tilted, noisy and jumbled clouds, with any limit. The
   check for one pair of faces is also tested on needles. The bounds on its error aren't proved.
-- The holes that stay keep their order, and `unreached` only changes by the points that were given up.
+- The holes that stay keep their order, and a point that was unreached stays so.
+- A speck that's dropped blocks no filling. A border that's joined up in its place keeps to one hole, and
+  is tried like any other.
 
 All the test clouds are synthetic.
