@@ -181,41 +181,45 @@ number is negative. With no number, 0 or 1, nothing is dropped.
 - Dropping 10,000 specks among a million points adds under a second to closing, whatever the number.
 
 ## What's proved
+Angles and distances below are as floating point works them out. That they're close to the true ones is
+only tested.
+
 For any points, radii and merging distance, whether you call `reconstruct` or roll one ball at a time:
 - Each face joins three different points of yours, and the package's copy of the points never changes.
 - No edge belongs to more than two faces. Two faces that share an edge run along it in opposite
   directions, so they agree on their outside.
-- No face opposes its points: its outside is at no more than a right angle to each of their normals,
-  give or take a millionth, and at less than that to one. That's the angle as a separate formula works
-  it out in floating point. That it's close to the true angle is only tested.
+- No face opposes its points. Its outside is within a right angle of all three normals, give or take a
+  millionth of a radian, and isn't at a right angle to all three.
 - No face uses a point that earlier faces surround. A face that joins no earlier one along an edge is
   on three unreached points.
 - `roll` only adds faces after the earlier ones, and a refused radius changes nothing. More radii at
   the end of `reconstruct`'s list only add faces after those that the shorter list gives.
 - Each edge that has one face is on exactly one hole's border, once, and the way that the missing face
   would run. No other edge is on a border. A border has three or more points, and passes none twice.
+  Where holes touch, it isn't proved which of their borders gets which edge.
 - `unreached` holds the points that are in no face, and no others, in increasing order.
 - No face uses a point that was left out, and `left_out()` lists just those points, in increasing order.
   Each of them repeats an earlier kept point, or is within the merging distance of one whose normal it
-  doesn't oppose. Those distances and angles are as floating point works them out. The median that
-  sets the limit for a repeat is only tested.
-- Every call ends, and none panics, as long as memory lasts. The one exception is running out of stack,
-  while the points are indexed. That's only tested, on clouds that span the whole range of sizes. `roll`
-  and `closed_surface` have no such exception. The proof doesn't say how long a call takes.
+  doesn't oppose. The median that sets the limit for a repeat is only tested.
+- Every call ends, and none panics, as long as memory lasts. The proof doesn't say how long a call takes.
+  That the stack lasts while the points are first indexed is only tested, on clouds that span the whole
+  range of sizes.
 
 For a closed surface, with any limit and any fewest faces, and whether or not holes may be widened:
-- What's said above of a face's three points, its edges and its points' directions still holds, and so
-  does what's said of borders and of `unreached`. No face uses a point that was left out.
+- Each face still joins three different points that weren't left out, and opposes none of them. An edge
+  still has at most two faces, which agree on their outside. The rules for borders and for `unreached`
+  still hold.
 - Dropping takes every piece that has too few faces, whole, and no face of any other piece.
-- No edge is open that wasn't open before. Each hole is one of the rolled surface's, with the very same
-  border, or is made of edges from borders that ran along specks. Each rolled hole that's over the limit
-  stays, unless it ran along a speck.
-- The faces begin with the rolled ones that are in no speck and have no given-up point, unchanged and in
-  their order, and `added` lists just the rest.
+- No edge is open that wasn't open before. Each hole that stays has the very same border as before, or is
+  made of what's left of the borders that ran along specks. A hole that's over the limit stays, unless
+  its border ran along a speck.
+- A rolled face only goes if it's in a speck, or one of its points is given up. The others come first,
+  unchanged and in their order, and `added` lists just the faces after them.
 - `given_up` lists just the points that were in a rolled face and are now unreached, in increasing order.
-  Unless holes may be widened, each of them was only in specks.
-- A limit is refused just if it isn't from 3 to 100, and the fewest faces just if it's negative. Closing
-  only reads the work, so it can't change it.
+  Unless holes may be widened, each of them was only in specks. Which points widening gives up, and how
+  many, is only tested.
+- Every limit from 3 to 100 is accepted, and so is every fewest faces of 0 or more. All others are refused.
+- Closing only reads the work, so it can't change it.
 
 ## What's only tested
 The proofs don't say that any face gets made, or anything of where the ball is. That's tested on shapes
@@ -230,7 +234,8 @@ with known answers, and against a slow, plain ball on noisy, jumbled and tied cl
   make a face. These are tested on clouds with no ties.
 - No face opposes its points in exact arithmetic either, even if it's needle-thin or at extreme
   coordinates. Where the balls rest at such coordinates is only tested with one far point beside a row.
-- Where holes touch at a point, each gets its own border, whichever way that point faces.
+- Where holes touch at a point, each gets its own border, whichever way that point faces. But see the
+  known fault below.
 - Every point that should be left out is, so no two kept points are within the merging distance unless
   their normals oppose. That's tested against a plain scan of every pair.
 - Which points count as repeats, however often a position is given, and what `spacing()` returns.
@@ -245,6 +250,11 @@ answers, and against a plain way that tries every filling, for borders of up to 
   check for one pair of faces is also tested on needles. The bounds on its error aren't proved.
 - The holes that stay keep their order, and a point that was unreached stays so.
 - A speck that's dropped blocks no filling. A border that's joined up in its place keeps to one hole, and
-  is tried like any other.
+  is tried like any other. But see the known fault below.
+
+One fault is known. On a rough surface where two holes touch at more than one point, their edges can be
+shared out wrongly between two borders. A gap is then not listed as a hole of its own, and can stay open
+though it has a filling. A dropped speck or the order of the points can cause that. Its edges are still
+reported in `holes`. REVIEWS.md has examples.
 
 All the test clouds are synthetic.
