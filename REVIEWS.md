@@ -78,3 +78,60 @@ These follow README.md and NOTES.md, but could hurt a user.
 I also tried the other gaps that are named. A box kept two corner holes, which widening closed. Points at
 every power of two didn't overflow the stack. No hole of up to 12 points stayed because its least filling
 crossed itself.
+
+## 2027-01-09, of commit d7c0306
+
+The code hasn't changed since the review above, so I looked elsewhere. I found one slow case, and no
+wrong answer.
+
+### What I tried
+- Closing and widening against a separate model with exact tests for crossing, for limits of up to 40.
+  On 2,021 noisy spheres, rings, thin plates and pairs of balls, the faces, the holes and the 8,975
+  points that were given up were all the same. No least filling crossed itself.
+- 2,000 flat grids with holes of many shapes, tilted, at map coordinates, in 32 bits or rounded to six
+  decimals. Each closed as the plain grid does.
+- 600 boxes, spheres, rings and cylinders with a bite taken out, each in four orders and poses. All
+  closed, though two needed widening, for a triangle at right angles to all its points.
+- 1,000 noisy spheres, closed with widening and fewest 10. The 856 that had no holes had no pinched
+  point or false handle either.
+- On 500 clouds: merging and `spacing()` against a plain scan, with tied distances; scales from 2^-320
+  to 2^325; normals' lengths from 2^-1040 to 2^1021; and rolling each radius twice, with a closing between.
+- The time for room scans, globes, flipped normals, dust, stepped heights, and holes in hollow shells
+  and pipes.
+- README.md's examples in a new project, by `stet add`, and the demo.
+
+### Bug
+**1. Filling one hole takes minutes, with no widening, if a finely scanned surface rises into it.** Every
+point faces (0, 0, 1). Take a wavy sheet of the 1,052 points (x, y, sin(5 atan2(y, x))), for whole x and
+y from -21 to 21 with x² + y² > 256. Add a dome of the 305,765 points (x, y, 0.9 - (x² + y²) / 40), for
+x = i/24 and y = j/24, with whole i and j and i² + j² < 312². Roll radii 0.05 and 1.2, and call
+`closed_surface(100)`.
+
+- Right answer: the hole of 88 points is closed, within seconds. README.md says that the work on a hole
+  grows with the cube of its border, and that the costliest is one that stays though it may be widened,
+  at "over 1 s" for 96 points.
+- What it did: it closed the hole with 86 faces, after 150 s. Rolling took 0.9 s.
+- The time grows with the dome's points, for the same border: 3 s for 2,109, 21 s for 19,097 and 58 s for
+  76,413. Those have 2, 6 and 12 in place of 24, and a first radius of 1.2 divided by that. With its top
+  at 0.1, the dome of 19,097 points takes 0.02 s.
+- Unlike bug 3 above, this needs no widening, and the hole has a filling. Time both after mending either.
+
+### For the owner to decide
+These follow README.md and NOTES.md, but could hurt a user.
+- **README.md's test for a watertight surface passes when there's no surface.** It's
+  `closed.surface.holes.is_empty()`, which is true if the radii are too small to make a face, or if every
+  piece is dropped. README.md's own octahedron, with its `FewestFaces(10)`, gives no faces and passes.
+- **A room scanned from a tripod takes minutes at the advised radii.** Such a scan is far denser straight
+  overhead. I simulated 500 rings of 1,000 rays, from 60° below level to straight up, in a room of 10 by 6
+  by 3 m, with 2 mm of noise in range. Radii of 2, 4 and 8 spacings took 194 s, where a quarter of the
+  points took 32 s. Merging at 1 cm cut it to 5 s, but README.md offers merging only for overlapping scans.
+- **A hole in a thin-walled object is slow to give up on, with no island or fine patch.** On a hollow ball
+  of radius 40 with a wall of 5.5, and one point per unit of area, a hole of 89 points in the outer side
+  stays, since the inner side is in the way. With widening, that one hole took 13 s.
+- **On a noisy scan, too small a first ball leaves holes that widening doesn't close.** On a sphere of
+  50,000 points, about 1 apart with noise of 0.3, radii of 1, 2, 4 and 8 spacings left 8,993 holes. With
+  limit 100, widening and fewest 10, 2,326 stayed. Starting at 2 spacings, 228 of 252 spheres of 2,000
+  points with that noise were watertight.
+- **Points that are left out can still change the faces.** Giving the whole list twice changed the rolled
+  faces of 129 of 500 rough clouds, though the same points were kept. On evenly sampled spheres it took
+  noise of 0.3, and changed 3 or 4 faces in 6 of 91.
