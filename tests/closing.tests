@@ -262,3 +262,40 @@ test "a speck's points are listed in order with one that's given up to widen a h
   expect closed.surface.faces.size == 6 and closed.added.size == 2
   expect closed.surface.holes.is_empty() and closed.given_up == [0, 6, 7, 8]
 }
+
+fn on_plane(xs: [Int], ys: [Int]) -> List<Point> {
+  List.filled_by(xs.size, i => facing_up(F64(xs[i]), F64(ys[i])))
+}
+
+test "a speck stays if it shares a hole's border with a larger piece, so that hole still closes" {
+  points = on_plane(
+    [41, 34, 48, 20, 27, 23, 23, 43, 30, 28, 25, 48, 25, 38, 42, 33],
+    [24, 33, 21, 14, 34, 20, 15, 10, 9, 2, 27, 3, 17, 30, 1, 27],
+  )
+
+  closed = reconstruct_closed(points, [9.0], 5, fewest: FewestFaces(2))
+  expect closed.surface.faces.size == 18 and closed.added.size == 3
+  expect closed.surface.holes.map(from_lowest) == [[0, 2, 7, 11, 14, 9, 3, 5, 10, 4, 1, 13]]
+  expect closed.given_up.is_empty() and closed == reconstruct_closed(points, [9.0], 5)
+
+  empty = reconstruct_closed(points, [9.0], 5, fewest: FewestFaces(15))
+  expect empty.surface.faces.is_empty() and empty.surface.holes.is_empty()
+  expect empty.given_up == from_to(0, 15)
+}
+
+test "specks that share borders stay together, or go together if no piece is large enough" {
+  // These roll pieces of 4, 3 and 1 faces.
+  points = on_plane(
+    [7, 24, 30, 49, 32, 38, 9, 19, 28, 8, 40, 18],
+    [20, 6, 30, 10, 29, 31, 35, 10, 30, 39, 14, 6],
+  )
+
+  closed = reconstruct_closed(points, [12.0], 3, fewest: FewestFaces(each(2, 4)))
+  expect closed.surface.faces.size == 10 and closed.added.size == 2
+  expect closed.surface.holes.map(from_lowest) == [[0, 6, 8, 2, 5, 10, 1, 11]]
+  expect closed.given_up.is_empty()
+
+  empty = reconstruct_closed(points, [12.0], 3, fewest: FewestFaces(5))
+  expect empty.surface.faces.is_empty() and empty.surface.holes.is_empty()
+  expect empty.given_up == [0, 1, 2, 4, 5, 6, 7, 8, 10, 11]
+}
