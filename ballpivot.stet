@@ -15,7 +15,7 @@ import ./mesh {
 }
 import ./patchwork { Patchwork, avoiding, avoids }
 import ./specks {
-  comes_from, drop_specks, is_in_speck, no_dropping, runs_along_speck, without_specks,
+  drop_specks, is_in_speck, is_rim_of_specks, no_dropping, without_specks,
 }
 
 pub type Point = geometry.Point
@@ -98,11 +98,11 @@ pub spec fn is_closed_without_specks(
   surface.faces.starts_with(kept)
     and added.size == surface.faces.size - kept.size
     and (every i, at in added { at == kept.size + i })
-    and (every border in surface.holes { comes_from(border, rolled.holes, rolled.faces, fewest) })
+    and (every border in surface.holes { rolled.holes.has(border) })
     and (every border in rolled.holes {
       border.size <= limit
         or surface.holes.has(border)
-        or runs_along_speck(border, rolled.faces, fewest)
+        or is_rim_of_specks(border, rolled.faces, fewest)
     })
     and (every i in 1..given_up.size { given_up[i - 1] < given_up[i] })
     and every point: Int {

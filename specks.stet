@@ -53,6 +53,12 @@ pub spec fn without_specks(faces: [Face], fewest: Int) -> [Face] {
   faces.filter(face => not is_in_speck(face, faces, fewest))
 }
 
+pub spec fn is_rim_of_specks(border: [Int], faces: [Face], fewest: Int) -> Bool {
+  every (from, to) in sides(border) {
+    every face in faces { not face.has_edge(to, from) or is_in_speck(face, faces, fewest) }
+  }
+}
+
 pub spec fn runs_along_speck(border: [Int], faces: [Face], fewest: Int) -> Bool {
   any (from, to) in sides(border) {
     any face in faces { face.has_edge(to, from) and is_in_speck(face, faces, fewest) }

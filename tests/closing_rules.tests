@@ -300,6 +300,26 @@ test "just the specks are dropped, and what's left is closed by the same rules" 
   expect may_give_up_points or rest.given_up.is_empty()
 }
 
+// A border that's no longer listed has a face on both sides of each edge, or on neither.
+test "whatever is dropped, a hole goes whole or stays with the very same border" (
+  shape: Shape,
+  seed: u32,
+  tenths: Tenths,
+  limit: Limit,
+  fewest: Fewest,
+) {
+  var work = Reconstruction.new(sample(shape, 80, seed))
+  for radius in [F64(tenths) / 20.0, F64(tenths) / 10.0] { work.roll(radius) }
+  rolled = work.surface()
+  surface = work.closed_surface(limit, fewest: FewestFaces(fewest)).surface
+  expect surface.holes == rolled.holes.filter(border => surface.holes.has(border))
+
+  edges = Set.of(edges_of(surface.faces))
+  for border in rolled.holes.filter(border => not surface.holes.has(border)) {
+    expect edges_around(border).all(((from, to)) => edges.has((from, to)) == edges.has((to, from)))
+  }
+}
+
 test "where specks share borders with larger pieces, closing still does what the plain way does" {
   (shape, may_give_up) = (each(Shape.rough_sphere, Shape.rough_sheet), each(false, true))
   var all_joined = 0
