@@ -1,10 +1,7 @@
 # Notes
 
 ## Open questions
-1. A speck can touch a larger piece at two or more points, as when it bridges a hole. It then has no
-   rim of its own, and shares its borders with that piece. Should it still be dropped? I took it that
-   it should. What's left of those borders is joined up, so a hole that stays can have a border that the
-   rolled surface didn't list, and that can be over the limit where its parts weren't.
+None.
 
 ## Rules that must always hold
 They hold with any merging distance, and for a closed surface too, whose added faces need no ball.
@@ -22,9 +19,9 @@ They hold with any merging distance, and for a closed surface too, whose added f
 
 And when holes are closed:
 
-10. A hole is closed whole, or stays with the very same border, unless that runs along a speck. Closing
-    opens no edge that wasn't open, and a rolled face only goes if it's in a speck or one of its points
-    was given up.
+10. A hole is closed whole, or stays with the very same border, unless it's the rim of specks that were
+    dropped. Closing never gives a border that rolling didn't list, and a rolled face only goes if it's
+    in a speck or one of its points was given up.
 11. No face that closing adds crosses or overlaps another face.
 12. Closing changes nothing in the work so far.
 13. Dropping specks takes a piece whole or not at all, and never takes one that has enough faces.
@@ -66,10 +63,11 @@ And when holes are closed:
 - A piece is all the faces that are joined through shared edges, and sharing a point doesn't join them.
   A speck is a piece of the rolled surface with fewer faces than the caller's number, even if it's closed
   or is the only piece. A negative number is refused, and no number, 0 or 1 drops nothing.
-- Specks are dropped before any hole is tried, whatever the limit. Their rims go too, and they block no
-  filling. The points that this leaves in no face are given up, even if no hole may be widened.
-- The borders that run along no speck stay as they are, in their order. Any that are joined up from
-  what's left of the others come after them.
+- A speck stays if it shares a hole's border with a piece that stays, even if that's another speck.
+  Specks that only share borders with one another all go, however many faces they have together.
+- Every other speck is dropped before any hole is tried, whatever the limit, and even if it touches a
+  larger piece at points. Its rims go too, and it blocks no filling. The points that this leaves in no
+  face are given up, even if no hole may be widened.
 - Closing takes a limit from 3 to 100, and refuses any other. It tries the holes in the order listed,
   and one whose border has more points than the limit stays.
 - A filling for a border of n points is n - 2 faces on just those points. Each obeys the rules for

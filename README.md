@@ -161,23 +161,27 @@ closed = reconstruct_closed(points, [1.0, 2.0, 4.0], 20, fewest: FewestFaces(10)
 cleaner = work.closed_surface(20, fewest: FewestFaces(100))
 ```
 
-A piece is all the faces that are joined through shared edges. Each piece of the rolled surface that has
-fewer faces is dropped before any hole is tried, whatever the limit. The points that this leaves in no
-face are in `given_up`, even without `may_give_up_points`. `FewestFaces` fails with `BadFewest` if the
-number is negative. With no number, 0 or 1, nothing is dropped.
+A piece is all the faces that are joined through shared edges, and a speck is a piece of the rolled
+surface that has fewer faces than that. Specks are dropped with their rims before any hole is tried,
+whatever the limit. The points that this leaves in no face are in `given_up`, even without
+`may_give_up_points`. `FewestFaces` fails with `BadFewest` if the number is negative. With no number,
+0 or 1, nothing is dropped.
+
+A speck stays if it shares a hole's border with a piece that stays, even if that piece is another speck,
+since dropping it would change that hole. **So small pieces can remain.** Closing the hole joins them to
+the rest.
 
 - Choose a number that's above the largest speck, and no more than the faces of the smallest part that
   you want. A piece has up to about two faces for each point. Noise mostly leaves specks of under 10
   faces, so 10 to 100 is a good start for a scan of one object.
 - To check it, close the same `work` with a few numbers and no widening, and compare `given_up.size`.
   That levels off once all the specks are gone, and jumps when a real part goes.
-- Only size counts. A small part is dropped even if it's closed or is the only piece, and the faces
+- A small part is dropped even if it's closed or is the only piece, and the faces
   that closing would add don't count toward it.
 - Roll all your radii first. A ball that's too small breaks a sparse patch into small pieces, which a
   larger one would join to the rest.
-- A speck that only touches a larger piece at points is still dropped, and those points stay. If it
-  bridged a hole, the borders on either side of it are joined. Such a border is tried and listed after
-  the others, and it's the joined border that has to be within the limit.
+- A speck whose rims are its own is dropped even if it touches a larger piece at points. Those points
+  stay.
 - Dropping 10,000 specks among a million points adds under a second to closing, whatever the number.
 
 ## What's proved
@@ -209,11 +213,11 @@ For a closed surface, with any limit and any fewest faces, and whether or not ho
 - Each face still joins three different points that weren't left out, and opposes none of them. An edge
   still has at most two faces, which agree on their outside. The rules for borders and for `unreached`
   still hold.
-- Dropping takes every piece that has too few faces, whole, and no face of any other piece.
-- No edge is open that wasn't open before. Each hole that stays has the very same border as before, or is
-  made of what's left of the borders that ran along specks. A hole that's over the limit stays, unless
-  its border ran along a speck.
-- A rolled face only goes if it's in a speck, or one of its points is given up. The others come first,
+- Dropping takes each speck that shares no border with a piece that stays, whole, and no other face.
+- No edge is open that wasn't open before. Each hole that stays has the very same border as before, so
+  the others are closed whole or dropped. A hole that's over the limit stays, unless it's the rim of
+  specks that were dropped.
+- A rolled face only goes if it's dropped, or one of its points is given up. The others come first,
   unchanged and in their order, and `added` lists just the faces after them.
 - `given_up` lists just the points that were in a rolled face and are now unreached, in increasing order.
   Unless holes may be widened, each of them was only in specks. Which points widening gives up, and how
@@ -249,12 +253,11 @@ answers, and against a plain way that tries every filling, for borders of up to 
   That's tested in exact arithmetic, on flat, tilted, noisy and jumbled clouds, with any limit. The
   check for one pair of faces is also tested on needles. The bounds on its error aren't proved.
 - The holes that stay keep their order, and a point that was unreached stays so.
-- A speck that's dropped blocks no filling. A border that's joined up in its place keeps to one hole, and
-  is tried like any other. But see the known fault below.
+- A speck that's dropped blocks no filling.
 
 One fault is known. On a rough surface where two holes touch at more than one point, their edges can be
 shared out wrongly between two borders. A gap is then not listed as a hole of its own, and can stay open
-though it has a filling. A dropped speck or the order of the points can cause that. Its edges are still
+though it has a filling. The order of the points can cause that. Its edges are still
 reported in `holes`. REVIEWS.md has examples.
 
 All the test clouds are synthetic.

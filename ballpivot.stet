@@ -14,9 +14,7 @@ import ./mesh {
   Mesh, grows_at_open_edges, is_missing, may_follow, reach, run_along, runs_each_edge_once,
 }
 import ./patchwork { Patchwork, avoiding, avoids }
-import ./specks {
-  drop_specks, is_in_speck, is_rim_of_specks, no_dropping, without_specks,
-}
+import ./specks { drop_specks, is_in_speck, is_dropped_rim, no_dropping, without_specks }
 
 pub type Point = geometry.Point
 pub type Face = geometry.Face
@@ -85,7 +83,7 @@ pub spec fn is_closed_from(closed: ClosedSurface, rolled: Surface, limit: Int) -
   is_closed_without_specks(closed, rolled, limit, 0)
 }
 
-// The same, if the pieces that have fewer faces than `fewest` are dropped first.
+// The same, if specks are dropped first. They're the pieces that have fewer faces than `fewest`.
 pub spec fn is_closed_without_specks(
   closed: ClosedSurface,
   rolled: Surface,
@@ -93,7 +91,7 @@ pub spec fn is_closed_without_specks(
   fewest: Int,
 ) -> Bool {
   ClosedSurface { surface, added, given_up } = closed
-  kept = without_specks(rolled.faces, fewest)
+  kept = without_specks(rolled.faces, rolled.holes, fewest)
     .filter(face => not (given_up.has(face.a) or given_up.has(face.b) or given_up.has(face.c)))
   surface.faces.starts_with(kept)
     and added.size == surface.faces.size - kept.size
@@ -102,7 +100,7 @@ pub spec fn is_closed_without_specks(
     and (every border in rolled.holes {
       border.size <= limit
         or surface.holes.has(border)
-        or is_rim_of_specks(border, rolled.faces, fewest)
+        or is_dropped_rim(border, rolled.faces, rolled.holes, fewest)
     })
     and (every i in 1..given_up.size { given_up[i - 1] < given_up[i] })
     and every point: Int {
@@ -136,8 +134,7 @@ pub fn reconstruct(points: [Point], radii: [F64], merging: MergingDistance = no_
   roll_each(points, radii, merging).surface()
 }
 
-// Does the same, drops each piece with fewer faces than `fewest`, and then closes each hole that it
-// can whose border has at most `limit` points.
+// Does the same, and then drops specks and closes holes as `Reconstruction.closed_surface` does.
 pub fn reconstruct_closed(
   points: [Point],
   radii: [F64],
@@ -295,9 +292,12 @@ pub fn Reconstruction.surface(self) -> Surface {
   Surface { faces: @mesh.faces, holes: borders, unreached: @mesh.unreached() }
 }
 
-// Returns the surface so far, without the pieces that have fewer faces than `fewest`, and with each
-// hole closed that can be and whose border has at most `limit` points. If it's allowed, a hole that
-// has no filling is widened by giving up one of its points. The work itself stays as it is.
+// Returns the surface so far, with each hole closed that can be and whose border has at most
+// `limit` points. If it's allowed, a hole that has no filling is widened by giving up one of its
+// points. The work itself stays as it is.
+//
+// A piece that has fewer faces than `fewest` is dropped first, unless it shares a hole's border
+// with a piece that stays.
 pub fn Reconstruction.closed_surface(
   self,
   limit: Int,
@@ -339,11 +339,11 @@ pub fn Reconstruction.closed_surface(
   checked = check_limit(limit)
   var start = @surface()
   spec rolled = start
-  drop_specks(edit start.faces, edit start.holes, fewest, @cloud.points)
+  drop_specks(edit start.faces, edit start.holes, fewest, @cloud.points.size)
   var patchwork = Patchwork.of(start.faces, @cloud)
   open = close_holes(edit patchwork, start.holes, checked, may_give_up_points, @cloud)
   (faces, unreached) = (patchwork.faces(), patchwork.unreached())
-  proof no_edge_opens(rolled.faces, fewest.count, start.holes, faces, open)
+  proof no_edge_opens(rolled.faces, rolled.holes, faces, open)
 
   given_up = @mesh.reached_among(unreached)
   prove every point: Int {

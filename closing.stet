@@ -6,7 +6,9 @@ import ./cloud { Cloud }
 import ./contact { Triangle, bounds_of }
 import ./filling { is_border }
 import ./geometry { Face }
-import ./holes { are_holes_of, is_simple, net_along, net_around, sides, steps, times_along }
+import ./holes {
+  are_holes_of, borders_are_reached, is_simple, net_along, net_around, sides, steps, times_along,
+}
 import ./mesh { is_missing, reach, run_along, runs_each_edge_once }
 import ./patchwork { Patchwork, faces_split, having }
 

@@ -4,7 +4,7 @@ part proofs/holes
 
 import ./geometry { Face }
 import ./junctions { Turns }
-import ./mesh { is_missing, surplus }
+import ./mesh { is_missing, reach, surplus }
 
 // The edges from each point of the path to the next, and from its last point to `end`.
 pub spec fn steps(path: [Int], end: Int) -> [(Int, Int)] {

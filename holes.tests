@@ -5,19 +5,14 @@ import ./shapes { grid }
 
 // Traces the edges of these loops in a shuffled order, on a grid that's five points wide. Each loop
 // comes back starting at its lowest point. `fans` has the faces at each point where loops meet.
-fn retraced(
-  loops: [List<Int>],
-  fans: [(Int, Int, Int)],
-  seed: u32,
-  settled: [List<Int>] = [],
-) -> List<List<Int>> {
+fn retraced(loops: [List<Int>], fans: [(Int, Int, Int)], seed: u32) -> List<List<Int>> {
   var edges =
     loops.flat_map(ring => List.filled_by(ring.size, i => (ring[i], ring[(i + 1) % ring.size])))
   var rng = random.new(u64(seed))
   rng.shuffle(edit edges)
 
   faces = fans.map(((a, b, c)) => Face { a, b, c })
-  var traced = trace(edges, junctions.turns(edges, faces, grid(5), settled))
+  var traced = trace(edges, junctions.turns(edges, faces, grid(5)))
   for edit ring in traced { ring.rotate_left(ring.find_min_by(point => point) else 0) }
   traced.sorted()
 }
@@ -37,15 +32,6 @@ test "holes that touch in a ring aren't mistaken for the island between them" (s
   loops: List<List<Int>> = [[1, 8, 6], [6, 16, 10], [8, 18, 16]]
   fans = [(6, 8, 16), (6, 10, 1), (8, 1, 9), (8, 9, 18), (16, 18, 21), (16, 21, 10)]
   expect retraced(loops, fans, seed) == loops
-}
-
-test "that's so beside a settled border too, whether it's a patch's rim or another hole" (
-  seed: u32,
-) {
-  loops: List<List<Int>> = [[1, 8, 6], [6, 16, 10], [8, 18, 16]]
-  fans = [(6, 8, 16), (8, 1, 9), (8, 9, 18), (16, 18, 21), (16, 21, 10)].list()
-  expect retraced(loops, fans + [(6, 10, 1), (6, 2, 3)], seed, settled: [[6, 3, 2]]) == loops
-  expect retraced(loops, fans + [(6, 10, 5), (6, 0, 1)], seed, settled: [[6, 5, 0]]) == loops
 }
 
 test "two patches that meet at a point each get their own rim" (seed: u32) {

@@ -20,13 +20,7 @@ type Junction {
   outside: Vector = Vector.zero(),
 }
 
-// `settled` has the borders that are already known, whose edges aren't among the missing ones.
-pub fn turns(
-  missing: [(Int, Int)],
-  faces: [Face],
-  points: [Point],
-  settled: [List<Int>] = [],
-) -> Turns {
+pub fn turns(missing: [(Int, Int)], faces: [Face], points: [Point]) -> Turns {
   proved require every (from, to) in missing { 0 <= from < points.size and 0 <= to < points.size }
   proved require every face in faces { face.is_within(points.size) }
 
@@ -46,14 +40,6 @@ pub fn turns(
       edit junction = junctions.get(here) else continue
       junction.clockwise[last] = next
       if outside_of(face, points) is some(outside) { junction.outside += outside }
-    }
-  }
-
-  // A settled hole is passed over as if it were filled, so that no turn leads onto its border.
-  for border in settled {
-    for at, here in border {
-      edit junction = junctions.get(here) else continue
-      junction.clockwise[border[(at - 1).floor_mod(border.size)]] = border[(at + 1) % border.size]
     }
   }
 

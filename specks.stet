@@ -2,10 +2,9 @@
 
 part proofs/specks
 
-import ./geometry { Face, Point }
-import ./holes { are_holes_of, is_simple, sides, steps, times_along }
-import ./junctions
-import ./mesh { are_missing, fit_in_ints, is_missing, run_along, runs_each_edge_once, surplus }
+import ./geometry { Face }
+import ./holes { are_holes_of, sides, times_along }
+import ./mesh { is_missing, run_along, runs_each_edge_once }
 
 // The fewest faces that a piece may have. It's checked as it's made, so the calls that take one
 // have no new way to fail.
@@ -49,46 +48,61 @@ pub spec fn is_in_speck(face: Face, faces: [Face], fewest: Int) -> Bool {
   }
 }
 
-pub spec fn without_specks(faces: [Face], fewest: Int) -> [Face] {
-  faces.filter(face => not is_in_speck(face, faces, fewest))
+pub spec fn lies_along(face: Face, border: [Int]) -> Bool {
+  edges = sides(border)
+  edges.has((face.b, face.a)) or edges.has((face.c, face.b)) or edges.has((face.a, face.c))
 }
 
-pub spec fn is_rim_of_specks(border: [Int], faces: [Face], fewest: Int) -> Bool {
-  every (from, to) in sides(border) {
-    every face in faces { not face.has_edge(to, from) or is_in_speck(face, faces, fewest) }
+// Whether the two share an edge or a hole's border, so that neither can go without the other.
+pub spec fn are_tied(one: Face, other: Face, borders: [List<Int>]) -> Bool {
+  share_an_edge(one, other)
+    or any border in borders { lies_along(one, border) and lies_along(other, border) }
+}
+
+// Whether the part is all specks, and is tied to no face outside it.
+pub spec fn is_loose(part: [Face], faces: [Face], borders: [List<Int>], fewest: Int) -> Bool {
+  every one in part {
+    is_in_speck(one, faces, fewest)
+      and every other in faces { not are_tied(one, other, borders) or part.has(other) }
   }
 }
 
-pub spec fn runs_along_speck(border: [Int], faces: [Face], fewest: Int) -> Bool {
-  any (from, to) in sides(border) {
-    any face in faces { face.has_edge(to, from) and is_in_speck(face, faces, fewest) }
+// Whether the face is in a speck that shares no border with a piece that stays.
+pub spec fn must_go(face: Face, faces: [Face], borders: [List<Int>], fewest: Int) -> Bool {
+  any part: List<Face> { part.has(face) and is_loose(part, faces, borders, fewest) }
+}
+
+pub spec fn without_specks(faces: [Face], borders: [List<Int>], fewest: Int) -> [Face] {
+  faces.filter(face => not must_go(face, faces, borders, fewest))
+}
+
+// Whether every face along the border must go.
+pub spec fn is_dropped_rim(
+  border: [Int],
+  faces: [Face],
+  borders: [List<Int>],
+  fewest: Int,
+) -> Bool {
+  every face in faces {
+    not lies_along(face, border) or must_go(face, faces, borders, fewest)
   }
 }
 
-// Whether it's one of the holes, or is made of edges from those that run along specks.
-pub spec fn comes_from(border: List<Int>, holes: [List<Int>], faces: [Face], fewest: Int) -> Bool {
-  holes.has(border) or every edge in sides(border) {
-    any hole in holes {
-      sides(hole).has(edge) and runs_along_speck(hole, faces, fewest)
-    }
-  }
-}
-
-// Takes away the faces of each speck, and their edges from the borders of the holes.
+// Takes away each speck that shares no border with a piece that stays, and its rims.
 pub fn drop_specks(
   edit faces: List<Face>,
   edit borders: List<List<Int>>,
   fewest: FewestFaces,
-  points: [Point],
+  point_count: Size,
 ) {
   proved require runs_each_edge_once(faces) and are_holes_of(borders, faces)
-  proved require every face in faces { face.is_within(points.size) }
+  proved require every face in faces { face.is_within(point_count) }
 
-  claim faces == without_specks(old faces, fewest.count) and is_whole(faces, old faces)
+  claim faces == without_specks(old faces, old borders, fewest.count) and is_whole(faces, old faces)
   claim runs_each_edge_once(faces) and are_holes_of(borders, faces)
-  claim every border in borders { comes_from(border, old borders, old faces, fewest.count) }
+  claim every border in borders { (old borders).has(border) }
   claim every border in old borders {
-    borders.has(border) or runs_along_speck(border, old faces, fewest.count)
+    borders.has(border) or is_dropped_rim(border, old faces, old borders, fewest.count)
   }
 
   claim terminates
@@ -97,54 +111,220 @@ pub fn drop_specks(
   // Every piece has a face, so there's no need to look for them.
   if fewest.count <= 1 { return }
 
-  (kept, dropped) = split(faces, fewest, points.size)
-  prove every from: Int, to: Int {
-    is_missing(kept, from, to) == (is_missing(faces, from, to) and not run_along(dropped, to, from))
-  } by {
-    dropping_opens_no_edge(faces, fewest.count, from, to)
+  prove every border in borders { is_among(border, point_count) } by {
+    holes.borders_are_reached(borders, faces, border)
   }
 
-  borders = borders_left(borders, kept, dropped, points)
+  around = faces_by_point(faces, point_count)
+  is_dropped = mark_dropped(faces, borders, around, fewest)
+  kept = unmarked(faces, is_dropped)
+  open = borders.filter(border => not is_all_marked(border, is_dropped, faces, around))
+  proof marks_match(faces, is_dropped, borders, fewest.count)
+  prove open == borders.filter(border => not is_dropped_rim(border, faces, borders, fewest.count))
+  proof rims_go_with_their_faces(faces, borders, fewest.count)
   faces = kept
+  borders = open
 }
 
-// Returns the faces that aren't in specks, and those that are, each in their order.
-fn split(faces: [Face], fewest: FewestFaces, point_count: Size) -> (List<Face>, List<Face>) {
-  proved require runs_each_edge_once(faces) and every face in faces { face.is_within(point_count) }
+fn unmarked(faces: [Face], is_marked: [Bool]) -> List<Face> {
+  proved require is_marked.size == faces.size
 
-  claim result.0 == without_specks(faces, fewest.count)
-  claim result.1 == specks_of(faces, fewest.count)
+  claim result == without_marked(faces, is_marked)
+
+  var kept = List<Face>()
+  for at, face in faces {
+    invariant kept == without_marked(faces[..at], is_marked)
+
+    if not is_marked[at] { kept.push(face) }
+  }
+
+  kept
+}
+
+// Says of each face whether it must go. Each speck's faces are marked at first. Then those that are
+// tied to an unmarked face are spared, and those that are tied to them, and so on.
+fn mark_dropped(
+  faces: [Face],
+  borders: [List<Int>],
+  around: [List<Int>],
+  fewest: FewestFaces,
+) -> List<Bool> {
+  proved require runs_each_edge_once(faces) and lists_by_point(around, faces)
+  proved require every border in borders { is_among(border, around.size) }
+
+  claim result.size == faces.size
+  claim every i, face in faces { result[i] == must_go(face, faces, borders, fewest.count) }
   claim terminates
   claim never panics
 
-  around = faces_by_point(faces, point_count)
-  var is_seen = List.filled(faces.size, false), is_dropped = List.filled(faces.size, false)
-  var kept = List<Face>(), dropped = List<Face>()
-  for at, face in faces {
-    invariant every i in 0..faces.size {
-      not is_seen[i] or is_dropped[i] == is_in_speck(faces[i], faces, fewest.count)
+  mates = border_mates(borders, faces, around)
+  var is_dropped = mark_specks(faces, around, fewest)
+  var waiting = mates.keys().filter(at => not is_dropped[at])
+  proof specks_are_whole(is_dropped, faces, borders, fewest.count)
+  while waiting.pop() is some(at) {
+    invariant marks_at_least(is_dropped, faces, borders, fewest.count)
+    invariant every i in waiting { is_dropped.get(i) == false }
+    invariant is_spread(is_dropped, waiting, faces, mates)
+
+    decreases is_dropped.count(is_so => is_so) + waiting.size
+
+    tied = tied_to(at, faces, around, mates)
+    prove every other in tied { not must_go(faces[other], faces, borders, fewest.count) } by {
+      tied_faces_stay(faces[at], faces[other], faces, borders, fewest.count)
     }
 
-    invariant kept == faces[..at].filter(done => not is_in_speck(done, faces, fewest.count))
-    invariant dropped == faces[..at].filter(done => is_in_speck(done, faces, fewest.count))
-
-    if not is_seen[at] {
-      piece = piece_from(at, faces, around, edit is_seen)
-      proof size_decides(piece, faces, fewest.count)
-      spec before = is_dropped
-      for done, member in piece {
-        invariant every i in 0..faces.size {
-          is_dropped[i] == if piece[..done].has(i) { piece.size < fewest.count } else { before[i] }
-        }
-
-        is_dropped[member] = piece.size < fewest.count
-      }
-    }
-
-    if is_dropped[at] { dropped.push(face) } else { kept.push(face) }
+    spare(tied, edit is_dropped, edit waiting)
   }
 
-  (kept, dropped)
+  proof marked_faces_must_go(is_dropped, faces, borders, mates, fewest.count)
+  is_dropped
+}
+
+// Unmarks these faces, and adds those that were marked to `waiting`.
+fn spare(spared: [Int], edit is_dropped: List<Bool>, edit waiting: List<Int>) {
+  proved require every at in spared { 0 <= at < is_dropped.size }
+
+  claim is_dropped.size == old is_dropped.size
+  claim every i, is_so in is_dropped { is_so == (old is_dropped[i] and not spared.has(i)) }
+  claim every i: Int {
+    waiting.has(i) == ((old waiting).has(i) or (spared.has(i) and old is_dropped[i]))
+  }
+
+  claim is_dropped.count(is_so => is_so) + waiting.size
+    == (old is_dropped).count(is_so => is_so) + old waiting.size
+  claim never panics
+
+  for at in spared {
+    if is_dropped[at] {
+      is_dropped[at] = false
+      waiting.push(at)
+    }
+  }
+}
+
+// Says of each face whether it's in a speck.
+fn mark_specks(faces: [Face], around: [List<Int>], fewest: FewestFaces) -> List<Bool> {
+  proved require runs_each_edge_once(faces) and lists_by_point(around, faces)
+
+  claim result.size == faces.size
+  claim every i, face in faces { result[i] == is_in_speck(face, faces, fewest.count) }
+  claim terminates
+  claim never panics
+
+  var is_seen = List.filled(faces.size, false), is_small = List.filled(faces.size, false)
+  for at in 0..faces.size {
+    invariant every i in 0..at { is_seen[i] }
+    invariant every i in 0..faces.size {
+      not is_seen[i] or is_small[i] == is_in_speck(faces[i], faces, fewest.count)
+    }
+
+    if is_seen[at] { continue }
+    piece = piece_from(at, faces, around, edit is_seen)
+    proof size_decides(piece, faces, fewest.count)
+    spec before = is_small
+    for done, member in piece {
+      invariant every i in 0..faces.size {
+        is_small[i] == if piece[..done].has(i) { piece.size < fewest.count } else { before[i] }
+      }
+
+      is_small[member] = piece.size < fewest.count
+    }
+  }
+
+  is_small
+}
+
+// For the index of a face that's along a border, those of some others on the same borders.
+type Mates = Map<Int, List<Int>>
+
+// Pairs each border's first face with all of its faces, which is enough to tie them together.
+fn border_mates(borders: [List<Int>], faces: [Face], around: [List<Int>]) -> Mates {
+  proved require runs_each_edge_once(faces) and lists_by_point(around, faces)
+  proved require every border in borders { is_among(border, around.size) }
+
+  claim are_tied_mates(result, faces, borders)
+  claim every border in borders { ties_up(result, border, faces) }
+  claim never panics
+
+  var mates = Mates()
+  for done, border in borders {
+    invariant are_tied_mates(mates, faces, borders)
+    invariant every earlier in borders[..done] { ties_up(mates, earlier, faces) }
+
+    pair_with_first(faces_along(border, faces, around), edit mates)
+  }
+
+  mates
+}
+
+fn pair_with_first(along: [Int], edit mates: Mates) {
+  claim every one: Int, other: Int {
+    are_mates(mates, one, other)
+      == (are_mates(old mates, one, other)
+        or (along.first() == one and along.has(other))
+        or (along.first() == other and along.has(one)))
+  }
+
+  claim every at, _ in mates { (old mates).has(at) or along.has(at) }
+  claim never panics
+
+  for done, at in along {
+    invariant every one: Int, other: Int {
+      are_mates(mates, one, other)
+        == (are_mates(old mates, one, other)
+          or (along.first() == one and along[..done].has(other))
+          or (along.first() == other and along[..done].has(one)))
+    }
+
+    mates.get_or_insert(along[0], []).push(at)
+    mates.get_or_insert(at, []).push(along[0])
+  }
+}
+
+// Returns the indexes of the face's neighbors and its mates.
+fn tied_to(at: Int, faces: [Face], around: [List<Int>], mates: Mates) -> List<Int> {
+  proved require runs_each_edge_once(faces) and lists_by_point(around, faces)
+  proved require 0 <= at < faces.size
+
+  claim every other: Int {
+    result.has(other)
+      == (are_mates(mates, at, other)
+        or (0 <= other < faces.size and share_an_edge(faces[at], faces[other])))
+  }
+
+  claim never panics
+
+  Face { a, b, c } = faces[at]
+  var tied = faces_along([a, b, c], faces, around)
+  prove sides([a, b, c]) == [(a, b), (b, c), (c, a)]
+  prove every face in faces {
+    lies_along(face, [a, b, c]) == share_an_edge(faces[at], face)
+  }
+
+  if mates.get(at) is some(others) { tied.extend(others) }
+  tied
+}
+
+fn is_all_marked(border: [Int], is_marked: [Bool], faces: [Face], around: [List<Int>]) -> Bool {
+  proved require runs_each_edge_once(faces) and lists_by_point(around, faces)
+  proved require is_among(border, around.size) and is_marked.size == faces.size
+
+  claim result == every at, face in faces { not lies_along(face, border) or is_marked[at] }
+  claim never panics
+
+  faces_along(border, faces, around).all(at => is_marked[at])
+}
+
+// Returns the indexes of the faces that run along the ring's edges the other way.
+fn faces_along(ring: [Int], faces: [Face], around: [List<Int>]) -> List<Int> {
+  proved require runs_each_edge_once(faces) and lists_by_point(around, faces)
+  proved require is_among(ring, around.size)
+
+  claim every at in result { 0 <= at < faces.size and lies_along(faces[at], ring) }
+  claim every at, face in faces { not lies_along(face, ring) or result.has(at) }
+  claim never panics
+
+  edges_around(ring).filter_map(((from, to)) => face_along(to, from, faces, around))
 }
 
 // Returns the indexes of the faces at each point.
@@ -228,89 +408,7 @@ fn face_along(from: Int, to: Int, faces: [Face], around: [List<Int>]) -> Int? {
   around[from].first_where(at => faces[at].has_edge(from, to))
 }
 
-// Returns the borders that run along no dropped face, and then what's left of the others, joined up
-// again. There's something left where a speck touched a kept piece at several points.
-fn borders_left(
-  borders: [List<Int>],
-  kept: [Face],
-  dropped: [Face],
-  points: [Point],
-) -> List<List<Int>> {
-  proved require runs_each_edge_once(kept) and every face in kept { face.is_within(points.size) }
-  proved require every border in borders { border.size >= 3 and is_simple(border) }
-  proved require every from: Int, to: Int {
-    Int(is_missing(kept, from, to))
-      == if run_along(dropped, to, from) { 0 } else { times_along(borders, from, to) }
-  }
-
-  claim are_holes_of(result, kept)
-  claim every border in borders { result.has(border) or runs_along(border, dropped) }
-  claim every border in result {
-    borders.has(border) or every edge in sides(border) {
-      any hole in borders { sides(hole).has(edge) and runs_along(hole, dropped) }
-    }
-  }
-
-  claim terminates
-  claim never panics
-
-  gone = Set.of(dropped.flat_map(face => reversed_edges(face).list()))
-  prove every from: Int, to: Int { gone.has((from, to)) == run_along(dropped, to, from) }
-  var intact = List<List<Int>>(), loose = List<(Int, Int)>()
-  for at, border in borders {
-    invariant every from: Int, to: Int {
-      times_along(intact, from, to) + loose.count_of((from, to))
-        == if gone.has((from, to)) { 0 } else { times_along(borders[..at], from, to) }
-    }
-
-    invariant every done in intact { borders.has(done) }
-    invariant every done in borders[..at] { intact.has(done) or runs_along(done, dropped) }
-    invariant every edge in loose {
-      any hole in borders { sides(hole).has(edge) and runs_along(hole, dropped) }
-    }
-
-    left = edges_around(border).filter(edge => not gone.has(edge))
-    prove every from: Int, to: Int {
-      left.count_of((from, to))
-        == if gone.has((from, to)) { 0 } else { sides(border).count_of((from, to)) }
-    }
-
-    prove if left.size == border.size { left == sides(border) } else { runs_along(border, dropped) }
-    if left.size == border.size { intact.push(border) } else { loose.extend(left) }
-  }
-
-  prove every from: Int, to: Int {
-    times_along(intact, from, to) + loose.count_of((from, to)) == Int(is_missing(kept, from, to))
-  }
-
-  prove every point: Int { surplus(loose, point) == 0 } by {
-    loose_edges_balance(intact, loose, kept, point)
-  }
-
-  prove every (from, to) in loose { run_along(kept, to, from) } by {
-    prove loose.count_of((from, to)) > 0 and times_along(intact, from, to) >= 0
-  }
-
-  joined = holes.trace(loose, junctions.turns(loose, kept, points, settled: intact))
-  prove every border in joined {
-    every edge in sides(border) { loose.has(edge) }
-  } by {
-    prove times_along(joined, edge.0, edge.1) > 0
-  }
-
-  all = intact + joined
-  prove every from: Int, to: Int {
-    times_along(all, from, to) == Int(is_missing(kept, from, to))
-  }
-
-  prove every border in all { border.size >= 3 } by {
-    holes.border_has_three_points(all, border, kept)
-  }
-
-  all
-}
-
-// The face's edges, the way that a neighbor or a border runs along them.
+// The face's edges, the way that a neighbor runs along them.
 fn reversed_edges(face: Face) -> [(Int, Int); 3] {
   [(face.b, face.a), (face.c, face.b), (face.a, face.c)]
 }

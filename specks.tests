@@ -1,6 +1,10 @@
-import ./shapes { grid }
-
 fn face(a: Int, b: Int, c: Int) -> Face { Face { a, b, c } }
+
+// Returns the faces that aren't in specks, and those that are.
+fn split(faces: [Face], fewest: FewestFaces, point_count: Size) -> (List<Face>, List<Face>) {
+  marks = mark_specks(faces, faces_by_point(faces, point_count), fewest)
+  (unmarked(faces, marks), unmarked(faces, marks.map(is_marked => not is_marked)))
+}
 
 test "a piece is counted whole, in whatever order its faces come" {
   // The strip's ends come first, and only its last face joins them.
@@ -37,7 +41,7 @@ const elbow_rim: List<Int> = [0, 5, 10, 11, 6, 7, 2, 1]
 
 // Returns the borders that are left, once the pieces with fewer than two faces are dropped.
 fn without_lone_faces(take faces: List<Face>, take borders: List<List<Int>>) -> List<List<Int>> {
-  drop_specks(edit faces, edit borders, FewestFaces(2), grid(5))
+  drop_specks(edit faces, edit borders, FewestFaces(2), 25)
   borders
 }
 
@@ -48,10 +52,8 @@ test "a speck's rim goes, and the other borders stay just as they are" {
   expect without_lone_faces(elbow() + [speck] + pair, borders) == [pair_rim, elbow_rim]
 }
 
-test "the borders on either side of a speck are joined, and come last" {
+test "a speck that bridges a notch stays, and so do the borders on either side of it" {
   (pair, pair_rim) = ([face(15, 16, 21), face(15, 21, 20)].list(), [21, 16, 15, 20].list())
   borders: List<List<Int>> = [[6, 7, 11], [0, 5, 10, 11, 12, 7, 2, 1], pair_rim]
-  left = without_lone_faces(elbow() + [face(7, 12, 11)] + pair, borders)
-  expect left.size == 2 and left[0] == pair_rim
-  expect edges_around(left[1]).sorted() == edges_around(elbow_rim).sorted()
+  expect without_lone_faces(elbow() + [face(7, 12, 11)] + pair, borders) == borders
 }

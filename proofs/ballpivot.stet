@@ -57,25 +57,13 @@ proof fn marks_are_given_up(made: [Face], first: [Face], is_marked: [Bool], give
   }
 }
 
-// An edge that's open in the end is on a border that was tried, so it was open after dropping too.
-proof fn no_edge_opens(
-  rolled: [Face],
-  fewest: Int,
-  tried: [List<Int>],
-  faces: [Face],
-  open: [List<Int>],
-) {
-  require runs_each_edge_once(rolled), are_holes_of(tried, without_specks(rolled, fewest))
-  require are_holes_of(open, faces), every border in open { tried.has(border) }
+// An edge that's open in the end is on a border that stayed, so it was open before.
+proof fn no_edge_opens(rolled: [Face], borders: [List<Int>], faces: [Face], open: [List<Int>]) {
+  require are_holes_of(borders, rolled), are_holes_of(open, faces)
+  require every border in open { borders.has(border) }
 
   claim every from: Int, to: Int {
     not is_missing(faces, from, to) or is_missing(rolled, from, to)
-  }
-
-  prove every from: Int, to: Int {
-    if is_missing(faces, from, to) { is_missing(rolled, from, to) }
-  } by {
-    specks.dropping_opens_no_edge(rolled, fewest, from, to)
   }
 }
 
@@ -83,8 +71,8 @@ proof fn no_edge_opens(
 proof fn one_drops_nothing(closed: ClosedSurface, rolled: Surface, limit: Int) {
   claim is_closed_without_specks(closed, rolled, limit, 1) == is_closed_from(closed, rolled, limit)
 
-  prove without_specks(rolled.faces, 1) == rolled.faces
-  prove without_specks(rolled.faces, 0) == rolled.faces
+  prove without_specks(rolled.faces, rolled.holes, 1) == rolled.faces
+  prove without_specks(rolled.faces, rolled.holes, 0) == rolled.faces
 }
 
 proof fn speck_points_need_specks(points: [Int], faces: [Face], fewest: Int) {

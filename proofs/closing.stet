@@ -10,18 +10,6 @@ spec fn adds_outline(after: [Face], before: [Face], border: [Int]) -> Bool {
   }
 }
 
-pub proof fn borders_are_reached(holes: [List<Int>], faces: [Face], border: List<Int>) {
-  require are_holes_of(holes, faces), holes.has(border)
-  require every point in border { Int.min_value() <= point <= Int.max_value() }
-
-  claim every point in border { reach(faces, point) }
-
-  prove every at, point in border { reach(faces, point) } by {
-    next = border.get(at + 1) else border[0]
-    prove times_along(holes, point, next) > 0
-  }
-}
-
 proof fn net_is_by_edges(faces: [Face], from: Int, to: Int) {
   require runs_each_edge_once(faces)
 

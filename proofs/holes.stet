@@ -50,3 +50,15 @@ pub proof fn border_has_three_points(borders: [List<Int>], border: List<Int>, fa
     prove times_along(borders, last, first) > 0
   }
 }
+
+pub proof fn borders_are_reached(borders: [List<Int>], faces: [Face], border: List<Int>) {
+  require are_holes_of(borders, faces), borders.has(border)
+  require every point in border { Int.min_value() <= point <= Int.max_value() }
+
+  claim every point in border { reach(faces, point) }
+
+  prove every at, point in border { reach(faces, point) } by {
+    next = border.get(at + 1) else border[0]
+    prove times_along(borders, point, next) > 0
+  }
+}

@@ -5,7 +5,7 @@
 
 part of mesh
 
-pub proof fn missing_edges_balance(faces: [Face], missing: [(Int, Int)], point: Int) {
+proof fn missing_edges_balance(faces: [Face], missing: [(Int, Int)], point: Int) {
   require runs_each_edge_once(faces),
     every face in faces { face.a != face.b and face.b != face.c and face.c != face.a }
   require are_missing(faces, missing), fit_in_ints(missing)
@@ -22,7 +22,7 @@ pub proof fn missing_edges_balance(faces: [Face], missing: [(Int, Int)], point: 
 }
 
 // A proof's numbers have no limit, but `every from: Int` only covers those that code can hold.
-pub spec fn fit_in_ints(edges: [(Int, Int)]) -> Bool {
+spec fn fit_in_ints(edges: [(Int, Int)]) -> Bool {
   every (from, to) in edges {
     Int.min_value() <= from <= Int.max_value() and Int.min_value() <= to <= Int.max_value()
   }

@@ -1,4 +1,4 @@
-// Shows that the search finds one whole piece, and that what's left of the borders makes loops.
+// Shows that the search finds one whole piece, and that the right specks go, with just their rims.
 
 part of specks
 
@@ -98,86 +98,160 @@ proof fn size_decides(piece: [Int], faces: [Face], fewest: Int) {
   }
 }
 
-spec fn specks_of(faces: [Face], fewest: Int) -> [Face] {
-  faces.filter(face => is_in_speck(face, faces, fewest))
+spec fn is_among(ring: [Int], point_count: Int) -> Bool {
+  every point in ring { 0 <= point < point_count }
 }
 
-spec fn runs_along(border: [Int], faces: [Face]) -> Bool {
-  any (from, to) in sides(border) { run_along(faces, to, from) }
+spec fn are_mates(mates: Mates, one: Int, other: Int) -> Bool {
+  mates.get(one) is some(others) and others.has(other)
 }
 
-proof fn dropping_leaves_whole_pieces(faces: [Face], fewest: Int) {
-  claim is_whole(without_specks(faces, fewest), faces)
-}
-
-pub proof fn dropping_opens_no_edge(faces: [Face], fewest: Int, from: Int, to: Int) {
-  require runs_each_edge_once(faces)
-
-  claim is_missing(without_specks(faces, fewest), from, to)
-    == (is_missing(faces, from, to) and not run_along(specks_of(faces, fewest), to, from))
-
-  dropping_leaves_whole_pieces(faces, fewest)
-}
-
-proof fn steps_balance(path: [Int], end: Int, point: Int) {
-  claim surplus(steps(path, end), point)
-    == Int((path.first() else end) == point) - Int(end == point)
-
-  if path.last() is some(last) { steps_balance(path[..path.size - 1], last, point) }
-}
-
-spec fn all_sides(borders: [List<Int>]) -> [(Int, Int)] {
-  last = borders.last() else return []
-  all_sides(borders[..borders.size - 1]) + sides(last)
-}
-
-proof fn all_sides_count(borders: [List<Int>], from: Int, to: Int) {
-  claim all_sides(borders).count_of((from, to)) == times_along(borders, from, to)
-
-  if borders.size > 0 { all_sides_count(borders[..borders.size - 1], from, to) }
-}
-
-proof fn all_sides_balance(borders: [List<Int>], point: Int) {
-  claim surplus(all_sides(borders), point) == 0
-
-  if borders.last() is some(last) {
-    all_sides_balance(borders[..borders.size - 1], point)
-    steps_balance(last, last.first() else 0, point)
+spec fn are_tied_mates(mates: Mates, faces: [Face], borders: [List<Int>]) -> Bool {
+  (every at, _ in mates { 0 <= at < faces.size }) and every one: Int, other: Int {
+    not are_mates(mates, one, other)
+      or (0 <= one < faces.size
+        and 0 <= other < faces.size
+        and are_tied(faces[one], faces[other], borders))
   }
 }
 
-proof fn all_sides_fit(borders: [List<Int>]) {
-  require every border in borders {
-    every point in border { Int.min_value() <= point <= Int.max_value() }
+// Whether any two faces along the border have a mate in common.
+spec fn ties_up(mates: Mates, border: [Int], faces: [Face]) -> Bool {
+  every i, one in faces {
+    every j, other in faces {
+      not (lies_along(one, border) and lies_along(other, border))
+        or any hub in 0..faces.size { are_mates(mates, i, hub) and are_mates(mates, hub, j) }
+    }
   }
-
-  claim fit_in_ints(all_sides(borders))
-
-  if borders.last() is some(last) { all_sides_fit(borders[..borders.size - 1]) }
 }
 
-// The missing edges balance at each point, and so does each border, so the loose ones do too.
-proof fn loose_edges_balance(intact: [List<Int>], loose: [(Int, Int)], faces: [Face], point: Int) {
-  require runs_each_edge_once(faces), fit_in_ints(loose)
-  require every face in faces { face.a != face.b and face.b != face.c and face.c != face.a }
-  require every border in intact {
-    every corner in border { Int.min_value() <= corner <= Int.max_value() }
+// Whether each face that must go is marked, and only specks are.
+spec fn marks_at_least(marks: [Bool], faces: [Face], borders: [List<Int>], fewest: Int) -> Bool {
+  marks.size == faces.size and every i, face in faces {
+    if marks[i] {
+      is_in_speck(face, faces, fewest)
+    } else {
+      not must_go(face, faces, borders, fewest)
+    }
+  }
+}
+
+// Whether the neighbors and mates of each unmarked face are unmarked too, unless it's waiting.
+spec fn is_spread(marks: [Bool], waiting: [Int], faces: [Face], mates: Mates) -> Bool {
+  marks.size == faces.size and every i, one in faces {
+    every j, other in faces {
+      marks[i]
+        or waiting.has(i)
+        or not marks[j]
+        or not (share_an_edge(one, other) or are_mates(mates, i, j))
+    }
+  }
+}
+
+proof fn specks_are_whole(marks: [Bool], faces: [Face], borders: [List<Int>], fewest: Int) {
+  require marks.size == faces.size
+  require every i, face in faces { marks[i] == is_in_speck(face, faces, fewest) }
+
+  claim marks_whole_pieces(marks, faces) and marks_at_least(marks, faces, borders, fewest)
+}
+
+proof fn tied_faces_stay(one: Face, other: Face, faces: [Face], borders: [List<Int>], fewest: Int) {
+  require faces.has(one), are_tied(one, other, borders), not must_go(one, faces, borders, fewest)
+
+  claim not must_go(other, faces, borders, fewest)
+
+  prove are_tied(other, one, borders)
+}
+
+spec fn without_marked(faces: [Face], marks: [Bool]) -> [Face] {
+  last = faces.last() else return []
+  earlier = without_marked(faces[..faces.size - 1], marks)
+  if marks.get(faces.size - 1) == true { earlier } else { earlier + [last] }
+}
+
+// The marked faces are a loose part.
+proof fn marked_faces_must_go(
+  marks: [Bool],
+  faces: [Face],
+  borders: [List<Int>],
+  mates: Mates,
+  fewest: Int,
+) {
+  require marks_at_least(marks, faces, borders, fewest), is_spread(marks, [], faces, mates)
+  require every border in borders { ties_up(mates, border, faces) }
+  require faces.size <= 1 << 48
+
+  claim every i, face in faces { not marks[i] or must_go(face, faces, borders, fewest) }
+
+  prove every i, one in faces {
+    every j, other in faces {
+      not are_tied(one, other, borders) or not marks[i] or marks[j]
+    }
   }
 
-  require every from: Int, to: Int {
-    times_along(intact, from, to) + loose.count_of((from, to)) == Int(is_missing(faces, from, to))
+  part = range_list(0, faces.size).filter(i => marks[i]).map(i => faces[i])
+  prove every i, face in faces { not marks[i] or part.has(face) }
+  prove every one in part {
+    any i in 0..faces.size { marks[i] and faces[i] == one }
   }
 
-  claim surplus(loose, point) == 0
+  prove is_loose(part, faces, borders, fewest)
+}
 
-  missing = all_sides(intact) + loose
-  prove every from: Int, to: Int {
-    missing.count_of((from, to)) == Int(is_missing(faces, from, to))
+proof fn marks_match(faces: [Face], marks: [Bool], borders: [List<Int>], fewest: Int) {
+  require marks.size == faces.size
+  require every i, face in faces { marks[i] == must_go(face, faces, borders, fewest) }
+
+  claim without_marked(faces, marks) == without_specks(faces, borders, fewest)
+
+  first_marks_match(faces, marks, borders, fewest, faces.size)
+}
+
+proof fn first_marks_match(
+  faces: [Face],
+  marks: [Bool],
+  borders: [List<Int>],
+  fewest: Int,
+  count: Int,
+) {
+  require 0 <= count <= marks.size == faces.size
+  require every i, face in faces { marks[i] == must_go(face, faces, borders, fewest) }
+
+  claim without_marked(faces[..count], marks)
+    == faces[..count].filter(face => not must_go(face, faces, borders, fewest))
+
+  if count > 0 { first_marks_match(faces, marks, borders, fewest, count - 1) }
+}
+
+proof fn rims_go_with_their_faces(faces: [Face], borders: [List<Int>], fewest: Int) {
+  require runs_each_edge_once(faces), are_holes_of(borders, faces)
+
+  spec kept = without_specks(faces, borders, fewest)
+  spec open = borders.filter(border => not is_dropped_rim(border, faces, borders, fewest))
+  claim is_whole(kept, faces) and are_holes_of(open, kept)
+
+  prove every one in kept {
+    every other in faces {
+      if are_tied(one, other, borders) { kept.has(other) }
+    }
   } by {
-    all_sides_count(intact, from, to)
+    tied_faces_stay(one, other, faces, borders, fewest)
   }
 
-  all_sides_fit(intact)
-  mesh.missing_edges_balance(faces, missing, point)
-  all_sides_balance(intact, point)
+  prove is_whole(kept, faces)
+  prove every from: Int, to: Int {
+    times_along(open, from, to) == Int(is_missing(kept, from, to))
+  } by {
+    prove is_missing(kept, from, to) == (is_missing(faces, from, to) and run_along(kept, to, from))
+    prove every border in borders {
+      if sides(border).has((from, to)) {
+        is_dropped_rim(border, faces, borders, fewest) == not run_along(kept, to, from)
+      }
+    } by {
+      prove times_along(borders, from, to) > 0
+    }
+
+    prove times_along(open, from, to)
+      == if run_along(kept, to, from) { times_along(borders, from, to) } else { 0 }
+  }
 }

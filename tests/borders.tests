@@ -42,7 +42,7 @@ fn clockwise_turn(points: [Point], back: Int, here: Int, next: Int) -> F64 {
 
 // The faces and holes that closing starts from, if a piece has to have six faces.
 fn without_specks(take surface: Surface, points: [Point]) -> Surface {
-  drop_specks(edit surface.faces, edit surface.holes, FewestFaces(6), points)
+  drop_specks(edit surface.faces, edit surface.holes, FewestFaces(6), points.size)
   surface
 }
 
@@ -86,20 +86,11 @@ fn expect_rough_sphere_to_cross_fans(seed: u32) {
 
   rolled = reconstruct(points, [0.2])
   expect_to_cross_fans(rolled)
-
-  // The borders that run along no speck have to stay, so a joined one can't go on along their
-  // edges.
-  left = without_specks(rolled, points)
-  expect_to_cross_fans(Surface {
-    ..left,
-    holes: left.holes.filter(border => not rolled.holes.has(border)),
-  })
+  expect_to_cross_fans(without_specks(rolled, points))
 }
 
 test "on a rough sphere, a border crosses from one fan of faces to another" (seed: u32) {
   expect_rough_sphere_to_cross_fans(seed)
 }
 
-test "a joined border goes around a rim that stays, where a twisted speck had set that rim apart" {
-  expect_rough_sphere_to_cross_fans(480805214)
-}
+test "that's so where a speck is twisted, too" { expect_rough_sphere_to_cross_fans(480805214) }

@@ -8,7 +8,6 @@ import ../ballpivot {
 import ../exact
 import ../plain
 import ../shapes
-import ../specks { drop_specks }
 
 // A lattice is full of ties, and of faces in one plane. The other shapes have neither.
 type Shape = rough_sphere | rough_sheet | jumble | flat_lattice | solid_lattice
@@ -238,34 +237,35 @@ fn plain_piece(face: Face, faces: [Face]) -> List<Face> {
   }
 }
 
-fn plain_without_specks(faces: [Face], fewest: Int) -> List<Face> {
-  var sizes = Map<Face, Int>()
-  for face in faces {
-    if sizes.has(face) { continue }
-    piece = plain_piece(face, faces)
-    for member in piece { sizes[member] = piece.size }
-  }
-
-  faces.filter(face => sizes[face] >= fewest)
+fn is_along(face: Face, border: [Int]) -> Bool {
+  edges_around(border).any(((from, to)) => face.has_edge(to, from))
 }
 
-// Returns the surface whose holes closing should try, and how many of its borders were joined up.
-// No rule says where such a border starts, so they come from the package, and are checked here.
-fn expect_dropped(points: [Point], rolled: Surface, fewest: Int) -> (Surface, Int) {
-  var faces = rolled.faces, holes = rolled.holes
-  drop_specks(edit faces, edit holes, FewestFaces(fewest), points)
-  expect faces == plain_without_specks(rolled.faces, fewest)
+// Returns the surface whose holes closing should try, and how many faces of specks stay in it.
+fn plain_without_specks(points: [Point], rolled: Surface, fewest: Int) -> (Surface, Int) {
+  var pieces = List<List<Face>>()
+  for face in rolled.faces {
+    if not pieces.any(piece => piece.has(face)) { pieces.push(plain_piece(face, rolled.faces)) }
+  }
 
-  (edges, used) = (Set.of(edges_of(faces)), Set.of(faces.flat_map(corners)))
-  intact =
-    rolled.holes.filter(border => edges_around(border).all(((from, to)) => edges.has((to, from))))
-  expect holes.starts_with(intact)
-  expect holes.all(border => border.size >= 3 and Set.of(border).size == border.size)
+  large = pieces.filter(piece => piece.size >= fewest).flat_map(piece => piece)
+  var faces = copy large
+  loop {
+    holes = rolled.holes.filter(border => faces.any(face => is_along(face, border)))
+    held = pieces.filter(piece => {
+      not faces.has(piece[0]) and piece.any(face => holes.any(border => is_along(face, border)))
+    })
 
-  unreached = List.filled_by(points.size, i => i).filter(i => not used.has(i))
-  start = Surface { faces, holes, unreached }
-  expect_sound(points, start)
-  (start, holes.size - intact.size)
+    if held.is_empty() {
+      used = Set.of(faces.flat_map(corners))
+      unreached = List.filled_by(points.size, i => i).filter(i => not used.has(i))
+      start = Surface { faces: rolled.faces.filter(face => faces.has(face)), holes, unreached }
+      expect_sound(points, start)
+      return (start, faces.size - large.size)
+    }
+
+    faces += held.flat_map(piece => piece)
+  }
 }
 
 // Expects that just the specks' points are given up by dropping, and returns the rest of the
@@ -277,7 +277,7 @@ fn past_dropping(closed: ClosedSurface, rolled: Surface, start: Surface) -> Clos
   ClosedSurface { ..closed, given_up: widened }
 }
 
-test "just the specks are dropped, and what's left is closed by the same rules" (
+test "just the right specks are dropped, and what's left is closed by the same rules" (
   shape: Shape,
   count: Count,
   seed: u32,
@@ -292,7 +292,7 @@ test "just the specks are dropped, and what's left is closed by the same rules" 
 
   // A small ball leaves specks, and the next one brings other pieces up to their points.
   for radius in [F64(tenths) / 20.0, F64(tenths) / 10.0] { work.roll(radius) }
-  (start, _) = expect_dropped(points, work.surface(), fewest)
+  (start, _) = plain_without_specks(points, work.surface(), fewest)
   closed = work.closed_surface(limit, may_give_up_points, FewestFaces(fewest))
   rest = past_dropping(closed, work.surface(), start)
   expect_sound(points, closed.surface)
@@ -322,20 +322,20 @@ test "whatever is dropped, a hole goes whole or stays with the very same border"
 
 test "where specks share borders with larger pieces, closing still does what the plain way does" {
   (shape, may_give_up) = (each(Shape.rough_sphere, Shape.rough_sheet), each(false, true))
-  var all_joined = 0
+  var all_held = 0
   for seed in 0..40 {
     points = sample(shape, 80, u32(seed))
     var work = Reconstruction.new(points)
     for radius in [0.25, 0.4] { work.roll(radius) }
-    (start, joined) = expect_dropped(points, work.surface(), 8)
+    (start, held) = plain_without_specks(points, work.surface(), 8)
     closed = work.closed_surface(8, may_give_up, FewestFaces(8))
     (faces, holes, given_up) = plain_closed(points, start, 8, may_give_up)
     expect closed.surface.holes == holes and canonical(closed.surface.faces) == canonical(faces)
     expect past_dropping(closed, work.surface(), start).given_up == given_up
-    all_joined += joined
+    all_held += held
   }
 
-  expect all_joined >= 10
+  expect all_held >= 10
 }
 
 // Coordinates of very different sizes, whose products overflow or vanish if they can.
