@@ -299,3 +299,44 @@ test "specks that share borders stay together, or go together if no piece is lar
   expect empty.surface.faces.is_empty() and empty.surface.holes.is_empty()
   expect empty.given_up == [0, 1, 2, 4, 5, 6, 7, 8, 10, 11]
 }
+
+fn in_space(xs: [F64], ys: [F64], zs: [F64]) -> List<Point> {
+  List.filled_by(xs.size, i => facing_up(xs[i], ys[i], zs[i]))
+}
+
+fn borders(surface: Surface) -> List<List<Int>> { surface.holes.map(from_lowest).sorted() }
+
+test "a gap that touches the rim twice is listed and filled, in either order of the points" {
+  points = in_space(
+    [1.8, 0.67, 3.06, 2.37, 2.35, 1.23, 1.75, 2.89, 3.06, 1.27],
+    [1.48, 0.74, 2.24, 1.25, 1.29, 2.32, 1.82, 0.46, 1.28, 2.69],
+    [0.44, -0.23, -0.08, 0.61, 0.22, -0.02, 0.53, -0.1, 0.21, -0.02],
+  )
+
+  (given, gap, rim) = each(
+    (points, [2, 6, 4], [0, 4, 1, 5, 9, 2, 8, 7, 3]),
+    (points.reversed(), [3, 5, 7], [0, 7, 1, 2, 6, 9, 5, 8, 4]),
+  )
+
+  rolled = reconstruct(given, [0.7, 1.0])
+  expect rolled.faces.size == 10 and borders(rolled) == [rim.list(), gap.list()]
+  closed = reconstruct_closed(given, [0.7, 1.0], 20)
+  expect closed.surface.faces.size == 11 and added_faces(closed) == [gap.list()]
+  expect borders(closed.surface) == [rim.list()]
+}
+
+test "so is a gap beside a speck, which keeps a rim of its own" {
+  points = in_space(
+    [2.53, 2.17, 1.25, 2.45, 3.03, 2.58, 2.11, 0.22, 2.98, 0.8, 2.75, 1.48],
+    [1.65, 2.19, 1.14, 0.01, 3.31, 1.59, 0.39, 2.29, 2.97, 0.25, 3.21, 1.88],
+    [-0.1, 0.02, -0.27, 0.11, -0.45, 0.68, -0.4, 0.06, -0.71, 1.03, 0.34, -0.34],
+  )
+
+  rim: List<Int> = [1, 10, 5, 3, 9, 2, 7, 11]
+  rolled = reconstruct(points, [0.7, 1.0])
+  expect rolled.faces.size == 11 and borders(rolled) == [[0, 2, 5], [0, 10, 4, 8], rim]
+  closed = reconstruct_closed(points, [0.7, 1.0], 20, fewest: FewestFaces(4))
+  expect closed.surface.faces.size == 10 and added_faces(closed) == [[0, 2, 5]]
+  expect borders(closed.surface) == [rim] and closed.given_up == [4, 8]
+  expect closed.surface.unreached == (rolled.unreached + [4, 8]).sorted()
+}
