@@ -366,3 +366,38 @@ test "three holes that meet at a point, two of which touch again, each get their
   expect surface.faces.size == 11
   expect surface.holes.sorted() == [[0, 1, 6, 9, 7, 10, 4, 2, 3], [2, 6, 11], [2, 8, 5]]
 }
+
+type Roughness = Int where 0 <= it <= 10
+
+// Rolling again could give other faces, so the same ones are put on the shuffled points.
+test "the same faces on the same positions have the same borders, in any order of the points" (
+  roughness: Roughness,
+  seed: u32,
+) {
+  var rng = random.new(u64(seed))
+  points = List.filled_by(200, _ => {
+    facing_up(rng.float() * 14.0, rng.float() * 14.0, rng.normal() * F64(roughness) / 10.0)
+  })
+
+  surface = reconstruct(points, [0.7, 1.0])
+  var order = List.filled_by(points.size, i => i)
+  rng.shuffle(edit order)
+  moved_to = List.filled_by(points.size, i => i).sorted_by(i => order[i])
+  var shuffled = Reconstruction.new(order.map(i => points[i]))
+  for face in surface.faces {
+    (a, b, c) = (moved_to[face.a], moved_to[face.b], moved_to[face.c])
+    expect shuffled.mesh.add(Face { a: b, b: c, c: a })
+  }
+
+  renumbered = shuffled.surface().holes.map(border => border.map(i => order[i]))
+  expect from_lowest(renumbered) == from_lowest(surface.holes)
+}
+
+// The borders in a form that doesn't depend on their order, or on which point comes first.
+fn from_lowest(take borders: List<List<Int>>) -> List<List<Int>> {
+  for edit border in borders {
+    border.rotate_left(border.find_min_by(point => point) else 0)
+  }
+
+  borders.sorted()
+}
