@@ -16,16 +16,17 @@ They hold with any merging distance, and for a closed surface too, whose added f
 8. No face uses a point that was left out, and each such point repeats an earlier kept one, or is within
    the merging distance of one that it doesn't oppose.
 9. No two kept points are within the merging distance of each other, unless their normals oppose.
+10. Ties apart, the borders depend only on the faces and their points' positions.
 
 And when holes are closed:
 
-10. A hole is closed whole, or stays with the very same border, unless it's the rim of specks that were
+11. A hole is closed whole, or stays with the very same border, unless it's the rim of specks that were
     dropped. Closing never gives a border that rolling didn't list, and a rolled face only goes if it's
     in a speck or one of its points was given up.
-11. No face that closing adds crosses or overlaps another face.
-12. Closing changes nothing in the work so far.
-13. Dropping specks takes a piece whole or not at all, and never takes one that has enough faces.
-14. Unless points may be given up to widen a hole, each point that's given up was only in specks.
+12. No face that closing adds crosses or overlaps another face.
+13. Closing changes nothing in the work so far.
+14. Dropping specks takes a piece whole or not at all, and never takes one that has enough faces.
+15. Unless points may be given up to widen a hole, each point that's given up was only in specks.
 
 ## Other rules
 - Of the points at one position, only the first is kept, whatever their normals, and the rest are left
@@ -58,7 +59,7 @@ And when holes are closed:
 - A radius of more than 10,000 times the diagonal of the kept points' bounding box acts as one of
   that size.
 - Patches or holes may touch at a single point. Each still gets a border of its own, which passes no
-  point twice.
+  point twice. README.md gives the rule for which border gets which edge.
 - No points, or no radii, give a surface with no faces, and aren't an error.
 - A piece is all the faces that are joined through shared edges, and sharing a point doesn't join them.
   A speck is a piece of the rolled surface with fewer faces than the caller's number, even if it's closed

@@ -42,6 +42,20 @@ Give a point on a sharp edge a normal between those of its sides. If it faces ju
 right angle to the other, and rounding can tip it past the millionth of a radian that's allowed. That
 leaves holes along the edges of a tilted box in 32-bit coordinates, which the normals between close.
 
+## Holes that touch
+Where holes touch at a point, a border goes on across its own gap, to the next fan of faces. If that
+walk passes a point twice, it's cut into loops, and **the loop of least length is taken first**. A loop
+is a stretch of the walk that ends where it began. Its length includes any smaller loops that were
+taken from within it, and it's passed over if an earlier loop took its first or last edge.
+
+So the same faces on the same positions have the same borders, in any order of the points. Exact ties
+may go either way, and so may the order of the holes and the point that each starts at. Another order
+can still roll other faces, on a rough cloud or a grid.
+
+The rule's limit is that it goes by length, and doesn't look for fillings. Where holes touch at two or
+more points, a shorter loop can take some of a gap's edges. That gap then isn't a hole of its own, and
+can stay open though it has a filling. Its edges are still in `holes`.
+
 ## Repeats and placeholders
 A point is left out if it repeats an earlier kept point's position, to within 1e-14 of the size of its
 coordinates, or of the cloud's median size if that's larger. Each position counts once toward that
@@ -238,8 +252,8 @@ with known answers, and against a slow, plain ball on noisy, jumbled and tied cl
   make a face. These are tested on clouds with no ties.
 - No face opposes its points in exact arithmetic either, even if it's needle-thin or at extreme
   coordinates. Where the balls rest at such coordinates is only tested with one far point beside a row.
-- Where holes touch at a point, each gets its own border, whichever way that point faces. But see the
-  known fault below.
+- Where holes touch at a point, each gets its own border, whichever way that point faces.
+- The loop of least length is taken first, and the borders don't depend on the order of the points.
 - Every point that should be left out is, so no two kept points are within the merging distance unless
   their normals oppose. That's tested against a plain scan of every pair.
 - Which points count as repeats, however often a position is given, and what `spacing()` returns.
@@ -254,10 +268,5 @@ answers, and against a plain way that tries every filling, for borders of up to 
   check for one pair of faces is also tested on needles. The bounds on its error aren't proved.
 - The holes that stay keep their order, and a point that was unreached stays so.
 - A speck that's dropped blocks no filling.
-
-One fault is known. On a rough surface where two holes touch at more than one point, their edges can be
-shared out wrongly between two borders. A gap is then not listed as a hole of its own, and can stay open
-though it has a filling. The order of the points can cause that. Its edges are still
-reported in `holes`. REVIEWS.md has examples.
 
 All the test clouds are synthetic.

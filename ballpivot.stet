@@ -10,6 +10,7 @@ import ./geometry { shorter }
 import ./hinge { Hinge }
 import ./holes { are_holes_of }
 import ./junctions
+import ./loops
 import ./mesh {
   Mesh, grows_at_open_edges, is_missing, may_follow, reach, run_along, runs_each_edge_once,
 }
@@ -284,7 +285,8 @@ pub fn Reconstruction.surface(self) -> Surface {
   claim never panics
 
   missing = @mesh.missing_edges()
-  borders = holes.trace(missing, junctions.turns(missing, @mesh.faces, @cloud.points))
+  turns = junctions.turns(missing, @mesh.faces, @cloud.points)
+  borders = holes.trace(missing, loops.untangle(turns, @cloud.points))
   prove every border in borders { border.size >= 3 } by {
     holes.border_has_three_points(borders, border, @mesh.faces)
   }

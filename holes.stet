@@ -46,6 +46,9 @@ pub spec fn net_along(faces: [Face], from: Int, to: Int) -> Int {
 
 // Returns loops that use each edge once, and don't pass any point twice. As many of the edges have
 // to leave each point as arrive at it, which is so for the edges that a mesh is missing.
+//
+// The turns choose which loop gets which edge. The claims hold whatever they are, since a walk that
+// comes back to a point is cut there.
 pub fn trace(edges: [(Int, Int)], turns: Turns) -> List<List<Int>> {
   proved require every point: Int { surplus(edges, point) == 0 }
 
@@ -187,8 +190,8 @@ fn Trail.step(edit self, here: Int, next: Int) -> List<Int>? {
   border
 }
 
-// Removes and returns the wanted exit, or else any. A walk only lacks one where there's no choice,
-// or where it's starting on a new hole.
+// Removes and returns the wanted exit, or else any. A walk only lacks one where it's starting on a
+// new hole.
 fn take_exit(edit exits: List<Int>, wanted: Int?) -> Int? {
   claim if result is some(next) { (old exits).has(next) }
   claim if result is none { (old exits).is_empty() and exits.is_empty() }

@@ -6,8 +6,12 @@
 
 import ./geometry { Face, Point, Vector, direction, shorter }
 
-// For an edge that arrives at such a point, the point that its border goes to next.
+// For each missing edge, the point that its border goes to next.
 pub type Turns = Map<(Int, Int), Int>
+
+pub spec fn are_at_points(turns: Turns, point_count: Int) -> Bool {
+  every edge, _ in turns { 0 <= edge.1 < point_count }
+}
 
 // A missing edge that leaves a junction. It's the counterclockwise side of a fan.
 type Exit { to: Int, offset: Vector }
@@ -24,13 +28,23 @@ pub fn turns(missing: [(Int, Int)], faces: [Face], points: [Point]) -> Turns {
   proved require every (from, to) in missing { 0 <= from < points.size and 0 <= to < points.size }
   proved require every face in faces { face.is_within(points.size) }
 
+  claim are_at_points(result, points.size)
   claim terminates
   claim never panics
 
   var junctions = Map<Int, Junction>()
   for (from, to) in missing {
+    invariant every here, _ in junctions { 0 <= here < points.size }
+
     offset = points[to].position - points[from].position
     junctions.get_or_insert(from, Junction {}).exits.push(Exit { to, offset })
+  }
+
+  var found = Turns()
+  for (from, to) in missing {
+    invariant are_at_points(found, points.size)
+
+    if junctions.get(to)?.exits is some([only]) { found[(from, to)] = only.to }
   }
 
   junctions.retain((_, junction) => junction.exits.size > 1)
@@ -43,8 +57,12 @@ pub fn turns(missing: [(Int, Int)], faces: [Face], points: [Point]) -> Turns {
     }
   }
 
-  var found = Turns()
-  for here, edit junction in junctions { junction.add_turns(here, edit found) }
+  for here, edit junction in junctions {
+    invariant are_at_points(found, points.size)
+
+    junction.add_turns(here, edit found)
+  }
+
   found
 }
 
@@ -54,9 +72,13 @@ fn outside_of(face: Face, points: [Point]) -> Vector? {
 }
 
 fn Junction.add_turns(edit self, here: Int, edit found: Turns) {
+  claim every edge, _ in found { edge.1 == here or (old found).has(edge) }
+
   (axis, first) = (@outside, @exits.first()?.offset else return)
   @exits.sort_by(exit => angle_around(axis, first, exit.offset))
   for at, exit in @exits {
+    invariant every edge, _ in found { edge.1 == here or (old found).has(edge) }
+
     var back = exit.to
     while @clockwise.swap_remove(back) is some(corner) {
       decreases @clockwise.size
