@@ -92,6 +92,27 @@ test "a repeat is left out even if it opposes the point that it repeats" {
   expect merged(points, each(0.0, 1e-20, 0.5)).left_out() == [1]
 }
 
+test "a list that's given twice rolls the very same faces and hole" {
+  xs = [2.47, 1.96, 2.27, 2.2, 0.45, 0.04, 0.93, 2.79, 1.17, 1.88]
+  ys = [2.33, 0.97, 3.12, 0.74, 0.09, 0.22, 1.6, 0.85, 1.18, 2.2]
+  zs = [0.24, 0.57, 0.84, 0.88, 0.16, -0.41, -0.12, -0.8, -0.3, 0.02]
+  points = List.filled_by(10, i => facing_up(xs[i], ys[i], zs[i]))
+  once = reconstruct(points, [0.7, 1.0])
+  [hole] = once.holes else panic("there's one hole")
+  start = hole.find(2) else panic("point 2 is on it")
+  expect once.faces.size == 8 and hole[start..] + hole[..start] == [2, 0, 3, 1, 4, 5, 6, 9]
+
+  twice = reconstruct(points + points, [0.7, 1.0])
+  expect twice.faces == once.faces and twice.holes == once.holes
+  expect Reconstruction.new(points + points).left_out() == List.filled_by(10, i => 10 + i)
+}
+
+test "a grid keeps the very same faces when a second scan is merged into it" {
+  points = grid(10) + moved(grid(10), vec3(0.001, 0.0, 0.0))
+  faces = reconstruct(points, [0.75], MergingDistance(0.01)).faces
+  expect faces.size == 162 and faces == reconstruct(grid(10), [0.75]).faces
+}
+
 // A caller may list what these can fail with, and take a Surface apart, so neither list may grow.
 fn face_count(points: [Point]) -> Size fails ballpivot.BadPoint | ballpivot.BadRadius {
   _ = Reconstruction.new(points)
