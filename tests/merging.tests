@@ -2,7 +2,9 @@
 
 import random
 import vectors { Vec3, vec3 }
-import ../ballpivot { BadDistance, MergingDistance, Point, Reconstruction, Surface, reconstruct }
+import ../ballpivot {
+  BadDistance, Face, FewestFaces, MergingDistance, Point, Reconstruction, Surface, reconstruct,
+}
 import ../shapes { facing_up, grid, up }
 
 fn merged(points: [Point], distance: F64) -> Reconstruction {
@@ -204,4 +206,57 @@ test "a sphere that was scanned twice closes, with the distance and radii that R
   expect surface.holes.is_empty() and surface.unreached == work.left_out()
   expect surface.faces.size == 2 * (400 - surface.unreached.size) - 4
   expect surface.unreached.size >= 200
+}
+
+type Roughness = Int where 0 <= it <= 4
+
+// Puts copies of some of the points anywhere after them. Each is moved by up to `jitter` along x.
+// Returns the longer list, and where each of the points is in it.
+fn with_copies(points: [Point], jitter: F64, edit rng: random.Rng) -> (List<Point>, List<Int>) {
+  var all = List<Point>(), places = List<Int>()
+  for at, point in points {
+    places.push(all.size)
+    all.push(point)
+    for _ in 0..rng.below(3) {
+      all += moved([points[rng.below(at + 1)]], vec3(jitter * rng.float(), 0.0, 0.0))
+    }
+  }
+
+  (all, places)
+}
+
+fn expect_renumbered(surface: Surface, original: Surface, places: [Int]) {
+  expect surface.faces
+    == original.faces.map(face => Face { a: places[face.a], b: places[face.b], c: places[face.c] })
+  expect surface.holes == original.holes.map(border => border.map(point => places[point]))
+}
+
+// A flat grid is all ties, and on a rough one it matters where the ball starts.
+test "the points that are left out change no face and no hole, wherever they stand in the list" (
+  roughness: Roughness,
+  seed: u32,
+  is_merged: Bool,
+) {
+  var rng = random.new(u64(seed))
+  kept = grid(8).filter(_ => rng.below(8) > 0).map(point => Point {
+    ..point,
+    position: point.position
+      + vec3(rng.float(), rng.float(), 2.0 * rng.normal()) * F64(roughness) / 10.0,
+  })
+
+  distance = if is_merged { 0.01 } else { 0.0 }
+  (points, places) = with_copies(kept, distance / 2.0, edit rng)
+  var alone = merged(kept, 0.0), work = merged(points, distance)
+  expect kept_points(points, work.left_out()) == kept
+  for radius in [0.75, 1.0] {
+    alone.roll(radius)
+    work.roll(radius)
+    expect_renumbered(work.surface(), alone.surface(), places)
+  }
+
+  closed = work.closed_surface(20, true, FewestFaces(4))
+  expected = alone.closed_surface(20, true, FewestFaces(4))
+  expect_renumbered(closed.surface, expected.surface, places)
+  expect closed.added == expected.added
+  expect closed.given_up == expected.given_up.map(point => places[point])
 }
