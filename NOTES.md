@@ -17,16 +17,17 @@ They hold with any merging distance, and for a closed surface too, whose added f
    the merging distance of one that it doesn't oppose.
 9. No two kept points are within the merging distance of each other, unless their normals oppose.
 10. Ties apart, the borders depend only on the faces and their points' positions.
+11. Points that are left out change no face and no hole, apart from the numbering.
 
 And when holes are closed:
 
-11. A hole is closed whole, or stays with the very same border, unless it's the rim of specks that were
+12. A hole is closed whole, or stays with the very same border, unless it's the rim of specks that were
     dropped. Closing never gives a border that rolling didn't list, and a rolled face only goes if it's
     in a speck or one of its points was given up.
-12. No face that closing adds crosses or overlaps another face.
-13. Closing changes nothing in the work so far.
-14. Dropping specks takes a piece whole or not at all, and never takes one that has enough faces.
-15. Unless points may be given up to widen a hole, each point that's given up was only in specks.
+13. No face that closing adds crosses or overlaps another face.
+14. Closing changes nothing in the work so far.
+15. Dropping specks takes a piece whole or not at all, and never takes one that has enough faces.
+16. Unless points may be given up to widen a hole, each point that's given up was only in specks.
 
 ## Other rules
 - Of the points at one position, only the first is kept, whatever their normals, and the rest are left

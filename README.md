@@ -65,7 +65,8 @@ ray, they still set the median. The real points then count as repeats and get no
 placeholders first.
 
 A point that's left out is among the `unreached`. `Reconstruction.new(points).left_out()` returns just
-those points, in increasing order, and needs no rolling.
+those points, in increasing order, and needs no rolling. Rolled or closed, the surface depends only on
+the kept points and their order, wherever the others stand in the list.
 
 ## Merging overlapping scans
 Where two scans overlap a hair apart, the spacing is that hair, so radii that are chosen from it give
@@ -256,6 +257,7 @@ with known answers, and against a slow, plain ball on noisy, jumbled and tied cl
 - The loop of least length is taken first, and the borders don't depend on the order of the points.
 - Every point that should be left out is, so no two kept points are within the merging distance unless
   their normals oppose. That's tested against a plain scan of every pair.
+- Points that are left out change no face and no hole, rolled or closed, apart from the numbering.
 - Which points count as repeats, however often a position is given, and what `spacing()` returns.
 - Which points, radii and distances count as bad. It's proved that a call fails for those and for
   nothing else.

@@ -122,14 +122,13 @@ pub fn Cloud.new(take points: List<Point>, merging: MergingDistance = no_merging
     if direction(point.normal) is none { fail :bad_normal(index) }
   }
 
-  var tree = KdTree.new(List.filled_by(points.size, index => Entry {
-    index,
-    position: points[index].position,
-  }))
-
+  var tree = KdTree.new(entries_of(points))
   is_left_out = mark_left_out(points, tree, merging)
+
+  // The tree's order sets the weights and where the ball starts. The points that are left out had a
+  // part in the first tree's order, so this one starts again from the caller's.
   if is_left_out.has(true) {
-    tree = KdTree.new(tree.entries.filter(entry => not is_left_out[entry.index]))
+    tree = KdTree.new(entries_of(points).filter(entry => not is_left_out[entry.index]))
   }
 
   var rng = random.new(1), weights = List.filled(points.size, 0.0), gaps = List<F64>()
@@ -140,6 +139,12 @@ pub fn Cloud.new(take points: List<Point>, merging: MergingDistance = no_merging
   }
 
   Cloud { points, tree, spacing: median(gaps), weights, is_left_out }
+}
+
+fn entries_of(points: [Point]) -> List<Entry> {
+  claim every entry in result { 0 <= entry.index < points.size }
+
+  List.filled_by(points.size, index => Entry { index, position: points[index].position })
 }
 
 pub spec fn is_valid_point(point: Point) -> Bool {
