@@ -1,7 +1,7 @@
 // Checks the test for a watertight surface that README.md shows, which users copy.
 
 import vectors { vec3 }
-import ../ballpivot { ClosedSurface, FewestFaces, Point, reconstruct_closed }
+import ../ballpivot { ClosedSurface, Face, FewestFaces, Point, reconstruct_closed }
 import ../shapes
 
 const readme: [u8] = embed "../README.md"
@@ -18,4 +18,29 @@ test "an octahedron is watertight, unless it gets no faces or they're all droppe
   expect is_watertight(reconstruct_closed(points, [1.0], 20))
   expect not is_watertight(reconstruct_closed(points, [0.5], 20))
   expect not is_watertight(reconstruct_closed(points, [1.0], 20, fewest: FewestFaces(10)))
+}
+
+type Count = Int where 0 <= it <= 40
+type Tenths = Int where 1 <= it <= 15
+type Fewest = Int where 0 <= it <= 100
+
+// A model can be printed if it holds some volume, and each edge has a face on both sides.
+fn can_be_printed(points: [Point], faces: [Face]) -> Bool {
+  volumes = faces.map(face => {
+    points[face.a].position.dot(points[face.b].position.cross(points[face.c].position))
+  })
+
+  edges = faces.flat_map(face => [(face.a, face.b), (face.b, face.c), (face.c, face.a)].list())
+  volumes.sum() > 0.0 and edges.all(((from, to)) => edges.has((to, from)))
+}
+
+test "a scan of a ball is called watertight just if it can be printed" (
+  count: Count,
+  seed: u32,
+  tenths: Tenths,
+  fewest: Fewest,
+) {
+  points = shapes.sphere(count, seed)
+  closed = reconstruct_closed(points, [F64(tenths) / 10.0], 20, fewest: FewestFaces(fewest))
+  expect is_watertight(closed) == can_be_printed(points, closed.surface.faces)
 }
