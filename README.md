@@ -120,7 +120,9 @@ no ball reaches. To close them, give a limit, which is the most points that a ho
 
 ```stet
 closed = reconstruct_closed(points, [1.0, 2.0, 4.0], 20)
-is_watertight = closed.surface.holes.is_empty()
+
+// A surface with no faces has no holes either, as when the radii are too small or all is dropped.
+is_watertight = closed.surface.holes.is_empty() and not closed.surface.faces.is_empty()
 
 // Or after any roll. This one may also give up a noisy point that holds a hole open.
 var work = Reconstruction.new(points)

@@ -6,10 +6,14 @@ import ../shapes
 
 const readme: [u8] = embed "../README.md"
 
-fn is_watertight(closed: ClosedSurface) -> Bool { closed.surface.holes.is_empty() }
+fn is_watertight(closed: ClosedSurface) -> Bool {
+  closed.surface.holes.is_empty() and not closed.surface.faces.is_empty()
+}
 
 test "README.md shows that same test" {
-  expect readme.contains("\nis_watertight = closed.surface.holes.is_empty()\n")
+  expect readme.contains(
+    "\nis_watertight = closed.surface.holes.is_empty() and not closed.surface.faces.is_empty()\n"
+  )
 }
 
 test "an octahedron is watertight, unless it gets no faces or they're all dropped" {
