@@ -2,7 +2,8 @@
 // take under 10 s, and should take about one.
 
 import ballpivot { ClosedSurface, Point, Reconstruction }
-import vectors { vec3 }
+import random
+import vectors { Vec3, vec3 }
 
 fn facing_up(x: F64, y: F64, z: F64) -> Point {
   Point { position: vec3(x, y, z), normal: vec3(0.0, 0.0, 1.0) }
@@ -61,6 +62,42 @@ fn stays_around_island() -> Bool {
     and hole_sizes(closed) == [96, 116, 1216]
 }
 
+// Returns a number from low to high, with each power of ten as likely as the next.
+fn between(low: F64, high: F64, edit rng: random.Rng) -> F64 { low * (high / low).pow(rng.float()) }
+
+fn tilted(v: Vec3<F64>) -> Vec3<F64> {
+  vec3(v.dot(vec3(2.0, 3.0, 6.0)), v.dot(vec3(3.0, -6.0, 2.0)), v.dot(vec3(6.0, 2.0, -3.0))) / 7.0
+}
+
+// The frame is wavy, from hardly at all to about a cell's width. The patch is of any width, and is
+// curved and rough by about as much as the waves, so that it lies among the faces that are tried.
+fn close_drawn(seed: u64) {
+  var rng = random.new(seed)
+  (height, waves) = (between(1e-4, 0.5, edit rng), F64(rng.below(7)))
+  frame = scan(0, 29, (x, y) => {
+    z = height * (waves * (y - 14.5).atan2(x - 14.5)).sin()
+    if is_in_frame(x, y) { facing_up(x, y, z) } else { none }
+  })
+
+  step = between(0.02, 0.0625, edit rng)
+  (level, bend) = (height * (2.0 * rng.float() - 1.0), height * rng.normal() / 50.0)
+  noise = min(height, step) * between(1e-3, 0.1, edit rng)
+  patch = scan(-152, 152, (i, j) => {
+    (x, y) = (i * step, j * step)
+    facing_up(14.5 + x, 14.5 + y, level + bend * (x * x + y * y) + noise * rng.normal())
+  })
+
+  var points = frame + patch
+  if rng.below(2) == 0 {
+    for edit point in points {
+      point = Point { position: tilted(point.position), normal: tilted(point.normal) }
+    }
+  }
+
+  _ = close("seed {seed}", points, [step, 0.85], true)
+}
+
 fn main() -> u8 {
+  for seed in 0..12 { close_drawn(u64(seed)) }
   if fills_around_dome() and stays_around_island() { 0 } else { 1 }
 }
