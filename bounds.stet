@@ -1,8 +1,14 @@
 // Boxes whose sides run along the axes.
 
+import vectors { vec3 }
 import ./geometry { Vector }
 
 pub data Bounds { low: Vector, high: Vector }
+
+const infinite = vec3(F64.infinity(), F64.infinity(), F64.infinity())
+
+// It meets no finite box, and adds nothing to one that it's joined to.
+pub const nowhere = Bounds { low: infinite, high: -infinite }
 
 pub fn Bounds.joined(self, other: Bounds) -> Bounds {
   Bounds { low: @low.min(other.low), high: @high.max(other.high) }
