@@ -26,6 +26,8 @@ pub fn Triangle.of(face: Face, points: [Point]) -> Triangle {
   Triangle { face, bounds, corners: Corners.of(a, b, c) }
 }
 
+pub fn Triangle.positions(self) -> (Vector, Vector, Vector) { (@corners.a, @corners.b, @corners.c) }
+
 // Returns a box around all that the position could be, but for rounding.
 pub fn bounds_of(position: Vector) -> Bounds {
   blur = position.abs() * rounding
