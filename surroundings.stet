@@ -1,0 +1,107 @@
+// The faces near one hole, and what's known of which are in the way. All tries at the hole share
+// it.
+//
+// A finely scanned patch can put a million faces there, and a wide hole tries some 100,000 faces of
+// its own, many times over. So neither list is ever compared with all of the other.
+
+import ./box_tree { BoxTree }
+import ./contact { Triangle }
+import ./geometry { Face, Point }
+import ./probe { Axes, Probe }
+
+// An obstacle is one of the triangles that a filling has run into.
+pub type Surroundings {
+  triangles: List<Triangle>,
+  // The boxes of both trees are along these.
+  axes: Axes,
+  all: BoxTree,
+  obstacles: BoxTree,
+  is_obstacle: List<Bool>,
+  // How many of the triangles aren't obstacles.
+  pub readonly unhit: Size,
+  // For a face that's been tried, an obstacle that it collides with.
+  blockers: Map<Face, Face>,
+}
+  claim @all.size == @triangles.size and @obstacles.size == @triangles.size
+  claim @is_obstacle.size == @triangles.size and @unhit == @is_obstacle.count(is_so => not is_so)
+
+// Triangles that are close in the list should tend to be close in space. The axes only affect the
+// speed.
+pub fn Surroundings.of(take triangles: List<Triangle>, axes: Axes) -> Surroundings {
+  claim never panics
+
+  var all = BoxTree.new(triangles.size)
+  for at, triangle in triangles { all.add(at, axes.bounds_of(triangle)) }
+  Surroundings {
+    axes,
+    all,
+    obstacles: BoxTree.new(triangles.size),
+    is_obstacle: List.filled(triangles.size, false),
+    unhit: triangles.size,
+    blockers: Map(),
+    triangles,
+  }
+}
+
+// Whether the face collides with an obstacle, besides those at the point `without`.
+pub fn Surroundings.blocks(edit self, face: Face, points: [Point], without: Int?) -> Bool {
+  proved require face.is_within(points.size)
+
+  claim @unhit == old @unhit
+  claim never panics
+
+  if @unhit == @triangles.size { return false }
+  if @blockers.get(face) is some(known) and stays(known, without) { return true }
+
+  probe = Probe.of(Triangle.of(face, points), @axes)
+  found = @obstacles.find(box => probe.may_meet(box), at => is_hit(@triangles[at], probe, without))
+  @blockers[face] = @triangles[found else return false].face
+  true
+}
+
+// Makes an obstacle of each triangle that collides with one of these, besides those at `without`.
+pub fn Surroundings.add_obstacles(edit self, filling: [Triangle], without: Int?) {
+  claim @unhit <= old @unhit
+  claim never panics
+
+  for triangle in filling {
+    for at in @hits(Probe.of(triangle, @axes), without) { @add_obstacle(at) }
+  }
+}
+
+// Returns the places of the triangles that the probe collides with.
+fn Surroundings.hits(self, probe: Probe, without: Int?) -> List<Size> {
+  claim every at in result { at < @triangles.size }
+  claim never panics
+
+  var found = List<Size>()
+  _ = @all.find(
+    box => probe.may_meet(box),
+    at => {
+      if is_hit(@triangles[at], probe, without) { found.push(at) }
+      false
+    },
+  )
+
+  found
+}
+
+fn Surroundings.add_obstacle(edit self, at: Size) {
+  proved require at < @triangles.size
+
+  claim @unhit <= old @unhit and @triangles.size == old @triangles.size
+  claim never panics
+
+  if @is_obstacle[at] { return }
+  @obstacles.add(at, @axes.bounds_of(@triangles[at]))
+  @is_obstacle[at] = true
+  @unhit -= 1
+}
+
+fn is_hit(other: Triangle, probe: Probe, without: Int?) -> Bool {
+  stays(other.face, without) and probe.collides_with(other)
+}
+
+fn stays(face: Face, without: Int?) -> Bool {
+  not (without is some(point) and face.has_corner(point))
+}
