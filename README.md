@@ -150,9 +150,18 @@ To choose the limit, look at the sizes of the rolled surface's `holes`.
   A filling adds no points, so it's a flat patch, and a large one cuts off whatever bulged there.
 - Leave room for giving up a point, which usually makes a border 2 to 5 points longer. For the holes
   that noise leaves, about 20 is a good start. If the object has no real openings, use 100.
-- Closing 20,000 small holes among a million points takes about 2 s, and some 350 MB more than rolling.
-  The work on a hole grows with the cube of its border. One that stays costs the most if points may be
-  given up, since each is tried: with an island in it, that's 2 ms for 16 points, and over 1 s for 96.
+- Closing 20,000 small holes among a million points takes 2 to 3 s, and some 350 MB more than rolling.
+
+These make one hole costly:
+- **A long border.** One search for a filling grows with the cube of the border, and takes a few
+  milliseconds for 96 points.
+- **Faces in the way.** The search is repeated each time that its filling runs into more of them, and a
+  face that's tried takes longer to rule out the more of them it passes close to. Filling a hole of 88
+  points over a dome of 300,000 takes about half a second.
+- **Staying open when points may be given up,** since each point then gets searches of its own. With an
+  island in the hole, that's about 1 ms for 16 points, and 0.5 to 2 s for 96.
+- **Many faces in the box around it,** even if they're never in the way. They're indexed once for the
+  hole, and again if it's widened, at under a second and about 300 MB for each million.
 
 A hole that's tried is closed whole, or stays with the very same border. It stays if:
 - Its border is over the limit.

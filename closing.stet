@@ -3,14 +3,15 @@
 part proofs/closing
 
 import ./cloud { Cloud }
-import ./contact { Triangle, bounds_of }
 import ./filling { is_border }
-import ./geometry { Face }
+import ./geometry { Face, Point, Vector }
 import ./holes {
   are_holes_of, borders_are_reached, is_simple, net_along, net_around, sides, steps, times_along,
 }
 import ./mesh { is_missing, reach, run_along, runs_each_edge_once }
 import ./patchwork { Patchwork, faces_split, having }
+import ./probe { Axes }
+import ./surroundings { Surroundings }
 
 // The most points that a border may have, if its hole is to be closed.
 pub type Limit = Int where 3 <= it <= 100
@@ -83,10 +84,9 @@ fn close_each(
     spec before = patchwork.remaining()
     prove open + holes[at..] == open + [border] + holes[at + 1..]
     proof borders_are_reached(open + holes[at..], before, border)
-    var obstacles = List<Triangle>()
     is_closed = border.size <= limit and match way {
-      :as_it_is => fill(edit patchwork, border, none, edit obstacles, cloud)
-      :widened => widen_and_fill(edit patchwork, border, limit, edit obstacles, cloud)
+      :as_it_is => fill_as_it_is(edit patchwork, border, cloud)
+      :widened => widen_and_fill(edit patchwork, border, limit, cloud)
     }
 
     prove if is_closed { are_holes_of(open + holes[at + 1..], patchwork.remaining()) } by {
@@ -99,14 +99,16 @@ fn close_each(
   open
 }
 
+fn fill_as_it_is(edit patchwork: Patchwork, border: [Int], cloud: Cloud) -> Bool {
+  proved require patchwork.is_over(cloud) and is_border(border, cloud.points.size)
+  proved require every point in border { reach(patchwork.remaining(), point) }
+
+  var near = Surroundings.of(patchwork.faces_near(border, cloud), axes_of(border, cloud.points))
+  fill(edit patchwork, border, none, edit near, cloud)
+}
+
 // Gives up the border's first point, by index, that lets the hole be filled. Says whether one did.
-fn widen_and_fill(
-  edit patchwork: Patchwork,
-  border: [Int],
-  limit: Limit,
-  edit obstacles: List<Triangle>,
-  cloud: Cloud,
-) -> Bool {
+fn widen_and_fill(edit patchwork: Patchwork, border: [Int], limit: Limit, cloud: Cloud) -> Bool {
   proved require patchwork.is_over(cloud) and is_border(border, cloud.points.size)
   proved require every point in border { reach(patchwork.remaining(), point) }
 
@@ -117,6 +119,9 @@ fn widen_and_fill(
     identical(patchwork, old patchwork)
   }
 
+  // Each wider border is among the corners of the faces at this one's points.
+  triangles = patchwork.faces_near(patchwork.neighborhood(border), cloud)
+  var near = Surroundings.of(triangles, axes_of(border, cloud.points))
   for at in List.filled_by(border.size, at => at).sorted_by(at => border[at]) {
     invariant identical(patchwork, old patchwork)
 
@@ -124,7 +129,7 @@ fn widen_and_fill(
     wider = widened(border, at, patchwork.faces_at(border[at])) else continue
     if 3 <= wider.size <= limit
         and Set.of(wider).size == wider.size
-        and fill(edit patchwork, wider, border[at], edit obstacles, cloud) {
+        and fill(edit patchwork, wider, border[at], edit near, cloud) {
       return true
     }
   }
@@ -179,14 +184,13 @@ fn widened(border: [Int], at: Int, take faces: List<Face>) -> List<Int>? {
   if faces.is_empty() and wider.pop() == wider.first() { wider } else { none }
 }
 
-// If the border has a filling once `without` is given up, does both. Says whether it had one. The
-// obstacles are faces that were in the way of earlier tries at this hole, and so probably still
-// are.
+// If the border has a filling once `without` is given up, does both. Says whether it had one.
+// `near` has to have every face that meets the box around the border.
 fn fill(
   edit patchwork: Patchwork,
   border: [Int],
   without: Int?,
-  edit obstacles: List<Triangle>,
+  edit near: Surroundings,
   cloud: Cloud,
 ) -> Bool {
   proved require patchwork.is_over(cloud) and is_border(border, cloud.points.size)
@@ -205,17 +209,7 @@ fn fill(
   }
 
   prove every point in border { not patchwork.is_given_up[point] and cloud.keeps(point) }
-  var bounds = bounds_of(cloud.points[border[0]].position)
-  for point in border {
-    bounds = bounds.joined(bounds_of(cloud.points[point].position))
-  }
-
-  near = patchwork.faces_near(bounds, without, cloud)
-  if without is some(point) {
-    obstacles.retain(obstacle => not obstacle.face.has_corner(point))
-  }
-
-  found = filling.find(border, cloud.points, near, edit obstacles, face => {
+  found = filling.find(border, cloud.points, edit near, without, face => {
     patchwork.has_room_for(face, without)
   })
 
@@ -223,4 +217,17 @@ fn fill(
   if without is some(point) { patchwork.give_up(point) }
   patchwork.add(faces, cloud)
   true
+}
+
+// Returns axes that lie along the hole, as far as it's flat.
+fn axes_of(border: [Int], points: [Point]) -> Axes {
+  proved require is_border(border, points.size)
+
+  first = points[border[0]].position
+  var normal = Vector.zero()
+  for at in 2..border.size {
+    normal += (points[border[at - 1]].position - first).cross(points[border[at]].position - first)
+  }
+
+  Axes.around(normal)
 }

@@ -1,5 +1,4 @@
 import vectors { vec3 }
-import ./geometry { Point }
 
 // Returns the faces at point 0 that join each of these points to the next.
 fn fan(rim: [Int]) -> List<Face> {

@@ -6,6 +6,7 @@ import ./contact { Triangle }
 import ./geometry { Face, Point }
 import ./holes { is_simple, net_along, net_around, steps }
 import ./mesh { run_along, runs_each_edge_once }
+import ./surroundings { Surroundings }
 
 // Whether these are n - 2 faces on the border's n points, which have the border as their outline.
 pub spec fn fills(faces: [Face], border: [Int]) -> Bool {
@@ -24,16 +25,17 @@ pub spec fn is_border(border: [Int], point_count: Int) -> Bool {
 }
 
 // Returns the filling with the least area, of those whose faces agree with their points, have room
-// on their edges and collide with none of `near`. It's none if that one collides with itself.
+// on their edges and collide with nothing `near`, besides the faces at the point `without`. It's
+// none if that one collides with itself.
 //
-// Looking for collisions is the slow part, and few faces are ever in the way. So each search only
-// avoids the `obstacles`, which earlier ones ran into, and the first to run into nothing is the
-// best.
+// Looking for collisions is the slow part, and most of what's near is never in the way. So each
+// search only avoids the obstacles that earlier ones ran into, and the first to run into nothing is
+// the best.
 pub fn find(
   border: [Int],
   points: [Point],
-  take near: List<Triangle>,
-  edit obstacles: List<Triangle>,
+  edit near: Surroundings,
+  without: Int?,
   has_room: pure fn(Face) -> Bool,
 ) -> List<Face>? {
   proved require is_border(border, points.size)
@@ -45,41 +47,41 @@ pub fn find(
   claim never panics
 
   loop {
-    decreases near.size
+    decreases near.unhit
 
-    faces = try smallest(border, points, face => {
-      face.agrees_with(points)
-        and has_room(face)
-        and not collides_with_any(Triangle.of(face, points), obstacles)
-    })
+    faces = try smallest(
+      border,
+      points,
+      face => face.agrees_with(points) and has_room(face),
+      face => near.blocks(face, points, without),
+    )
 
     triangles = faces.map(face => Triangle.of(face, points))
-    near_count = near.size
-    near.retain(other => {
-      is_hit = triangles.any(triangle => triangle.collides_with(other))
-      if is_hit { obstacles.push(other) }
-      not is_hit
-    })
-
-    if near.size == near_count {
+    unhit = near.unhit
+    near.add_obstacles(triangles, without)
+    if near.unhit == unhit {
       return if collides_with_itself(triangles) { none } else { faces }
     }
   }
 }
 
-fn collides_with_any(triangle: Triangle, others: [Triangle]) -> Bool {
-  others.any(other => triangle.collides_with(other))
-}
-
 fn collides_with_itself(triangles: [Triangle]) -> Bool {
-  any at in 0..triangles.size { collides_with_any(triangles[at], triangles[..at]) }
+  any at in 0..triangles.size {
+    triangles[..at].any(other => triangles[at].collides_with(other))
+  }
 }
 
 // The best filling for a stretch of the border, together with the edge from its end to its start.
 type Piece { area: F64, faces: List<Face> }
 
-// Returns the filling with the least area, of those that only have allowed faces.
-fn smallest(border: [Int], points: [Point], allows: pure fn(Face) -> Bool) -> List<Face>? {
+// Returns the filling with the least area, of those whose faces are allowed and aren't blocked.
+// Only allowed faces are given to `is_blocked`.
+fn smallest(
+  border: [Int],
+  points: [Point],
+  allows: pure fn(Face) -> Bool,
+  is_blocked: fn(Face) -> Bool,
+) -> List<Face>? {
   proved require is_border(border, points.size)
 
   claim if result is some(faces) {
@@ -102,7 +104,7 @@ fn smallest(border: [Int], points: [Point], allows: pure fn(Face) -> Bool) -> Li
     }
 
     row = List.filled_by(border.size - length, start => {
-      best_piece(border, start, start + length, pieces, points, allows)
+      best_piece(border, start, start + length, pieces, points, allows, is_blocked)
     })
 
     pieces.push(row)
@@ -120,6 +122,7 @@ fn best_piece(
   pieces: [List<Piece?>],
   points: [Point],
   allows: pure fn(Face) -> Bool,
+  is_blocked: fn(Face) -> Bool,
 ) -> Piece? {
   proved require is_border(border, points.size) and 0 <= start < end < border.size
   proved require pieces.size == end - start - 1 and are_pieces_of(pieces, border)
@@ -144,7 +147,7 @@ fn best_piece(
     after = pieces[end - middle - 1][middle] else continue
     face = Face { a: border[start], b: border[middle], c: border[end] }
     area = before.area + after.area + area_of(face, points)
-    if area < (best?.area else F64.infinity()) and allows(face) {
+    if area < (best?.area else F64.infinity()) and allows(face) and not is_blocked(face) {
       proof pieces_join(border, start, middle, end, before.faces, after.faces)
       best = Piece { area, faces: before.faces + after.faces + [face] }
     }

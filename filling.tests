@@ -3,6 +3,7 @@ import random
 import vectors { vec3 }
 import ./exact
 import ./plain
+import ./probe { Axes }
 import ./shapes { facing_up, grid }
 
 type Length = Int where 3 <= it <= 7
@@ -11,8 +12,8 @@ type ObstacleCount = Int where 0 <= it <= 3
 fn whole_ring(points: [Point]) -> List<Int> { List.filled_by(points.size, i => i) }
 
 fn unhindered(border: [Int], points: [Point]) -> List<Face>? {
-  var obstacles = List<Triangle>()
-  find(border, points, [], edit obstacles, _ => true)
+  var near = Surroundings.of([], Axes.around(shapes.up))
+  find(border, points, edit near, none, _ => true)
 }
 
 fn positions(points: [Point], face: Face) -> List<geometry.Vector> {
@@ -59,7 +60,8 @@ test "a ring that winds around twice has no filling, since each would overlap it
     facing_up(radius * angle.cos(), radius * angle.sin())
   })
 
-  expect smallest(whole_ring(points), points, face => face.agrees_with(points)) is not none
+  expect smallest(whole_ring(points), points, face => face.agrees_with(points), _ => false)
+    is not none
   expect unhindered(whole_ring(points), points) is none
 }
 
@@ -92,9 +94,12 @@ test "the filling is the smallest of all that are allowed, and miss the obstacle
     }))
     .min_by(faces => total_area(points, faces))
 
-  near = obstacles.map(face => Triangle.of(face, points))
-  var known = near.first_items(each(0, 1)).list()
-  found = find(border, points, near, edit known, face => not face.has_edge(1, 3))
+  triangles = obstacles.map(face => Triangle.of(face, points))
+  var near = Surroundings.of(triangles, Axes.around(shapes.up))
+
+  // A triangle collides with itself, so this makes one a known obstacle from the start.
+  near.add_obstacles(triangles.first_items(each(0, 1)), none)
+  found = find(border, points, edit near, none, face => not face.has_edge(1, 3))
   if best is some(faces)
       and not faces.any(one => faces.any(other => one != other and collide(points, one, other))) {
     expect found == faces

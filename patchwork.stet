@@ -2,9 +2,9 @@
 
 part proofs/patchwork
 
-import ./bounds { Bounds }
+import ./bounds { nowhere }
 import ./cloud { Cloud, uses_kept_points }
-import ./contact { Triangle }
+import ./contact { Triangle, bounds_of }
 import ./geometry { Face }
 import ./holes { net_along }
 import ./kd_tree { Attachments }
@@ -184,16 +184,37 @@ fn Patchwork.has_edge(self, from: Int, to: Int, without: Int?) -> Bool {
   @around[from].any(face => face.has_edge(from, to) and @would_keep(face, without))
 }
 
-// Returns each face whose own bounds meet these, besides those at the point `without`.
-pub fn Patchwork.faces_near(self, bounds: Bounds, without: Int?, cloud: Cloud) -> List<Triangle> {
-  proved require @is_over(cloud)
+// Returns the corners of the faces at these points, with repeats.
+pub fn Patchwork.neighborhood(self, points: [Int]) -> List<Int> {
+  proved require every point in points { 0 <= point < @is_given_up.size }
+
+  claim every corner in result { 0 <= corner < @is_given_up.size }
+  claim never panics
+
+  var corners = List<Int>()
+  for point in points {
+    for face in @faces_at(point) { corners.extend([face.a, face.b, face.c]) }
+  }
+
+  corners
+}
+
+// Returns each face whose own bounds meet the box around these points. They're in the order of the
+// cloud's tree, so those that are close in space tend to be close in the list.
+pub fn Patchwork.faces_near(self, points: [Int], cloud: Cloud) -> List<Triangle> {
+  proved require @is_over(cloud) and every point in points { 0 <= point < cloud.points.size }
 
   claim never panics
+
+  var bounds = nowhere
+  for point in points {
+    bounds = bounds.joined(bounds_of(cloud.points[point].position))
+  }
 
   var near = List<Triangle>()
   @attachments.each_near(cloud.tree, bounds, entry => {
     for face in @around[entry.index] {
-      if face.a != entry.index or not @would_keep(face, without) { continue }
+      if face.a != entry.index or not @keeps(face) { continue }
       triangle = Triangle.of(face, cloud.points)
       if triangle.bounds.meets(bounds) { near.push(triangle) }
     }
