@@ -22,8 +22,16 @@ pub fn Triangle.of(face: Face, points: [Point]) -> Triangle {
   require face.is_within(points.size)
 
   (a, b, c) = (points[face.a].position, points[face.b].position, points[face.c].position)
-  bounds = bounds_of(a).joined(bounds_of(b)).joined(bounds_of(c))
-  Triangle { face, bounds, corners: Corners.of(a, b, c) }
+  Triangle { face, bounds: face_bounds(face, points), corners: Corners.of(a, b, c) }
+}
+
+// Returns the bounds of the face's triangle, which are much quicker to work out than the rest of
+// it.
+pub fn face_bounds(face: Face, points: [Point]) -> Bounds {
+  require face.is_within(points.size)
+
+  (a, b, c) = (points[face.a].position, points[face.b].position, points[face.c].position)
+  bounds_of(a).joined(bounds_of(b)).joined(bounds_of(c))
 }
 
 pub fn Triangle.positions(self) -> (Vector, Vector, Vector) { (@corners.a, @corners.b, @corners.c) }

@@ -190,8 +190,8 @@ fn Trail.step(edit self, here: Int, next: Int) -> List<Int>? {
   border
 }
 
-// Removes and returns the wanted exit, or else any. A walk only lacks one where it's starting on a
-// new hole.
+// Removes and returns the wanted exit, or else any. A walk only lacks one where there's no choice,
+// or where it's starting on a new hole.
 fn take_exit(edit exits: List<Int>, wanted: Int?) -> Int? {
   claim if result is some(next) { (old exits).has(next) }
   claim if result is none { (old exits).is_empty() and exits.is_empty() }

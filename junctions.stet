@@ -6,7 +6,8 @@
 
 import ./geometry { Face, Point, Vector, direction, shorter }
 
-// For each missing edge, the point that its border goes to next.
+// For each missing edge, the point that its border goes to next. It's empty if no holes meet, since
+// there's then no choice.
 pub type Turns = Map<(Int, Int), Int>
 
 pub spec fn are_at_points(turns: Turns, point_count: Int) -> Bool {
@@ -41,6 +42,7 @@ pub fn turns(missing: [(Int, Int)], faces: [Face], points: [Point]) -> Turns {
   }
 
   var found = Turns()
+  if junctions.size == missing.size { return found }
   for (from, to) in missing {
     invariant are_at_points(found, points.size)
 

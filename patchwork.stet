@@ -4,7 +4,7 @@ part proofs/patchwork
 
 import ./bounds { nowhere }
 import ./cloud { Cloud, uses_kept_points }
-import ./contact { Triangle, bounds_of }
+import ./contact { Triangle, bounds_of, face_bounds }
 import ./geometry { Face }
 import ./holes { net_along }
 import ./kd_tree { Attachments }
@@ -77,7 +77,7 @@ pub fn Patchwork.add(edit self, faces: [Face], cloud: Cloud) {
     @around[face.a].push(face)
     @around[face.b].push(face)
     @around[face.c].push(face)
-    bounds = Triangle.of(face, cloud.points).bounds
+    bounds = face_bounds(face, cloud.points)
     @attachments.add(cloud.tree, cloud.points[face.a].position, bounds)
   }
 }
@@ -215,8 +215,9 @@ pub fn Patchwork.faces_near(self, points: [Int], cloud: Cloud) -> List<Triangle>
   @attachments.each_near(cloud.tree, bounds, entry => {
     for face in @around[entry.index] {
       if face.a != entry.index or not @keeps(face) { continue }
-      triangle = Triangle.of(face, cloud.points)
-      if triangle.bounds.meets(bounds) { near.push(triangle) }
+      if face_bounds(face, cloud.points).meets(bounds) {
+        near.push(Triangle.of(face, cloud.points))
+      }
     }
   })
 
