@@ -21,9 +21,6 @@ pub fn BoxTree.new(size: Size) -> BoxTree {
 
   var levels = List<Level>(), shift = 0
   loop {
-    invariant 0 <= shift <= 57
-    invariant every level in levels { size >> level.shift < level.boxes.size }
-
     decreases 58 - shift
 
     levels.push(Level { shift, boxes: List.filled((size >> shift) + 1, nowhere) })

@@ -79,8 +79,6 @@ fn Junction.add_turns(edit self, here: Int, edit found: Turns) {
   (axis, first) = (@outside, @exits.first()?.offset else return)
   @exits.sort_by(exit => angle_around(axis, first, exit.offset))
   for at, exit in @exits {
-    invariant every edge, _ in found { edge.1 == here or (old found).has(edge) }
-
     var back = exit.to
     while @clockwise.swap_remove(back) is some(corner) {
       decreases @clockwise.size

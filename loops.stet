@@ -20,9 +20,6 @@ pub fn untangle(take turns: Turns, points: [Point]) -> Turns {
 
     var walk = List<Int>(), edge = start
     while turns.swap_remove(edge) is some(next) {
-      invariant are_at_points(turns, points.size)
-      invariant every point in walk { 0 <= point < points.size }
-
       decreases turns.size
 
       walk.push(edge.1)

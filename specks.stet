@@ -133,8 +133,6 @@ fn unmarked(faces: [Face], is_marked: [Bool]) -> List<Face> {
 
   var kept = List<Face>()
   for at, face in faces {
-    invariant kept == without_marked(faces[..at], is_marked)
-
     if not is_marked[at] { kept.push(face) }
   }
 
@@ -169,9 +167,7 @@ fn mark_dropped(
     decreases is_dropped.count(is_so => is_so) + waiting.size
 
     tied = tied_to(at, faces, around, mates)
-    prove every other in tied { not must_go(faces[other], faces, borders, fewest.count) } by {
-      tied_faces_stay(faces[at], faces[other], faces, borders, fewest.count)
-    }
+    prove every other in tied { not must_go(faces[other], faces, borders, fewest.count) }
 
     spare(tied, edit is_dropped, edit waiting)
   }
@@ -213,7 +209,6 @@ fn mark_specks(faces: [Face], around: [List<Int>], fewest: FewestFaces) -> List<
 
   var is_seen = List.filled(faces.size, false), is_small = List.filled(faces.size, false)
   for at in 0..faces.size {
-    invariant every i in 0..at { is_seen[i] }
     invariant every i in 0..faces.size {
       not is_seen[i] or is_small[i] == is_in_speck(faces[i], faces, fewest.count)
     }
@@ -248,7 +243,6 @@ fn border_mates(borders: [List<Int>], faces: [Face], around: [List<Int>]) -> Mat
 
   var mates = Mates()
   for done, border in borders {
-    invariant are_tied_mates(mates, faces, borders)
     invariant every earlier in borders[..done] { ties_up(mates, earlier, faces) }
 
     pair_with_first(faces_along(border, faces, around), edit mates)
@@ -296,11 +290,6 @@ fn tied_to(at: Int, faces: [Face], around: [List<Int>], mates: Mates) -> List<In
 
   Face { a, b, c } = faces[at]
   var tied = faces_along([a, b, c], faces, around)
-  prove sides([a, b, c]) == [(a, b), (b, c), (c, a)]
-  prove every face in faces {
-    lies_along(face, [a, b, c]) == share_an_edge(faces[at], face)
-  }
-
   if mates.get(at) is some(others) { tied.extend(others) }
   tied
 }

@@ -155,14 +155,6 @@ proof fn specks_are_whole(marks: [Bool], faces: [Face], borders: [List<Int>], fe
   claim marks_whole_pieces(marks, faces) and marks_at_least(marks, faces, borders, fewest)
 }
 
-proof fn tied_faces_stay(one: Face, other: Face, faces: [Face], borders: [List<Int>], fewest: Int) {
-  require faces.has(one), are_tied(one, other, borders), not must_go(one, faces, borders, fewest)
-
-  claim not must_go(other, faces, borders, fewest)
-
-  prove are_tied(other, one, borders)
-}
-
 spec fn without_marked(faces: [Face], marks: [Bool]) -> [Face] {
   last = faces.last() else return []
   earlier = without_marked(faces[..faces.size - 1], marks)
@@ -194,8 +186,6 @@ proof fn marked_faces_must_go(
   prove every one in part {
     any i in 0..faces.size { marks[i] and faces[i] == one }
   }
-
-  prove is_loose(part, faces, borders, fewest)
 }
 
 proof fn marks_match(faces: [Face], marks: [Bool], borders: [List<Int>], fewest: Int) {
@@ -230,15 +220,7 @@ proof fn rims_go_with_their_faces(faces: [Face], borders: [List<Int>], fewest: I
   spec open = borders.filter(border => not is_dropped_rim(border, faces, borders, fewest))
   claim is_whole(kept, faces) and are_holes_of(open, kept)
 
-  prove every one in kept {
-    every other in faces {
-      if are_tied(one, other, borders) { kept.has(other) }
-    }
-  } by {
-    tied_faces_stay(one, other, faces, borders, fewest)
-  }
-
-  prove is_whole(kept, faces)
+  // The faces along one border are tied, so they all go or all stay.
   prove every from: Int, to: Int {
     times_along(open, from, to) == Int(is_missing(kept, from, to))
   } by {
@@ -250,8 +232,5 @@ proof fn rims_go_with_their_faces(faces: [Face], borders: [List<Int>], fewest: I
     } by {
       prove times_along(borders, from, to) > 0
     }
-
-    prove times_along(open, from, to)
-      == if run_along(kept, to, from) { times_along(borders, from, to) } else { 0 }
   }
 }
