@@ -1,7 +1,9 @@
 # Notes
 
 ## Open questions
-None.
+1. Should a point that's left out still count toward the median that says what's a repeat? I took it
+   that it should, since which points are kept isn't to change. So rule 11 is about lists that keep the
+   same points. Taking the others out of a list can, rarely, change which of the rest are repeats.
 
 ## Rules that must always hold
 They hold with any merging distance, and for a closed surface too, whose added faces need no ball.
@@ -59,8 +61,8 @@ And when holes are closed:
   decide which side is outside.
 - A radius of more than 10,000 times the diagonal of the kept points' bounding box acts as one of
   that size.
-- Patches or holes may touch at a single point. Each still gets a border of its own, which passes no
-  point twice. README.md gives the rule for which border gets which edge.
+- Patches or holes may touch at points. No border passes a point twice, and README.md gives the rule for
+  which border gets which edge.
 - No points, or no radii, give a surface with no faces, and aren't an error.
 - A piece is all the faces that are joined through shared edges, and sharing a point doesn't join them.
   A speck is a piece of the rolled surface with fewer faces than the caller's number, even if it's closed
