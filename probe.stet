@@ -3,7 +3,6 @@
 // A long or tilted triangle misses most of its own bounds. So it's also held between a slab along
 // its plane and one along each of its edges, and whatever is outside one of those is clear of it.
 
-import arrays
 import vectors { vec3 }
 import ./bounds { Bounds }
 import ./contact { Triangle }
@@ -51,17 +50,22 @@ pub type Probe { triangle: Triangle, bounds: Bounds, walls: [Wall; 4] }
 // The triangle's slab for the direction `across`, which is `along_axes` in terms of the axes.
 type Wall { across: Vector, along_axes: Vector, slab: Slab }
 
+fn Wall.of(triangle: Triangle, across: Vector, axes: Axes) -> Wall {
+  along_axes = vec3(across.dot(axes.x), across.dot(axes.y), across.dot(axes.z))
+  Wall { across, along_axes, slab: Slab.of(triangle, across) }
+}
+
 pub fn Probe.of(triangle: Triangle, axes: Axes) -> Probe {
   (a, b, c) = triangle.positions()
 
   // Any directions are safe, even zero. They only have to be close to these to rule much out.
   outside = direction((b - a).cross(shorter(c - a, c - b))) else Vector.zero()
-  ways = [outside, outside.cross(b - a), outside.cross(c - b), outside.cross(a - c)]
-  walls = arrays.map(ways, across => Wall {
-    across,
-    along_axes: vec3(across.dot(axes.x), across.dot(axes.y), across.dot(axes.z)),
-    slab: Slab.of(triangle, across),
-  })
+  walls = [
+    Wall.of(triangle, outside, axes),
+    Wall.of(triangle, outside.cross(b - a), axes),
+    Wall.of(triangle, outside.cross(c - b), axes),
+    Wall.of(triangle, outside.cross(a - c), axes),
+  ]
 
   Probe { triangle, bounds: axes.bounds_of(triangle), walls }
 }
