@@ -79,7 +79,8 @@ pub fn Probe.may_meet(self, box: Bounds) -> Bool {
   })
 }
 
-// The same as for its triangle, but much quicker for one that only comes close.
+// The same as for its triangle, but much quicker for one that only comes close. It can also rule
+// out a sliver that's well clear, but too thin for that check to tell.
 pub fn Probe.collides_with(self, other: Triangle) -> Bool {
   @walls.all(wall => wall.slab.meets(Slab.of(other, wall.across)))
     and @triangle.collides_with(other)

@@ -1,4 +1,5 @@
 import random
+import ./exact
 import ./geometry { Face, Point }
 import ./shapes { facing_up, tilted }
 
@@ -30,12 +31,46 @@ test "a probe misses no collision, however the faces are placed and the axes are
         for normal in [Vector.zero(), points[0].normal, vec3(rng.normal(), rng.normal(), 1.0)] {
           axes = Axes.around(normal)
           probe = Probe.of(one, axes)
-          expect (probe.may_meet(axes.bounds_of(other)) and probe.collides_with(other))
-            == one.collides_with(other)
+          is_hit = probe.may_meet(axes.bounds_of(other)) and probe.collides_with(other)
+          if is_hit == one.collides_with(other) { continue }
+
+          // Rounding can make a sliver of three points in a line. The check for one pair can't
+          // always tell that it's clear of another face, and the probe may.
+          expect not is_hit and not (has_area(first, lattice) and has_area(second, lattice))
+          expect not exact.collide(
+            on_lattice(first, points, scale, shift),
+            on_lattice(second, points, scale, shift),
+          )
         }
       }
     }
   }
+}
+
+// Moves the face's corners back, and rounds them far more finely than they were, for
+// `exact.collide`.
+fn on_lattice(face: Face, points: [Point], scale: F64, shift: F64) -> List<Vector> {
+  [face.a, face.b, face.c].map(i => {
+    ((points[i].position - vec3(shift, 0.0, shift)) / scale).map(
+      x => x.ldexp(50).round().ldexp(-50)
+    )
+  })
+}
+
+test "a sliver that only rounding gives an area is ruled out, where it's well clear" {
+  points = [(3, 3, 0), (1, 1, 2), (2, 2, 1), (0, 3, 0), (1, 2, 1), (3, 3, 1)].map(
+    ((x, y, z)) => facing_up(F64(x) * 0.01 + 6e6, F64(y) * 0.01, F64(z) * 0.01 + 6e6)
+  )
+
+  (sliver, other) = (Face { a: 0, b: 1, c: 2 }, Face { a: 3, b: 4, c: 5 })
+  expect has_area(sliver, points)
+  expect not exact.collide(
+    on_lattice(sliver, points, 0.01, 6e6),
+    on_lattice(other, points, 0.01, 6e6),
+  )
+  axes = Axes.around(vec3(-0.6873, -0.6915, 1.0))
+  probe = Probe.of(Triangle.of(sliver, points), axes)
+  expect not probe.may_meet(axes.bounds_of(Triangle.of(other, points)))
 }
 
 // Only such a face can be in a surface.
