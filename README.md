@@ -163,6 +163,8 @@ These make one hole costly:
 - **Many faces in the box around it,** even if they're never in the way. They're indexed once for the
   hole, and again if it's widened, at under a second and about 300 MB for each million.
 
+With all four, a hole of 96 points around a patch of a million took up to about 6 s.
+
 A hole that's tried is closed whole, or stays with the very same border. It stays if:
 - Its border is over the limit.
 - Every filling has a face that opposes one of its points. That's the usual cause on a noisy scan, and
