@@ -204,8 +204,8 @@ the rest.
   faces, so 10 to 100 is a good start for a scan of one object.
 - To check it, close the same `work` with a few numbers and no widening, and compare `given_up.size`.
   That levels off once all the specks are gone, and jumps when a real part goes.
-- A small part is dropped even if it's closed or is the only piece, and the faces
-  that closing would add don't count toward it.
+- A small part is dropped even if it's closed or is the only piece, and the faces that closing would
+  add don't count toward it.
 - Roll all your radii first. A ball that's too small breaks a sparse patch into small pieces, which a
   larger one would join to the rest.
 - A speck whose rims are its own is dropped even if it touches a larger piece at points. Those points

@@ -6,11 +6,7 @@ import ./shapes { facing_up, tilted }
 type Shared = Int where 0 <= it <= 2
 
 // On so small a lattice, most pairs touch or have points in one plane, and rounding has its say.
-test "a probe misses no collision, however the faces are placed and the axes are turned" (
-  shared: Shared,
-  is_flat: Bool,
-  seed: u32,
-) {
+fn expect_no_missed_collision(shared: Shared, is_flat: Bool, seed: u32) {
   var rng = random.new(u64(seed))
   (first, second) =
     (Face { a: 0, b: 1, c: 2 }, Face { a: 3 - shared, b: 4 - shared, c: 5 - shared })
@@ -45,6 +41,18 @@ test "a probe misses no collision, however the faces are placed and the axes are
       }
     }
   }
+}
+
+test "a probe misses no collision, however the faces are placed and the axes are turned" (
+  shared: Shared,
+  is_flat: Bool,
+  seed: u32,
+) {
+  expect_no_missed_collision(shared, is_flat, seed)
+}
+
+test "nor on a lattice where rounding makes a sliver" {
+  expect_no_missed_collision(0, false, 131076)
 }
 
 // Moves the face's corners back, and rounds them far more finely than they were, for
