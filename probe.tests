@@ -28,15 +28,16 @@ fn expect_no_missed_collision(shared: Shared, is_flat: Bool, seed: u32) {
           axes = Axes.around(normal)
           probe = Probe.of(one, axes)
           is_hit = probe.may_meet(axes.bounds_of(other)) and probe.collides_with(other)
-          if is_hit == one.collides_with(other) { continue }
 
           // Rounding can make a sliver of three points in a line. The check for one pair can't
           // always tell that it's clear of another face, and the probe may.
-          expect not is_hit and not (has_area(first, lattice) and has_area(second, lattice))
-          expect not exact.collide(
-            on_lattice(first, points, scale, shift),
-            on_lattice(second, points, scale, shift),
-          )
+          expect is_hit == one.collides_with(other)
+            or (not is_hit
+              and not (has_area(first, lattice) and has_area(second, lattice))
+              and not exact.collide(
+                on_lattice(first, points, scale, shift),
+                on_lattice(second, points, scale, shift),
+              ))
         }
       }
     }
