@@ -233,6 +233,12 @@ test "a refusal says what's wrong, and where" {
     == "point 0 has a normal that's zero or isn't finite"
 }
 
+test "the first bad point is the one that's named" {
+  faces_nowhere = Point { ..facing_up(1.0, 0.0), normal: vec3(0.0, 0.0, 0.0) }
+  expect refusal([facing_up(0.0, 0.0), faces_nowhere, facing_up(1e101, 0.0)], [1.0])
+    == "point 1 has a normal that's zero or isn't finite"
+}
+
 test "a hole stays if one ball falls through it and the next is too large to reach it" {
   bowl = punctured_grid().map(point => {
     (x, y) = (point.position.x - 2.0, point.position.y - 2.0)

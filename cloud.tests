@@ -84,3 +84,9 @@ test "far points still decide what's a repeat if they're half of the different p
   expect Cloud.new(on_line([0.0, 1.0, 2.0, 1e38, 2e38])).kept() == [0, 1, 2, 3, 4]
   expect Cloud.new(on_line([0.0, 1.0, 2.0, 1e38, 2e38, 3e38])).kept() == [0, 3, 4, 5]
 }
+
+test "points that are left out still count toward the median" {
+  points = on_line([0.0, 1.0, 2.0, 1e38, 1.000000000000001e38, 1.000000000000002e38])
+  expect Cloud.new(points).left_out() == [1, 2, 4, 5]
+  expect Cloud.new(points[..4]).left_out().is_empty()
+}

@@ -8,8 +8,8 @@ import ../ballpivot {
 import ../shapes { facing_up, grid, tilted, up }
 
 // The grid without the points whose x and y are both from low to high.
-fn grid_with_gap(low: F64, high: F64) -> List<Point> {
-  grid(10)
+fn grid_with_gap(low: F64, high: F64, side: Size = 10) -> List<Point> {
+  grid(side)
     .filter(point => not (low <= point.position.x <= high and low <= point.position.y <= high))
 }
 
@@ -339,4 +339,76 @@ test "so is a gap beside a speck, which keeps a rim of its own" {
   expect closed.surface.faces.size == 10 and added_faces(closed) == [[0, 2, 5]]
   expect borders(closed.surface) == [rim] and closed.given_up == [4, 8]
   expect closed.surface.unreached == (rolled.unreached + [4, 8]).sorted()
+}
+
+test "a border of just 100 points is closed at the largest limit, and not below it" {
+  points = grid_with_gap(3.0, 27.0, side: 31)
+  rolled = reconstruct(points, [0.75])
+  expect points.size == 336 and rolled.faces.size == 452
+  expect hole_sizes(rolled).sorted() == [100, 120]
+  expect changes_nothing(points, 0.75, 99, false)
+
+  closed = reconstruct_closed(points, [0.75], 100)
+  expect closed.added.size == 98 and hole_sizes(closed.surface) == [120]
+}
+
+test "an earlier filling goes with a point that's given up" {
+  points = in_space(
+    [4.0, 19.0, 8.0, 19.0, 4.0, 12.0, 14.0, 18.0],
+    [20.0, 18.0, 10.0, 11.0, 19.0, 14.0, 15.0, 18.0],
+    [-8.0, 0.0, -1.0, 3.0, -4.0, -3.0, 2.0, 1.0],
+  )
+
+  rolled = reconstruct(points, [7.0, 10.0])
+  expect rolled.faces.size == 7 and borders(rolled) == [[0, 1, 3, 2, 4], [0, 5, 7], [4, 6, 5]]
+  expect added_faces(reconstruct_closed(points, [7.0, 10.0], 8)) == [[0, 5, 7]]
+
+  closed = reconstruct_closed(points, [7.0, 10.0], 8, may_give_up_points: true)
+  expect closed.given_up == [5] and not closed.surface.faces.any(face => face.has_corner(5))
+  expect closed.surface.faces.size == 7 and added_faces(closed) == [[0, 4, 7], [4, 6, 7]]
+  expect borders(closed.surface) == [[0, 1, 3, 2, 4]]
+}
+
+test "widening a hole up to another hole's border leaves that border as it was" {
+  points = in_space(
+    [1.0, 12.0, 5.0, 2.0, 13.0, 0.0],
+    [16.0, 16.0, 15.0, 5.0, 2.0, 16.0],
+    [3.0, -5.0, 2.0, -1.0, -6.0, -4.0],
+  )
+
+  rolled = reconstruct(points, [7.0, 10.0])
+  expect rolled.faces.size == 5 and borders(rolled) == [[0, 2, 5], [1, 4, 3, 5]]
+  expect reconstruct_closed(points, [7.0, 10.0], 8).added.is_empty()
+
+  closed = reconstruct_closed(points, [7.0, 10.0], 8, may_give_up_points: true)
+  gone = rolled.faces.filter(face => not closed.surface.faces.has(face))
+  expect closed.given_up == [0]
+  expect gone.map(face => from_lowest([face.a, face.b, face.c])).sorted() == [[0, 3, 2], [0, 5, 3]]
+  expect closed.surface.faces.size == 4 and added_faces(closed) == [[2, 5, 3]]
+  expect borders(closed.surface) == [[1, 4, 3, 5]]
+}
+
+// The loop 1 2 5 is about 24.3 long, and takes the edge from 5 to 1 from the gap 1 9 5, which is
+// about 31.0.
+test "a shorter loop takes a gap's edge, so that the gap isn't a hole of its own" {
+  points = in_space(
+    [3.0, 9.0, 12.0, 10.0, 10.0, 6.0, 13.0, 5.0, 19.0, 4.0],
+    [0.0, 7.0, 7.0, 18.0, 16.0, 6.0, 5.0, 23.0, 18.0, 8.0],
+    [0.0, -1.0, 7.0, -1.0, 2.0, 8.0, -3.0, 4.0, 8.0, -6.0],
+  )
+
+  rolled = reconstruct(points, [7.0, 10.0])
+  expect rolled.faces.size == 12
+  expect borders(rolled) == [[0, 9, 3, 6], [1, 2, 5], [1, 9, 5, 7, 8, 6, 4]]
+  expect reconstruct_closed(points, [7.0, 10.0], 8).added.is_empty()
+}
+
+test "a filling covers an island that's just below it, unless the island is dropped" {
+  covered = reconstruct_closed(island_at(-0.001), [0.75], 20)
+  expect covered.surface.faces.size == 131 and covered.added.size == 14
+  expect hole_sizes(covered.surface) == [36, 3]
+
+  dropped = reconstruct_closed(island_at(-0.001), [0.75], 20, fewest: FewestFaces(2))
+  expect dropped.surface.faces.size == 130 and hole_sizes(dropped.surface) == [36]
+  expect dropped.given_up == [84, 85, 86]
 }

@@ -40,6 +40,14 @@ test "a point is kept if the only earlier one that's near enough was left out" {
   expect work.surface().unreached == [0, 1, 2, 3]
 }
 
+test "merging thins a dense scan" {
+  points = grid(37).map(point => Point { ..point, position: point.position / 4.0 })
+  var work = merged(points, 0.95)
+  expect kept_points(points, work.left_out()) == grid(10) and work.spacing() == 1.0
+  work.roll(0.75)
+  expect work.surface().faces.size == 162 and hole_sizes(work.surface()) == [36]
+}
+
 test "a thin plate keeps both sides" {
   points = grid(10) + moved(grid(10), up * -0.1).map(point => Point { ..point, normal: -up })
   surface = reconstruct(points, [1.0], MergingDistance(0.5))
