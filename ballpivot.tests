@@ -3,34 +3,14 @@ import random
 import vectors { vec3 }
 import ./plain
 import ./shapes { facing_up, grid, sphere, tilted, torus }
+import ./surfaces { area, canonical, from_lowest, hole_sizes }
 
 fn rolled(points: [Point], radius: F64) -> Surface { reconstruct(points, [radius]) }
-
-// The faces in a form that doesn't depend on their order, or on which corner comes first.
-fn canonical(faces: [Face]) -> List<(Int, Int, Int)> {
-  faces
-    .map(face => {
-      Face { a, b, c } = face
-      if a < b and a < c { (a, b, c) } else if b < c { (b, c, a) } else { (c, a, b) }
-    })
-    .sorted()
-}
-
-fn area(points: [Point], faces: [Face]) -> F64 {
-  var total = 0.0
-  for face in faces {
-    corner = points[face.a].position
-    total += (points[face.b].position - corner).cross(points[face.c].position - corner).length()
-      / 2.0
-  }
-
-  total
-}
 
 const triangle = [facing_up(0.0, 0.0), facing_up(6.0, 0.0), facing_up(0.0, 8.0)]
 
 test "three points make a face if the ball doesn't fall through" {
-  expect canonical(rolled(triangle, 5.0).faces) == [(0, 1, 2)]
+  expect canonical(rolled(triangle, 5.0).faces) == [[0, 1, 2]]
   expect rolled(triangle, 4.99).faces.is_empty()
   expect rolled(triangle, 4.99).unreached == [0, 1, 2]
 }
@@ -40,7 +20,7 @@ test "a face turns the way that its points do, and is refused if they disagree" 
   points[0].normal.z = -1.0
   expect rolled(points, 6.0).faces.is_empty()
   for edit point in points { point.normal.z = -1.0 }
-  expect canonical(rolled(points, 6.0).faces) == [(0, 2, 1)]
+  expect canonical(rolled(points, 6.0).faces) == [[0, 2, 1]]
 }
 
 test "too few points, or points in a line, are all unreached" {
@@ -54,14 +34,14 @@ test "a bad radius is refused" {
 }
 
 // Returns each triangle that has no other point more than `slack` above it.
-fn hull(points: [Point], slack: F64) -> List<(Int, Int, Int)> {
+fn hull(points: [Point], slack: F64) -> List<List<Int>> {
   positions = points.map(point => point.position)
-  var faces = List<(Int, Int, Int)>()
+  var faces = List<List<Int>>()
   for a, corner in positions {
     for b in a + 1..positions.size {
       for c in a + 1..positions.size {
         outward = (positions[b] - corner).cross(positions[c] - corner).normalize() else continue
-        if positions.all(other => outward.dot(other - corner) <= slack) { faces.push((a, b, c)) }
+        if positions.all(other => outward.dot(other - corner) <= slack) { faces.push([a, b, c]) }
       }
     }
   }
@@ -143,7 +123,7 @@ test "an edge stays open if the ball rolls from it onto a point that faces surro
 
   // Without the grid's last row, that point has room for the face.
   opened = reconstruct(grid(3)[..6] + standing, [0.75, 1.0])
-  expect canonical(opened.faces).has((4, 7, 6))
+  expect canonical(opened.faces).has([4, 7, 6])
 }
 
 test "of two triangles that only share a point, just one starts a patch" {
@@ -161,8 +141,7 @@ test "of two triangles that only share a point, just one starts a patch" {
 test "a closed surface has no holes" { expect rolled(torus(12), 0.6).holes.is_empty() }
 
 test "a border runs the way that the missing face would" {
-  [border] = rolled(triangle, 6.0).holes else panic("a triangle has one border")
-  expect canonical([Face { a: border[0], b: border[1], c: border[2] }]) == [(0, 2, 1)]
+  expect from_lowest(rolled(triangle, 6.0).holes) == [[0, 2, 1]]
 }
 
 // A 5 by 5 grid without its middle point, so the later indexes are one lower.
@@ -187,8 +166,8 @@ test "a larger ball rolls on from a face that it's too large to rest on" {
   (bump, beyond) = (facing_up(0.5, 1.6, 1.6), facing_up(0.5, -2.0))
   points = [facing_up(0.0, 0.0), facing_up(1.0, 0.0), facing_up(0.5, 0.8), beyond, bump]
   expect plain.clearance(points.map(point => point.position), 0, 1, 2, 1.5) < 0.0
-  expect canonical(reconstruct(points, [0.6]).faces) == [(0, 1, 2)]
-  expect canonical(reconstruct(points, [0.6, 1.5]).faces).has((0, 3, 1))
+  expect canonical(reconstruct(points, [0.6]).faces) == [[0, 1, 2]]
+  expect canonical(reconstruct(points, [0.6, 1.5]).faces).has([0, 3, 1])
 }
 
 test "a small ball keeps a pit that a large one alone rolls over" {
@@ -353,7 +332,7 @@ fn grid_with_placeholders(count: Size) -> List<Point> {
 test "a grid gets its faces, even if most of the points are far placeholders" {
   points = grid_with_placeholders(101)
   surface = rolled(points, 1.0)
-  expect surface.faces.size == 162 and surface.holes.map(border => border.size) == [36]
+  expect surface.faces.size == 162 and hole_sizes(surface) == [36]
   expect surface.faces == rolled(grid_with_placeholders(99), 1.0).faces
   expect surface.unreached == List.filled_by(101, i => 100 + i)
 
@@ -364,13 +343,9 @@ test "a grid gets its faces, even if most of the points are far placeholders" {
 test "three holes that meet at a point, two of which touch again, each get their own border" {
   xs = [36.0, 39.0, 12.0, 24.0, 0.0, 27.0, 33.0, 17.0, 5.0, 31.0, 0.0, 28.0]
   ys = [55.0, 47.0, 32.0, 52.0, 23.0, 16.0, 30.0, 0.0, 15.0, 10.0, 11.0, 49.0]
-  var surface = rolled(List.filled_by(12, i => facing_up(xs[i], ys[i])), 12.0)
-  for edit border in surface.holes {
-    border.rotate_left(border.find_min_by(point => point) else 0)
-  }
-
+  surface = rolled(List.filled_by(12, i => facing_up(xs[i], ys[i])), 12.0)
   expect surface.faces.size == 11
-  expect surface.holes.sorted() == [[0, 1, 6, 9, 7, 10, 4, 2, 3], [2, 6, 11], [2, 8, 5]]
+  expect from_lowest(surface.holes) == [[0, 1, 6, 9, 7, 10, 4, 2, 3], [2, 6, 11], [2, 8, 5]]
 }
 
 type Roughness = Int where 0 <= it <= 10
@@ -397,13 +372,4 @@ test "the same faces on the same positions have the same borders, in any order o
 
   renumbered = shuffled.surface().holes.map(border => border.map(i => order[i]))
   expect from_lowest(renumbered) == from_lowest(surface.holes)
-}
-
-// The borders in a form that doesn't depend on their order, or on which point comes first.
-fn from_lowest(take borders: List<List<Int>>) -> List<List<Int>> {
-  for edit border in borders {
-    border.rotate_left(border.find_min_by(point => point) else 0)
-  }
-
-  borders.sorted()
 }

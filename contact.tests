@@ -2,15 +2,12 @@ import random
 import vectors { vec3 }
 import ./exact
 import ./shapes { facing_up, tilted }
+import ./surfaces { positions }
 
 type Shared = Int where 0 <= it <= 2
 
 fn collide(points: [Point], one: Face, other: Face) -> Bool {
   Triangle.of(one, points).collides_with(Triangle.of(other, points))
-}
-
-fn positions(points: [Point], face: Face) -> List<Vector> {
-  [face.a, face.b, face.c].map(i => points[i].position)
 }
 
 // Returns two faces that share this many of the points, with their corners in any order.

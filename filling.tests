@@ -5,6 +5,7 @@ import ./exact
 import ./plain
 import ./probe { Axes }
 import ./shapes { facing_up, grid }
+import ./surfaces { area, positions }
 
 type Length = Int where 3 <= it <= 7
 type ObstacleCount = Int where 0 <= it <= 3
@@ -14,20 +15,6 @@ fn whole_ring(points: [Point]) -> List<Int> { List.filled_by(points.size, i => i
 fn unhindered(border: [Int], points: [Point]) -> List<Face>? {
   var near = Surroundings.of([], Axes.around(shapes.up))
   find(border, points, edit near, none, _ => true)
-}
-
-fn positions(points: [Point], face: Face) -> List<geometry.Vector> {
-  [face.a, face.b, face.c].map(i => points[i].position)
-}
-
-fn total_area(points: [Point], faces: [Face]) -> F64 {
-  var total = 0.0
-  for face in faces {
-    corners = positions(points, face)
-    total += (corners[1] - corners[0]).cross(corners[2] - corners[0]).length() / 2.0
-  }
-
-  total
 }
 
 fn collide(points: [Point], one: Face, other: Face) -> Bool {
@@ -50,7 +37,7 @@ test "no face lies along a straight side, or faces away from its points" {
   border = [0, 1, 2, 5, 8, 7, 6, 3]
   points = if each(false, true) { shapes.tilted(grid(3)) } else { grid(3) }
   faces = unhindered(border, points) else panic("a square has a filling")
-  expect faces.size == 6 and faces.all(face => total_area(points, [face]) > 0.49)
+  expect faces.size == 6 and faces.all(face => area(points, [face]) > 0.49)
   expect unhindered(border.reversed(), points) is none
 }
 
@@ -92,7 +79,7 @@ test "the filling is the smallest of all that are allowed, and miss the obstacle
         and not face.has_edge(1, 3)
         and not obstacles.any(other => collide(points, face, other))
     }))
-    .min_by(faces => total_area(points, faces))
+    .min_by(faces => area(points, faces))
 
   triangles = obstacles.map(face => Triangle.of(face, points))
   var near = Surroundings.of(triangles, Axes.around(shapes.up))

@@ -2,19 +2,17 @@ import random
 import ./geometry { Face }
 import ./junctions
 import ./shapes { grid }
+import ./surfaces { edges_around, from_lowest }
 
 // Traces the edges of these loops in a shuffled order, on a grid that's five points wide. Each loop
 // comes back starting at its lowest point. `fans` has the faces at each point where loops meet.
 fn retraced(loops: [List<Int>], fans: [(Int, Int, Int)], seed: u32) -> List<List<Int>> {
-  var edges =
-    loops.flat_map(ring => List.filled_by(ring.size, i => (ring[i], ring[(i + 1) % ring.size])))
+  var edges = loops.flat_map(ring => edges_around(ring))
   var rng = random.new(u64(seed))
   rng.shuffle(edit edges)
 
   faces = fans.map(((a, b, c)) => Face { a, b, c })
-  var traced = trace(edges, junctions.turns(edges, faces, grid(5)))
-  for edit ring in traced { ring.rotate_left(ring.find_min_by(point => point) else 0) }
-  traced.sorted()
+  from_lowest(trace(edges, junctions.turns(edges, faces, grid(5))))
 }
 
 test "separate holes each get a border" (seed: u32) {

@@ -1,14 +1,6 @@
 import random
 import ./shapes { facing_up, grid }
-
-fn from_lowest(take rings: List<List<Int>>) -> List<List<Int>> {
-  for edit ring in rings { ring.rotate_left(ring.find_min_by(point => point) else 0) }
-  rings.sorted()
-}
-
-fn edges_around(ring: [Int]) -> List<(Int, Int)> {
-  List.filled_by(ring.size, i => (ring[i], ring[(i + 1) % ring.size]))
-}
+import ./surfaces { edges_around, from_lowest }
 
 // The grid is five points wide, and the walk passes points 11 and 12 twice each.
 test "the shortest loop is cut off first, wherever the walk starts" {

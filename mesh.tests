@@ -1,4 +1,4 @@
-fn face(a: Int, b: Int, c: Int) -> Face { Face { a, b, c } }
+import ./surfaces { face }
 
 test "an edge takes a second face only if it runs the other way, and never a third" {
   var mesh = Mesh.new(5)

@@ -2,6 +2,7 @@ import random
 import ./exact
 import ./geometry { Face, Point }
 import ./shapes { facing_up, tilted }
+import ./surfaces { positions }
 
 type Shared = Int where 0 <= it <= 2
 
@@ -59,10 +60,8 @@ test "nor on a lattice where rounding makes a sliver" {
 // Moves the face's corners back, and rounds them far more finely than they were, for
 // `exact.collide`.
 fn on_lattice(face: Face, points: [Point], scale: F64, shift: F64) -> List<Vector> {
-  [face.a, face.b, face.c].map(i => {
-    ((points[i].position - vec3(shift, 0.0, shift)) / scale).map(
-      x => x.ldexp(50).round().ldexp(-50)
-    )
+  positions(points, face).map(position => {
+    ((position - vec3(shift, 0.0, shift)) / scale).map(x => x.ldexp(50).round().ldexp(-50))
   })
 }
 

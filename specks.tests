@@ -1,4 +1,4 @@
-fn face(a: Int, b: Int, c: Int) -> Face { Face { a, b, c } }
+import ./surfaces { face }
 
 // Returns the faces that aren't in specks, and those that are.
 fn split(faces: [Face], fewest: FewestFaces, point_count: Size) -> (List<Face>, List<Face>) {

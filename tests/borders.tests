@@ -6,12 +6,9 @@ import vectors { vec3 }
 import ../ballpivot { FewestFaces, Point, Surface, reconstruct }
 import ../shapes
 import ../specks { drop_specks }
+import ../surfaces { edges_around }
 
 type Edge = (Int, Int)
-
-fn edges_around(ring: [Int]) -> List<Edge> {
-  List.filled_by(ring.size, i => (ring[i], ring[(i + 1) % ring.size]))
-}
 
 // Expects that each border's edges can all be come to from its first one. Given an edge and the
 // points that borders go to from its end, `ways_on` returns those that may be on the same hole.

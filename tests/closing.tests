@@ -6,26 +6,12 @@ import ../ballpivot {
   Surface, reconstruct, reconstruct_closed,
 }
 import ../shapes { facing_up, grid, tilted, up }
+import ../surfaces { added_faces, canonical, from_lowest, hole_sizes }
 
 // The grid without the points whose x and y are both from low to high.
 fn grid_with_gap(low: F64, high: F64, side: Size = 10) -> List<Point> {
   grid(side)
     .filter(point => not (low <= point.position.x <= high and low <= point.position.y <= high))
-}
-
-fn hole_sizes(surface: Surface) -> List<Size> { surface.holes.map(border => border.size) }
-
-fn from_lowest(ring: [Int]) -> List<Int> {
-  var turned = ring.list()
-  turned.rotate_left(ring.find_min_by(point => point) else 0)
-  turned
-}
-
-fn added_faces(closed: ClosedSurface) -> List<List<Int>> {
-  closed.added
-    .map(at => closed.surface.faces[at])
-    .map(face => from_lowest([face.a, face.b, face.c]))
-    .sorted()
 }
 
 fn changes_nothing(points: [Point], radius: F64, limit: Int, may_give_up_points: Bool) -> Bool {
@@ -98,7 +84,7 @@ test "the filling with the least area is used" {
   ]
 
   rolled = reconstruct(points, [3.8])
-  expect rolled.faces.size == 4 and rolled.holes.map(from_lowest) == [[0, 1, 2, 3]]
+  expect rolled.faces.size == 4 and from_lowest(rolled.holes) == [[0, 1, 2, 3]]
   closed = reconstruct_closed(points, [3.8], 4)
   expect added_faces(closed) == [[0, 1, 2], [0, 2, 3]] and closed.surface.holes.is_empty()
 }
@@ -135,7 +121,7 @@ test "two holes that touch are both closed, and the border that touches them sta
   ys = [55.0, 47.0, 32.0, 52.0, 23.0, 16.0, 30.0, 0.0, 15.0, 10.0, 11.0, 49.0]
   closed = reconstruct_closed(List.filled_by(12, i => facing_up(xs[i], ys[i])), [12.0], 3)
   expect added_faces(closed) == [[2, 6, 11], [2, 8, 5]] and closed.surface.faces.size == 13
-  expect closed.surface.holes.map(from_lowest) == [[0, 1, 6, 9, 7, 10, 4, 2, 3]]
+  expect from_lowest(closed.surface.holes) == [[0, 1, 6, 9, 7, 10, 4, 2, 3]]
 }
 
 // Point 0 faces away from the face 0 1 2. The others face their positions, plus the lean along x.
@@ -155,7 +141,7 @@ test "a point that holds a hole open is given up, if that's allowed and within t
   var work = Reconstruction.new(points)
   work.roll(1.0)
   rolled = work.surface()
-  expect rolled.faces.size == 7 and rolled.holes.map(from_lowest) == [[0, 1, 2]]
+  expect rolled.faces.size == 7 and from_lowest(rolled.holes) == [[0, 1, 2]]
   expect work.closed_surface(4).surface == rolled
   expect reconstruct_closed(points, [1.0], 4).surface == rolled
   expect changes_nothing(points, 1.0, 3, true)
@@ -171,7 +157,7 @@ test "a point that holds a hole open is given up, if that's allowed and within t
 
 test "nothing is taken away if no wider border has a filling" {
   rolled = reconstruct(octahedron(0.0), [1.0])
-  expect rolled.faces.size == 7 and rolled.holes.map(from_lowest) == [[0, 1, 2]]
+  expect rolled.faces.size == 7 and from_lowest(rolled.holes) == [[0, 1, 2]]
   expect changes_nothing(octahedron(0.0), 1.0, 100, true)
 }
 
@@ -255,7 +241,7 @@ test "a closed piece can be a speck too" {
 test "a speck's points are listed in order with one that's given up to widen a hole" {
   points = octahedron(0.2) + [facing_up(20.0, 0.0), facing_up(21.0, 0.0), facing_up(20.0, 1.0)]
   open = reconstruct_closed(points, [1.0], 4, fewest: FewestFaces(2))
-  expect open.surface.faces.size == 7 and open.surface.holes.map(from_lowest) == [[0, 1, 2]]
+  expect open.surface.faces.size == 7 and from_lowest(open.surface.holes) == [[0, 1, 2]]
   expect open.given_up == [6, 7, 8]
 
   closed = reconstruct_closed(points, [1.0], 4, may_give_up_points: true, fewest: FewestFaces(2))
@@ -275,7 +261,7 @@ test "a speck stays if it shares a hole's border with a larger piece, so that ho
 
   closed = reconstruct_closed(points, [9.0], 5, fewest: FewestFaces(2))
   expect closed.surface.faces.size == 18 and closed.added.size == 3
-  expect closed.surface.holes.map(from_lowest) == [[0, 2, 7, 11, 14, 9, 3, 5, 10, 4, 1, 13]]
+  expect from_lowest(closed.surface.holes) == [[0, 2, 7, 11, 14, 9, 3, 5, 10, 4, 1, 13]]
   expect closed.given_up.is_empty() and closed == reconstruct_closed(points, [9.0], 5)
 
   empty = reconstruct_closed(points, [9.0], 5, fewest: FewestFaces(15))
@@ -292,7 +278,7 @@ test "specks that share borders stay together, or go together if no piece is lar
 
   closed = reconstruct_closed(points, [12.0], 3, fewest: FewestFaces(each(2, 4)))
   expect closed.surface.faces.size == 10 and closed.added.size == 2
-  expect closed.surface.holes.map(from_lowest) == [[0, 6, 8, 2, 5, 10, 1, 11]]
+  expect from_lowest(closed.surface.holes) == [[0, 6, 8, 2, 5, 10, 1, 11]]
   expect closed.given_up.is_empty()
 
   empty = reconstruct_closed(points, [12.0], 3, fewest: FewestFaces(5))
@@ -303,8 +289,6 @@ test "specks that share borders stay together, or go together if no piece is lar
 fn in_space(xs: [F64], ys: [F64], zs: [F64]) -> List<Point> {
   List.filled_by(xs.size, i => facing_up(xs[i], ys[i], zs[i]))
 }
-
-fn borders(surface: Surface) -> List<List<Int>> { surface.holes.map(from_lowest).sorted() }
 
 test "a gap that touches the rim twice is listed and filled, in either order of the points" {
   points = in_space(
@@ -319,10 +303,10 @@ test "a gap that touches the rim twice is listed and filled, in either order of 
   )
 
   rolled = reconstruct(given, [0.7, 1.0])
-  expect rolled.faces.size == 10 and borders(rolled) == [rim.list(), gap.list()]
+  expect rolled.faces.size == 10 and from_lowest(rolled.holes) == [rim.list(), gap.list()]
   closed = reconstruct_closed(given, [0.7, 1.0], 20)
   expect closed.surface.faces.size == 11 and added_faces(closed) == [gap.list()]
-  expect borders(closed.surface) == [rim.list()]
+  expect from_lowest(closed.surface.holes) == [rim.list()]
 }
 
 test "so is a gap beside a speck, which keeps a rim of its own" {
@@ -334,10 +318,10 @@ test "so is a gap beside a speck, which keeps a rim of its own" {
 
   rim: List<Int> = [1, 10, 5, 3, 9, 2, 7, 11]
   rolled = reconstruct(points, [0.7, 1.0])
-  expect rolled.faces.size == 11 and borders(rolled) == [[0, 2, 5], [0, 10, 4, 8], rim]
+  expect rolled.faces.size == 11 and from_lowest(rolled.holes) == [[0, 2, 5], [0, 10, 4, 8], rim]
   closed = reconstruct_closed(points, [0.7, 1.0], 20, fewest: FewestFaces(4))
   expect closed.surface.faces.size == 10 and added_faces(closed) == [[0, 2, 5]]
-  expect borders(closed.surface) == [rim] and closed.given_up == [4, 8]
+  expect from_lowest(closed.surface.holes) == [rim] and closed.given_up == [4, 8]
   expect closed.surface.unreached == (rolled.unreached + [4, 8]).sorted()
 }
 
@@ -360,13 +344,14 @@ test "an earlier filling goes with a point that's given up" {
   )
 
   rolled = reconstruct(points, [7.0, 10.0])
-  expect rolled.faces.size == 7 and borders(rolled) == [[0, 1, 3, 2, 4], [0, 5, 7], [4, 6, 5]]
+  expect rolled.faces.size == 7
+    and from_lowest(rolled.holes) == [[0, 1, 3, 2, 4], [0, 5, 7], [4, 6, 5]]
   expect added_faces(reconstruct_closed(points, [7.0, 10.0], 8)) == [[0, 5, 7]]
 
   closed = reconstruct_closed(points, [7.0, 10.0], 8, may_give_up_points: true)
   expect closed.given_up == [5] and not closed.surface.faces.any(face => face.has_corner(5))
   expect closed.surface.faces.size == 7 and added_faces(closed) == [[0, 4, 7], [4, 6, 7]]
-  expect borders(closed.surface) == [[0, 1, 3, 2, 4]]
+  expect from_lowest(closed.surface.holes) == [[0, 1, 3, 2, 4]]
 }
 
 test "widening a hole up to another hole's border leaves that border as it was" {
@@ -377,15 +362,15 @@ test "widening a hole up to another hole's border leaves that border as it was" 
   )
 
   rolled = reconstruct(points, [7.0, 10.0])
-  expect rolled.faces.size == 5 and borders(rolled) == [[0, 2, 5], [1, 4, 3, 5]]
+  expect rolled.faces.size == 5 and from_lowest(rolled.holes) == [[0, 2, 5], [1, 4, 3, 5]]
   expect reconstruct_closed(points, [7.0, 10.0], 8).added.is_empty()
 
   closed = reconstruct_closed(points, [7.0, 10.0], 8, may_give_up_points: true)
   gone = rolled.faces.filter(face => not closed.surface.faces.has(face))
   expect closed.given_up == [0]
-  expect gone.map(face => from_lowest([face.a, face.b, face.c])).sorted() == [[0, 3, 2], [0, 5, 3]]
+  expect canonical(gone) == [[0, 3, 2], [0, 5, 3]]
   expect closed.surface.faces.size == 4 and added_faces(closed) == [[2, 5, 3]]
-  expect borders(closed.surface) == [[1, 4, 3, 5]]
+  expect from_lowest(closed.surface.holes) == [[1, 4, 3, 5]]
 }
 
 // The loop 1 2 5 is about 24.3 long, and takes the edge from 5 to 1 from the gap 1 9 5, which is
@@ -399,7 +384,7 @@ test "a shorter loop takes a gap's edge, so that the gap isn't a hole of its own
 
   rolled = reconstruct(points, [7.0, 10.0])
   expect rolled.faces.size == 12
-  expect borders(rolled) == [[0, 9, 3, 6], [1, 2, 5], [1, 9, 5, 7, 8, 6, 4]]
+  expect from_lowest(rolled.holes) == [[0, 9, 3, 6], [1, 2, 5], [1, 9, 5, 7, 8, 6, 4]]
   expect reconstruct_closed(points, [7.0, 10.0], 8).added.is_empty()
 }
 

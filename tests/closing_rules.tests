@@ -8,6 +8,10 @@ import ../ballpivot {
 import ../exact
 import ../plain
 import ../shapes
+import ../surfaces {
+  canonical, corners, edges_around, edges_of, expect_holes_match_missing_edges, in_no_face, outside,
+  positions,
+}
 
 // A lattice is full of ties, and of faces in one plane. The other shapes have neither.
 type Shape = rough_sphere | rough_sheet | jumble | flat_lattice | solid_lattice
@@ -40,25 +44,6 @@ fn sample(shape: Shape, count: Count, seed: u32) -> List<Point> {
   })
 }
 
-fn corners(face: Face) -> List<Int> { [face.a, face.b, face.c] }
-
-fn edges_around(ring: [Int]) -> List<(Int, Int)> {
-  List.filled_by(ring.size, i => (ring[i], ring[(i + 1) % ring.size]))
-}
-
-fn edges_of(faces: [Face]) -> List<(Int, Int)> {
-  faces.flat_map(face => edges_around(corners(face)))
-}
-
-fn positions(points: [Point], face: Face) -> List<Vec3<F64>> {
-  corners(face).map(i => points[i].position)
-}
-
-fn outside(points: [Point], face: Face) -> Vec3<F64> {
-  at = positions(points, face)
-  (at[1] - at[0]).cross(at[2] - at[0])
-}
-
 fn agrees(points: [Point], face: Face) -> Bool {
   outward = outside(points, face).normalize() else return false
   cosines = corners(face).map(i => outward.dot(points[i].normal) / points[i].normal.length())
@@ -80,20 +65,17 @@ fn collide(points: [Point], one: Face, other: Face) -> Bool {
   own.all(corner => others.has(corner)) or exact.collide(own, others)
 }
 
-// Rules 1 to 4, and 7.
+// Expects that the faces keep the rules for edges and directions, and that all that's missing is
+// reported.
 fn expect_sound(points: [Point], surface: Surface) {
   edges = edges_of(surface.faces)
-  edge_set = Set.of(edges)
-  expect edge_set.size == edges.size and surface.faces.all(face => agrees(points, face))
-
-  missing = edges.map(((from, to)) => (to, from)).filter(edge => not edge_set.has(edge))
-  expect surface.holes.flat_map(border => edges_around(border)).sorted() == missing.sorted()
-
-  used = Set.of(surface.faces.flat_map(corners))
-  expect surface.unreached == List.filled_by(points.size, i => i).filter(i => not used.has(i))
+  expect Set.of(edges).size == edges.size and surface.faces.all(face => agrees(points, face))
+  expect_holes_match_missing_edges(surface)
+  expect surface.unreached == in_no_face(points, surface.faces)
 }
 
-// Rules 10 and 11, and what the caller is told.
+// Expects that each hole is closed whole or stays as it was, that no added face meets another, and
+// that the caller is told just what was added and given up.
 fn expect_only_closed(points: [Point], rolled: Surface, closed: ClosedSurface, limit: Int) {
   ClosedSurface { surface, added, given_up } = closed
   expect surface.holes == rolled.holes.filter(border => surface.holes.has(border))
@@ -187,11 +169,6 @@ fn plain_closed(
   (faces, holes, given_up.sorted())
 }
 
-// The faces in a form that doesn't depend on their order, or on which corner comes first.
-fn canonical(faces: [Face]) -> List<List<(Int, Int)>> {
-  faces.map(face => edges_of([face]).sorted()).sorted()
-}
-
 fn expect_as_plain(points: [Point], radius: F64, limit: Int, may_give_up: Bool) -> ClosedSurface {
   var work = Reconstruction.new(points)
   work.roll(radius)
@@ -257,8 +234,7 @@ fn plain_without_specks(points: [Point], rolled: Surface, fewest: Int) -> (Surfa
     })
 
     if held.is_empty() {
-      used = Set.of(faces.flat_map(corners))
-      unreached = List.filled_by(points.size, i => i).filter(i => not used.has(i))
+      unreached = in_no_face(points, faces)
       start = Surface { faces: rolled.faces.filter(face => faces.has(face)), holes, unreached }
       expect_sound(points, start)
       return (start, faces.size - large.size)
@@ -350,7 +326,5 @@ test "extreme coordinates still give a consistent answer" (seed: u32) {
   })
 
   surface = ballpivot.reconstruct_closed(points, [1.0, 1e15, 1e100], 100, true).surface
-  edges = edges_of(surface.faces)
-  missing = edges.map(((from, to)) => (to, from)).filter(edge => not edges.has(edge))
-  expect surface.holes.flat_map(border => edges_around(border)).sorted() == missing.sorted()
+  expect_holes_match_missing_edges(surface)
 }

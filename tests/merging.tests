@@ -6,6 +6,7 @@ import ../ballpivot {
   BadDistance, Face, FewestFaces, MergingDistance, Point, Reconstruction, Surface, reconstruct,
 }
 import ../shapes { facing_up, grid, up }
+import ../surfaces { from_lowest, hole_sizes }
 
 fn merged(points: [Point], distance: F64) -> Reconstruction {
   Reconstruction.new(points, MergingDistance(distance))
@@ -14,8 +15,6 @@ fn merged(points: [Point], distance: F64) -> Reconstruction {
 fn moved(points: [Point], offset: Vec3<F64>) -> List<Point> {
   points.map(point => Point { ..point, position: point.position + offset })
 }
-
-fn hole_sizes(surface: Surface) -> List<Size> { surface.holes.map(border => border.size) }
 
 test "a grid that was scanned twice merges into its first scan" {
   points = grid(10) + moved(grid(10), vec3(0.001, 0.0005, 0.0002))
@@ -108,9 +107,7 @@ test "a list that's given twice rolls the very same faces and hole" {
   zs = [0.24, 0.57, 0.84, 0.88, 0.16, -0.41, -0.12, -0.8, -0.3, 0.02]
   points = List.filled_by(10, i => facing_up(xs[i], ys[i], zs[i]))
   once = reconstruct(points, [0.7, 1.0])
-  [hole] = once.holes else panic("there's one hole")
-  start = hole.find(2) else panic("point 2 is on it")
-  expect once.faces.size == 8 and hole[start..] + hole[..start] == [2, 0, 3, 1, 4, 5, 6, 9]
+  expect once.faces.size == 8 and from_lowest(once.holes) == [[0, 3, 1, 4, 5, 6, 9, 2]]
 
   twice = reconstruct(points + points, [0.7, 1.0])
   expect twice.faces == once.faces and twice.holes == once.holes

@@ -7,6 +7,10 @@ import ../ballpivot { Face, MergingDistance, Point, Reconstruction, Surface, rec
 import ../exact
 import ../plain
 import ../shapes
+import ../surfaces {
+  corners, edges_around, edges_of, expect_holes_match_missing_edges, hole_sizes, in_no_face,
+  outside,
+}
 
 // A lattice is full of ties and repeats. A rough sphere and a jumble have no ties.
 type Shape = rough_sphere | jumble | flat_lattice | solid_lattice
@@ -37,20 +41,9 @@ fn each_merging(distance: Twentieths) -> MergingDistance {
   MergingDistance(each(0.0, F64(distance) / 20.0))
 }
 
-fn corners(face: Face) -> List<Int> { [face.a, face.b, face.c] }
-
-fn edges_around(ring: [Int]) -> List<(Int, Int)> {
-  List.filled_by(ring.size, i => (ring[i], ring[(i + 1) % ring.size]))
-}
-
-fn edges_of(surface: Surface) -> List<(Int, Int)> {
-  surface.faces.flat_map(face => edges_around(corners(face)))
-}
-
 // The least cosine between the face's outward direction and a corner's normal.
 fn agreement(points: [Point], face: Face) -> F64 {
-  corner = points[face.a].position
-  outward = (points[face.b].position - corner).cross(points[face.c].position - corner)
+  outward = outside(points, face)
   cosines = corners(face)
     .map(i => outward.dot(points[i].normal) / outward.length() / points[i].normal.length())
   cosines.min() else panic("a face has corners")
@@ -65,18 +58,15 @@ test "faces are sound, and all that's missing is reported" (
 ) {
   (points, merging) = (sample(shape, count, seed), each_merging(distance))
   surface = reconstruct(points, in_units(radii), merging)
-  edges = edges_of(surface)
-  edge_set = Set.of(edges)
-  expect edge_set.size == edges.size
+  edges = edges_of(surface.faces)
+  expect Set.of(edges).size == edges.size
   expect surface.faces.all(face => agreement(points, face) >= -1e-6)
 
-  missing = edges.map(((from, to)) => (to, from)).filter(edge => not edge_set.has(edge))
-  expect surface.holes.flat_map(border => edges_around(border)).sorted() == missing.sorted()
+  expect_holes_match_missing_edges(surface)
   expect surface.holes.all(border => border.size >= 3 and Set.of(border).size == border.size)
 
-  used = Set.of(surface.faces.flat_map(corners))
-  expect surface.unreached == List.filled_by(count, i => i).filter(i => not used.has(i))
-  expect Reconstruction.new(points, merging).left_out().all(point => not used.has(point))
+  expect surface.unreached == in_no_face(points, surface.faces)
+  expect Reconstruction.new(points, merging).left_out().all(point => surface.unreached.has(point))
 }
 
 // A point that's left out is put far from the rest, where the plain ball can't meet it.
@@ -186,7 +176,7 @@ test "any ball that fits a flat grid's cells covers it once, however uneven its 
   stray = Point { position: normal * -1e20, normal }
   surface = reconstruct(grid + [stray], [F64(5.0).ldexp(doublings)])
   expect surface.faces.size == 2 * columns.size * rows.size
-  expect surface.holes.map(border => border.size) == [2 * (columns.size + rows.size)]
+  expect hole_sizes(surface) == [2 * (columns.size + rows.size)]
   expect surface.unreached == [grid.size]
 }
 
@@ -206,7 +196,7 @@ test "a row of points is joined to one beside it, however far off, and in any or
 }
 
 fn expect_no_overlaps(points: [Point], faces: [Face]) {
-  triangles = faces.map(face => corners(face).map(i => points[i].position))
+  triangles = faces.map(face => surfaces.positions(points, face))
   for i, one in triangles {
     for other in triangles[..i] { expect not plain.overlap(one, other) }
   }
@@ -294,7 +284,7 @@ fn angle_around(axis: Vec3<F64>, from: Vec3<F64>, to: Vec3<F64>) -> F64 {
 // Expects that each open edge leads nowhere, or to a face that would break a rule. `touched` is
 // given the edge's face, turned so that the edge runs from a to b.
 fn expect_dead_ends(points: [Point], surface: Surface, touched: fn(Face) -> Int?) {
-  edges = Set.of(edges_of(surface))
+  edges = Set.of(edges_of(surface.faces))
   for face in surface.faces {
     for (a, b, c) in [
       (face.a, face.b, face.c),
@@ -409,10 +399,7 @@ fn extreme_cloud(count: Count, seed: u32) -> List<Point> {
 
 test "extreme coordinates still give a consistent answer" (count: Count, seed: u32) {
   set_time_limit(120s)
-  surface = reconstruct(extreme_cloud(count, seed), extreme_radii)
-  edges = edges_of(surface)
-  missing = edges.map(((from, to)) => (to, from)).filter(edge => not edges.has(edge))
-  expect surface.holes.flat_map(border => edges_around(border)).sorted() == missing.sorted()
+  expect_holes_match_missing_edges(reconstruct(extreme_cloud(count, seed), extreme_radii))
 }
 
 // A cosine of -1e-6 counts as a right angle, and the rest is room for rounding.

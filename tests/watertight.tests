@@ -3,6 +3,7 @@
 import vectors { vec3 }
 import ../ballpivot { ClosedSurface, Face, FewestFaces, Point, reconstruct_closed }
 import ../shapes
+import ../surfaces { edges_of }
 
 const readme: [u8] = embed "../README.md"
 
@@ -34,7 +35,7 @@ fn can_be_printed(points: [Point], faces: [Face]) -> Bool {
     points[face.a].position.dot(points[face.b].position.cross(points[face.c].position))
   })
 
-  edges = faces.flat_map(face => [(face.a, face.b), (face.b, face.c), (face.c, face.a)].list())
+  edges = edges_of(faces)
   volumes.sum() > 0.0 and edges.all(((from, to)) => edges.has((to, from)))
 }
 
