@@ -341,9 +341,7 @@ test "a grid gets its faces, even if most of the points are far placeholders" {
 }
 
 test "three holes that meet at a point, two of which touch again, each get their own border" {
-  xs = [36.0, 39.0, 12.0, 24.0, 0.0, 27.0, 33.0, 17.0, 5.0, 31.0, 0.0, 28.0]
-  ys = [55.0, 47.0, 32.0, 52.0, 23.0, 16.0, 30.0, 0.0, 15.0, 10.0, 11.0, 49.0]
-  surface = rolled(List.filled_by(12, i => facing_up(xs[i], ys[i])), 12.0)
+  surface = rolled(shapes.three_holes(), 12.0)
   expect surface.faces.size == 11
   expect from_lowest(surface.holes) == [[0, 1, 6, 9, 7, 10, 4, 2, 3], [2, 6, 11], [2, 8, 5]]
 }

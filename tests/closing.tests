@@ -5,7 +5,7 @@ import ../ballpivot {
   BadFewest, BadLimit, ClosedSurface, Face, FewestFaces, MergingDistance, Point, Reconstruction,
   Surface, reconstruct, reconstruct_closed,
 }
-import ../shapes { facing_up, grid, tilted, up }
+import ../shapes { facing_up, grid, in_space, on_plane, open_octahedron, tilted, up }
 import ../surfaces { added_faces, canonical, from_lowest, hole_sizes }
 
 // The grid without the points whose x and y are both from low to high.
@@ -117,27 +117,13 @@ test "but it's closed under an island that's above it" {
 }
 
 test "two holes that touch are both closed, and the border that touches them stays" {
-  xs = [36.0, 39.0, 12.0, 24.0, 0.0, 27.0, 33.0, 17.0, 5.0, 31.0, 0.0, 28.0]
-  ys = [55.0, 47.0, 32.0, 52.0, 23.0, 16.0, 30.0, 0.0, 15.0, 10.0, 11.0, 49.0]
-  closed = reconstruct_closed(List.filled_by(12, i => facing_up(xs[i], ys[i])), [12.0], 3)
+  closed = reconstruct_closed(shapes.three_holes(), [12.0], 3)
   expect added_faces(closed) == [[2, 6, 11], [2, 8, 5]] and closed.surface.faces.size == 13
   expect from_lowest(closed.surface.holes) == [[0, 1, 6, 9, 7, 10, 4, 2, 3]]
 }
 
-// Point 0 faces away from the face 0 1 2. The others face their positions, plus the lean along x.
-fn octahedron(lean: F64) -> List<Point> {
-  axes = [vec3(1.0, 0.0, 0.0), vec3(0.0, 1.0, 0.0), up].list()
-  var points = (axes + axes.map(axis => -axis)).map(position => Point {
-    position,
-    normal: position + vec3(lean, 0.0, 0.0),
-  })
-
-  points[0].normal = vec3(1.0, -0.8, -0.8)
-  points
-}
-
 test "a point that holds a hole open is given up, if that's allowed and within the limit" {
-  points = octahedron(0.2)
+  points = open_octahedron(0.2)
   var work = Reconstruction.new(points)
   work.roll(1.0)
   rolled = work.surface()
@@ -156,9 +142,9 @@ test "a point that holds a hole open is given up, if that's allowed and within t
 }
 
 test "nothing is taken away if no wider border has a filling" {
-  rolled = reconstruct(octahedron(0.0), [1.0])
+  rolled = reconstruct(open_octahedron(0.0), [1.0])
   expect rolled.faces.size == 7 and from_lowest(rolled.holes) == [[0, 1, 2]]
-  expect changes_nothing(octahedron(0.0), 1.0, 100, true)
+  expect changes_nothing(open_octahedron(0.0), 1.0, 100, true)
 }
 
 fn from_to(first: Int, last: Int) -> List<Int> { List.filled_by(last - first + 1, i => first + i) }
@@ -230,7 +216,7 @@ test "the faces that closing would add don't count toward a piece" {
 }
 
 test "a closed piece can be a speck too" {
-  points = octahedron(0.0).map(point => Point { ..point, normal: point.position })
+  points = shapes.octahedron()
   closed = reconstruct_closed(points, [1.0], 3, fewest: FewestFaces(8))
   expect closed.surface.faces.size == 8 and closed.surface.holes.is_empty()
 
@@ -239,7 +225,7 @@ test "a closed piece can be a speck too" {
 }
 
 test "a speck's points are listed in order with one that's given up to widen a hole" {
-  points = octahedron(0.2) + [facing_up(20.0, 0.0), facing_up(21.0, 0.0), facing_up(20.0, 1.0)]
+  points = open_octahedron(0.2) + [facing_up(20.0, 0.0), facing_up(21.0, 0.0), facing_up(20.0, 1.0)]
   open = reconstruct_closed(points, [1.0], 4, fewest: FewestFaces(2))
   expect open.surface.faces.size == 7 and from_lowest(open.surface.holes) == [[0, 1, 2]]
   expect open.given_up == [6, 7, 8]
@@ -247,10 +233,6 @@ test "a speck's points are listed in order with one that's given up to widen a h
   closed = reconstruct_closed(points, [1.0], 4, may_give_up_points: true, fewest: FewestFaces(2))
   expect closed.surface.faces.size == 6 and closed.added.size == 2
   expect closed.surface.holes.is_empty() and closed.given_up == [0, 6, 7, 8]
-}
-
-fn on_plane(xs: [Int], ys: [Int]) -> List<Point> {
-  List.filled_by(xs.size, i => facing_up(F64(xs[i]), F64(ys[i])))
 }
 
 test "a speck stays if it shares a hole's border with a larger piece, so that hole still closes" {
@@ -284,10 +266,6 @@ test "specks that share borders stay together, or go together if no piece is lar
   empty = reconstruct_closed(points, [12.0], 3, fewest: FewestFaces(5))
   expect empty.surface.faces.is_empty() and empty.surface.holes.is_empty()
   expect empty.given_up == [0, 1, 2, 4, 5, 6, 7, 8, 10, 11]
-}
-
-fn in_space(xs: [F64], ys: [F64], zs: [F64]) -> List<Point> {
-  List.filled_by(xs.size, i => facing_up(xs[i], ys[i], zs[i]))
 }
 
 test "a gap that touches the rim twice is listed and filled, in either order of the points" {

@@ -1,20 +1,16 @@
 // Checks closing on awkward clouds, against its rules and against a slow, plain way to do it.
 
-import random
-import vectors { Vec3, vec3 }
 import ../ballpivot {
   ClosedSurface, Face, FewestFaces, MergingDistance, Point, Reconstruction, Surface,
 }
 import ../exact
 import ../plain
-import ../shapes
+import ../shapes { Scan, Shape, extreme_cloud }
 import ../surfaces {
   canonical, corners, edges_around, edges_of, expect_holes_match_missing_edges, in_no_face, outside,
   positions,
 }
 
-// A lattice is full of ties, and of faces in one plane. The other shapes have neither.
-type Shape = rough_sphere | rough_sheet | jumble | flat_lattice | solid_lattice
 type Count = Int where 0 <= it <= 80
 type Tenths = Int where 3 <= it <= 12
 type Twentieths = Int where 0 <= it <= 6
@@ -25,23 +21,8 @@ type Fewest = Int where 0 <= it <= 12
 type SmallLimit = Int where 3 <= it <= 8
 
 // Positions are rounded, so that `exact.collide` can take them.
-fn sample(shape: Shape, count: Count, seed: u32) -> List<Point> {
-  var rng = random.new(u64(seed))
-  List.filled_by(count, _ => {
-    any_way = vec3(rng.normal(), rng.normal(), rng.normal())
-    noise = vec3(rng.normal(), rng.normal(), rng.normal())
-    cell = vec3(F64(rng.below(8)), F64(rng.below(8)), F64(rng.below(3))) / 2.0
-    outward = any_way / any_way.length()
-    (position, normal) = match shape {
-      :rough_sphere => (outward + noise * 0.12, outward + noise.cross(outward) * 0.5)
-      :rough_sheet => (vec3(cell.x, cell.y, 0.0) + noise * 0.2, shapes.up + any_way * 0.5)
-      :jumble => (noise * 0.7, any_way)
-      :flat_lattice => (vec3(cell.x, cell.y, 0.0), shapes.up)
-      :solid_lattice => (cell, cell - vec3(1.75, 1.75, 0.5) + any_way)
-    }
-
-    Point { position: position.map(x => x.ldexp(30).round().ldexp(-30)), normal }
-  })
+fn rounded_scan(shape: Shape, count: Count, seed: u32) -> List<Point> {
+  shapes.rounded(Scan.for_closing.sample(shape, count, seed), 30)
 }
 
 fn agrees(points: [Point], face: Face) -> Bool {
@@ -101,7 +82,7 @@ test "a closed surface keeps the rules, whatever the cloud's shape" (
   limit: Limit,
   is_tilted: Bool,
 ) {
-  points = sample(shape, count, seed)
+  points = rounded_scan(shape, count, seed)
   given = if is_tilted { shapes.tilted(points) } else { points }
   var work = Reconstruction.new(given, MergingDistance(F64(distance) / 20.0))
   work.roll(F64(tenths) / 10.0)
@@ -186,7 +167,7 @@ test "where no areas tie, closing does just what the plain way does" (
   limit: SmallLimit,
   may_give_up_points: Bool,
 ) {
-  points = sample(each(Shape.rough_sphere, Shape.rough_sheet, Shape.jumble), count, seed)
+  points = rounded_scan(each(Shape.rough_sphere, Shape.rough_sheet, Shape.jumble), count, seed)
   _ = expect_as_plain(points, F64(tenths) / 10.0, limit, may_give_up_points)
 }
 
@@ -194,7 +175,7 @@ test "that's so on crowded clouds too, where many points are given up" {
   shape = each(Shape.rough_sphere, Shape.rough_sheet)
   var given_up = 0
   for seed in 0..40 {
-    given_up += expect_as_plain(sample(shape, 80, u32(seed)), 0.5, 8, true).given_up.size
+    given_up += expect_as_plain(rounded_scan(shape, 80, u32(seed)), 0.5, 8, true).given_up.size
   }
 
   expect given_up >= 20
@@ -263,7 +244,7 @@ test "just the right specks are dropped, and what's left is closed by the same r
   fewest: Fewest,
   may_give_up_points: Bool,
 ) {
-  points = sample(shape, count, seed)
+  points = rounded_scan(shape, count, seed)
   var work = Reconstruction.new(points, MergingDistance(F64(distance) / 20.0))
 
   // A small ball leaves specks, and the next one brings other pieces up to their points.
@@ -284,7 +265,7 @@ test "whatever is dropped, a hole goes whole or stays with the very same border"
   limit: Limit,
   fewest: Fewest,
 ) {
-  var work = Reconstruction.new(sample(shape, 80, seed))
+  var work = Reconstruction.new(rounded_scan(shape, 80, seed))
   for radius in [F64(tenths) / 20.0, F64(tenths) / 10.0] { work.roll(radius) }
   rolled = work.surface()
   surface = work.closed_surface(limit, fewest: FewestFaces(fewest)).surface
@@ -300,7 +281,7 @@ test "where specks share borders with larger pieces, closing still does what the
   (shape, may_give_up) = (each(Shape.rough_sphere, Shape.rough_sheet), each(false, true))
   var all_held = 0
   for seed in 0..40 {
-    points = sample(shape, 80, u32(seed))
+    points = rounded_scan(shape, 80, u32(seed))
     var work = Reconstruction.new(points)
     for radius in [0.25, 0.4] { work.roll(radius) }
     (start, held) = plain_without_specks(points, work.surface(), 8)
@@ -314,17 +295,9 @@ test "where specks share borders with larger pieces, closing still does what the
   expect all_held >= 10
 }
 
-// Coordinates of very different sizes, whose products overflow or vanish if they can.
-const extremes = [0.0, 1.0, -1.0, 1e-320, 1e-99, -1e-99, 1.0000000000001, 1e15, 1e100, -1e100]
-
 test "extreme coordinates still give a consistent answer" (seed: u32) {
   set_time_limit(120s)
-  var rng = random.new(u64(seed))
-  points = List.filled_by(20, _ => Point {
-    position: Vec3<F64>.zero().map(_ => extremes[rng.below(extremes.size)]),
-    normal: vec3(rng.normal(), rng.normal(), rng.normal()),
-  })
-
+  points = extreme_cloud(20, seed)
   surface = ballpivot.reconstruct_closed(points, [1.0, 1e15, 1e100], 100, true).surface
   expect_holes_match_missing_edges(surface)
 }

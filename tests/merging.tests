@@ -105,7 +105,7 @@ test "a list that's given twice rolls the very same faces and hole" {
   xs = [2.47, 1.96, 2.27, 2.2, 0.45, 0.04, 0.93, 2.79, 1.17, 1.88]
   ys = [2.33, 0.97, 3.12, 0.74, 0.09, 0.22, 1.6, 0.85, 1.18, 2.2]
   zs = [0.24, 0.57, 0.84, 0.88, 0.16, -0.41, -0.12, -0.8, -0.3, 0.02]
-  points = List.filled_by(10, i => facing_up(xs[i], ys[i], zs[i]))
+  points = shapes.in_space(xs, ys, zs)
   once = reconstruct(points, [0.7, 1.0])
   expect once.faces.size == 8 and from_lowest(once.holes) == [[0, 3, 1, 4, 5, 6, 9, 2]]
 

@@ -6,33 +6,18 @@ import vectors { Vec3, vec3 }
 import ../ballpivot { Face, MergingDistance, Point, Reconstruction, Surface, reconstruct }
 import ../exact
 import ../plain
-import ../shapes
+import ../shapes { Scan, Shape, extreme_cloud }
 import ../surfaces {
   corners, edges_around, edges_of, expect_holes_match_missing_edges, hole_sizes, in_no_face,
   outside,
 }
 
-// A lattice is full of ties and repeats. A rough sphere and a jumble have no ties.
-type Shape = rough_sphere | jumble | flat_lattice | solid_lattice
 type Count = Int where 0 <= it <= 50
 type Tenths = Int where 3 <= it <= 25
 type Twentieths = Int where 0 <= it <= 12
 type Radii = List<Tenths> where 1 <= it.size <= 4
 
-fn sample(shape: Shape, count: Count, seed: u32) -> List<Point> {
-  var rng = random.new(u64(seed))
-  List.filled_by(count, _ => {
-    any_way = vec3(rng.normal(), rng.normal(), rng.normal())
-    noise = vec3(rng.normal(), rng.normal(), rng.normal())
-    cell = vec3(F64(rng.below(6)), F64(rng.below(6)), F64(rng.below(3))) / 2.0
-    match shape {
-      :rough_sphere => Point { position: any_way / any_way.length() + noise * 0.1, normal: any_way }
-      :jumble => Point { position: noise, normal: any_way }
-      :flat_lattice => shapes.facing_up(cell.x, cell.y)
-      :solid_lattice => Point { position: cell, normal: cell - vec3(1.25, 1.25, 0.5) }
-    }
-  })
-}
+const scan = Scan.for_rolling
 
 fn in_units(radii: [Tenths]) -> List<F64> { radii.map(tenths => F64(tenths) / 10.0) }
 
@@ -56,7 +41,7 @@ test "faces are sound, and all that's missing is reported" (
   radii: Radii,
   distance: Twentieths,
 ) {
-  (points, merging) = (sample(shape, count, seed), each_merging(distance))
+  (points, merging) = (scan.sample(shape, count, seed), each_merging(distance))
   surface = reconstruct(points, in_units(radii), merging)
   edges = edges_of(surface.faces)
   expect Set.of(edges).size == edges.size
@@ -83,7 +68,7 @@ test "each radius only adds faces, and can rest on each" (
   radii: Radii,
   distance: Twentieths,
 ) {
-  (points, merging) = (sample(shape, count, seed), each_merging(distance))
+  (points, merging) = (scan.sample(shape, count, seed), each_merging(distance))
   positions = kept_positions(points, merging)
   var earlier = List<Face>()
   for at, radius in in_units(radii) {
@@ -114,7 +99,7 @@ test "a face joins an open edge or starts on unreached points, and uses no surro
   radii: Radii,
 ) {
   var edges = Set<(Int, Int)>(), reached = Set<Int>()
-  for face in reconstruct(sample(shape, count, seed), in_units(radii)).faces {
+  for face in reconstruct(scan.sample(shape, count, seed), in_units(radii)).faces {
     own_edges = edges_around(corners(face))
     expect own_edges.any(((from, to)) => edges.has((to, from)))
       or corners(face).all(point => not reached.has(point))
@@ -125,7 +110,7 @@ test "a face joins an open edge or starts on unreached points, and uses no surro
 }
 
 test "no two faces of a flat lattice overlap" (count: Count, seed: u32, radii: Radii) {
-  points = sample(:flat_lattice, count, seed)
+  points = scan.sample(:flat_lattice, count, seed)
   faces = reconstruct(shapes.tilted(points), in_units(radii)).faces
 
   // Two triangles in a plane are apart if one of them has an edge with all of the other beyond it.
@@ -210,8 +195,7 @@ test "no two faces cross or overlap, whatever the cloud's shape" (
   is_tilted: Bool,
 ) {
   // Positions are rounded to 64ths, so that the check for an overlap is exact.
-  points = sample(shape, count, seed)
-    .map(point => Point { ..point, position: point.position.map(x => (x * 64.0).round() / 64.0) })
+  points = shapes.rounded(scan.sample(shape, count, seed), 6)
   given = if is_tilted { shapes.tilted(points) } else { points }
   expect_no_overlaps(points, reconstruct(given, in_units(radii) + [1e300]).faces)
 }
@@ -223,7 +207,7 @@ test "nor do they where the balls fit a lattice exactly, and its points face eve
   is_tilted: Bool,
 ) {
   var rng = random.new(u64(seed))
-  points = sample(:solid_lattice, count, seed)
+  points = scan.sample(:solid_lattice, count, seed)
     .map(point => Point { ..point, normal: vec3(rng.normal(), rng.normal(), rng.normal()) })
   given = if is_tilted { shapes.tilted(points) } else { points }
   radii = [2.0, 3.0, 4.0, 5.0, 6.0, 8.0, 9.0, 10.0, 11.0].map(square => F64(square).sqrt() / 4.0)
@@ -231,7 +215,7 @@ test "nor do they where the balls fit a lattice exactly, and its points face eve
 }
 
 test "no ball could still rest on three unreached points" (count: Count, seed: u32, radii: Radii) {
-  points = sample(each(Shape.rough_sphere, Shape.jumble), count, seed)
+  points = scan.sample(each(Shape.rough_sphere, Shape.jumble), count, seed)
   positions = points.map(point => point.position)
   left = reconstruct(points, in_units(radii)).unreached
   for at, a in left {
@@ -312,7 +296,10 @@ test "an edge is only left open if the next face would break a rule" (
   seed: u32,
   tenths: Tenths,
 ) {
-  expect_no_way_on(sample(each(Shape.rough_sphere, Shape.jumble), count, seed), F64(tenths) / 10.0)
+  expect_no_way_on(
+    scan.sample(each(Shape.rough_sphere, Shape.jumble), count, seed),
+    F64(tenths) / 10.0,
+  )
 }
 
 // Returns how many faces the later radii added.
@@ -333,12 +320,12 @@ test "that holds after each later ball too, whether it's larger or smaller" (
   radii: Radii,
   distance: Twentieths,
 ) {
-  points = sample(each(Shape.rough_sphere, Shape.jumble), count, seed)
+  points = scan.sample(each(Shape.rough_sphere, Shape.jumble), count, seed)
   _ = expect_no_way_on_after_each(points, in_units(radii), each_merging(distance))
 }
 
 test "and on clouds where the later balls do add faces" {
-  points = sample(each(Shape.rough_sphere, Shape.jumble), 50, u32(each(0..4)))
+  points = scan.sample(each(Shape.rough_sphere, Shape.jumble), 50, u32(each(0..4)))
   expect expect_no_way_on_after_each(points, [0.35, 0.5, 0.8, 1.5], each_merging(6)) > 0
 }
 
@@ -368,11 +355,14 @@ test "the ball never rolls on through a point that it can't use" (
   seed: u32,
   radii: Radii,
 ) {
-  expect_first_touches(sample(each(Shape.rough_sphere, Shape.jumble), count, seed), in_units(radii))
+  expect_first_touches(
+    scan.sample(each(Shape.rough_sphere, Shape.jumble), count, seed),
+    in_units(radii),
+  )
 }
 
 test "not even on crowded clouds, where it meets many" {
-  points = sample(each(Shape.rough_sphere, Shape.jumble), 50, u32(each(0..50)))
+  points = scan.sample(each(Shape.rough_sphere, Shape.jumble), 50, u32(each(0..50)))
   expect_first_touches(points, [0.35, 0.5, 0.8, 1.5])
 }
 
@@ -385,17 +375,7 @@ test "and on the spheres with a steep needle and with a fin" {
   expect_no_way_on(shapes.doubled_sphere(60, each(3829800095, 3921017601), 1e-9), 2.0)
 }
 
-// Coordinates of very different sizes, whose squares and products overflow or vanish if they can.
-const extremes = [0.0, 1.0, -1.0, 1e-320, 1e-99, -1e-99, 1.0000000000001, 1e15, 1e100, -1e100]
 const extreme_radii = [1e-320, 1e-99, 1.0, 1e15, 1e100, F64.max_value()]
-
-fn extreme_cloud(count: Count, seed: u32) -> List<Point> {
-  var rng = random.new(u64(seed))
-  List.filled_by(count, _ => {
-    position = Vec3<F64>.zero().map(_ => extremes[rng.below(extremes.size)])
-    Point { position, normal: vec3(rng.normal(), rng.normal(), rng.normal()) }
-  })
-}
 
 test "extreme coordinates still give a consistent answer" (count: Count, seed: u32) {
   set_time_limit(120s)

@@ -1,6 +1,5 @@
 // Checks the test for a watertight surface that README.md shows, which users copy.
 
-import vectors { vec3 }
 import ../ballpivot { ClosedSurface, Face, FewestFaces, Point, reconstruct_closed }
 import ../shapes
 import ../surfaces { edges_of }
@@ -18,8 +17,7 @@ test "README.md shows that same test" {
 }
 
 test "an octahedron is watertight, unless it gets no faces or they're all dropped" {
-  axes = [vec3(1.0, 0.0, 0.0), vec3(0.0, 1.0, 0.0), shapes.up].list()
-  points = (axes + axes.map(axis => -axis)).map(position => Point { position, normal: position })
+  points = shapes.octahedron()
   expect is_watertight(reconstruct_closed(points, [1.0], 20))
   expect not is_watertight(reconstruct_closed(points, [0.5], 20))
   expect not is_watertight(reconstruct_closed(points, [1.0], 20, fewest: FewestFaces(10)))
