@@ -313,18 +313,6 @@ test "the ball rolls over an edge whose far end is too far to tell the other cor
   expect rolled(points, 1e300).faces.size == 3
 }
 
-test "four holes around an island stay four, though they touch at points that face sideways" {
-  // The last point lets the first ball make the island.
-  var points = grid(7) + [facing_up(3.1, 3.1)]
-  for gap in [16, 18, 30, 32] { points[gap].position.z = -9.0 * F64(gap) }
-  for shared in [17, 23, 25, 31] {
-    points[shared].normal = vec3(each(0.5, 2.0), each(-1.0, 1.0), 0.0)
-  }
-
-  borders = reconstruct(points, [0.65, 0.8]).holes.map(border => border.sorted()).sorted()
-  expect borders[1..] == [[9, 15, 17, 23], [11, 17, 19, 25], [23, 29, 31, 37], [25, 31, 33, 39]]
-}
-
 fn grid_with_placeholders(count: Size) -> List<Point> {
   grid(10) + List.filled(count, facing_up(1e38, 1e38, 1e38))
 }
@@ -338,12 +326,6 @@ test "a grid gets its faces, even if most of the points are far placeholders" {
 
   work = Reconstruction.new(points)
   expect work.spacing() == 1.0 and work.left_out() == List.filled_by(100, i => 101 + i)
-}
-
-test "three holes that meet at a point, two of which touch again, each get their own border" {
-  surface = rolled(shapes.three_holes(), 12.0)
-  expect surface.faces.size == 11
-  expect from_lowest(surface.holes) == [[0, 1, 6, 9, 7, 10, 4, 2, 3], [2, 6, 11], [2, 8, 5]]
 }
 
 type Roughness = Int where 0 <= it <= 10

@@ -16,6 +16,17 @@ pub fn grid(side: Size) -> List<Point> {
   List.filled_by(side * side, i => facing_up(F64(i % side), F64(i / side)))
 }
 
+// The grid without the points whose x and y are both from low to high.
+pub fn grid_with_gap(low: F64, high: F64, side: Size = 10) -> List<Point> {
+  grid(side)
+    .filter(point => not (low <= point.position.x <= high and low <= point.position.y <= high))
+}
+
+// A gap of 4 by 4 points, with one face in it at this height.
+pub fn island_at(z: F64) -> List<Point> {
+  grid_with_gap(3.0, 6.0) + [facing_up(4.0, 4.0, z), facing_up(5.0, 4.0, z), facing_up(4.0, 5.0, z)]
+}
+
 // Points at random on the unit sphere.
 pub fn sphere(count: Size, seed: u32) -> List<Point> {
   var rng = random.new(u64(seed))
