@@ -270,7 +270,7 @@ fn in_32_bits(point: Point) -> Point {
   Point { ..point, position: point.position.to_f32().to_f64() }
 }
 
-test "in 32-bit coordinates, a large one only closes if those points face between their sides" {
+test "a large box in 32 bits only closes if the points on its edges face between their sides" {
   expect not rolled(tilted(box(20).map(facing_one_side)).map(in_32_bits), 1.0).holes.is_empty()
   surface = rolled(tilted(box(20)).map(in_32_bits), 1.0)
   expect surface.holes.is_empty() and surface.faces.size == 6 * 2 * 40 * 40

@@ -32,7 +32,7 @@ test "a search comes to just the added items that are near, in order, and stops 
     == near.first_where(place => place % 3 == 0)
 }
 
-test "it passes over most of a long row" {
+test "a search finds the one near item in a long row" {
   var tree = BoxTree.new(10_000)
   for place in 0..10_000 { tree.add(place, box_at(place, 0)) }
   wanted = each(0, 4095, 4096, 9999)

@@ -12,7 +12,7 @@ test "a wider border goes around the far side of the point's fan" {
     == [2, 3, 1, 4]
 }
 
-test "there's none where holes touch, or where the point has a closed fan too" {
+test "there's no wider border where holes touch, or where the point has a closed fan too" {
   expect widened([1, 0, 2, 3], 1, fan([1, 4]) + fan([5, 2])) is none
   expect widened([1, 0, 2, 3], 1, fan([1, 4, 2]) + fan([5, 6])) is none
   expect widened([1, 0, 2, 3], 1, fan([1, 4, 2]) + fan([5, 6, 7, 5])) is none

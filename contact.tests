@@ -55,7 +55,7 @@ test "faces on a lattice collide just if they do in exact arithmetic, however it
   }
 }
 
-test "so do needle-thin faces, between points that nearly coincide" (shared: Shared, seed: u32) {
+test "needle-thin faces collide just if they do in exact arithmetic" (shared: Shared, seed: u32) {
   var rng = random.new(u64(seed))
   for _ in 0..30 {
     spots = List.filled_by(3, _ => Vector.zero().map(_ => F64(rng.below(1 << 20)).ldexp(-20)))
@@ -82,7 +82,7 @@ fn collide_at_heights(lower: F64, upper: F64) -> Bool {
   collide(points, Face { a: 0, b: 1, c: 2 }, Face { a: 3, b: 4, c: 5 })
 }
 
-test "a gap counts unless it's as small as the rounding of its coordinates" {
+test "a gap keeps two faces apart unless it's as small as the rounding of their coordinates" {
   expect collide_at_heights(1.0, 1.0 + 1e-15)
   expect not collide_at_heights(1.0, 1.0 + 1e-13)
   expect not collide_at_heights(0.0, 1e-300)

@@ -74,7 +74,9 @@ test "a face with one far corner is judged by its true outside, whichever corner
 fn any_vector(edit rng: random.Rng) -> Vector { vec3(rng.normal(), rng.normal(), rng.normal()) }
 
 // The third corner is `along` the side between the first two, and `off` from it.
-test "the check agrees with exact arithmetic, however thin the face" (seed: u32) {
+test "the check of a face's direction agrees with exact arithmetic, however thin the face" (
+  seed: u32,
+) {
   var rng = random.new(u64(seed))
   (along, off) = (each(0.0, 0.5, 1.0, 1e15), each(1.0, 1e-6, 1e-12, 1e-16))
   (a, b) = (any_vector(edit rng), any_vector(edit rng))

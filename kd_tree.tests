@@ -77,7 +77,7 @@ test "a search comes to each entry whose attachment meets it, however far that r
   }
 }
 
-test "and it passes over most of the others" {
+test "a search passes over most entries whose attachments don't meet it" {
   tree = KdTree.new(lattice_entries(1, 255))
   var visits = 0
   corner = Bounds { low: Vector.zero(), high: vec3(1.0, 1.0, 1.0) }

@@ -9,7 +9,7 @@ test "the shortest loop is cut off first, wherever the walk starts" {
   expect from_lowest(cut(walk, grid(5))) == [[0, 4, 12, 24, 20, 11], [11, 12, 17]]
 }
 
-test "it's the length that counts, and not the number of points" {
+test "the first loop to be cut off is the one of least length, and not of fewest points" {
   walk: List<Int> = [11, 12, 24, 11, 6, 7, 12, 17, 16]
   expect from_lowest(cut(walk, grid(5))) == [[6, 7, 12, 24, 11], [11, 12, 17, 16]]
 }

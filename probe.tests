@@ -53,7 +53,7 @@ test "a probe misses no collision, however the faces are placed and the axes are
   expect_no_missed_collision(shared, is_flat, seed)
 }
 
-test "nor on a lattice where rounding makes a sliver" {
+test "a probe misses no collision on a lattice where rounding makes a sliver" {
   expect_no_missed_collision(0, false, 131076)
 }
 
@@ -88,7 +88,7 @@ fn has_area(face: Face, points: [Point]) -> Bool {
   face.agrees_with(turned) or Face { ..face, a: face.b, b: face.a }.agrees_with(turned)
 }
 
-test "it rules out the box of a face that's a hair above it or beside it, if the axes lie along both" {
+test "a probe rules out the box of a face a hair above or beside it, if the axes lie along both" {
   (x, z, is_near) = each((1.0, 0.0, true), (1.0, 1e-9, false), (7.1, 0.0, false))
   points = tilted([
     facing_up(0.0, 0.0),

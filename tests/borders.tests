@@ -78,7 +78,9 @@ test "on a rough sphere, a border crosses from one fan of faces to another" (see
   expect_rough_sphere_to_cross_fans(seed)
 }
 
-test "that's so where a speck is twisted, too" { expect_rough_sphere_to_cross_fans(480805214) }
+test "a border crosses from one fan of faces to another where a speck is twisted" {
+  expect_rough_sphere_to_cross_fans(480805214)
+}
 
 test "four holes around an island stay four, though they touch at points that face sideways" {
   // The last point lets the first ball make the island.
@@ -117,7 +119,7 @@ test "a gap that touches the rim twice is listed and filled, in either order of 
   expect from_lowest(closed.surface.holes) == [rim.list()]
 }
 
-test "so is a gap beside a speck, which keeps a rim of its own" {
+test "a gap beside a speck is listed and filled, and the speck has a rim of its own" {
   points = in_space(
     [2.53, 2.17, 1.25, 2.45, 3.03, 2.58, 2.11, 0.22, 2.98, 0.8, 2.75, 1.48],
     [1.65, 2.19, 1.14, 0.01, 3.31, 1.59, 0.39, 2.29, 2.97, 0.25, 3.21, 1.88],

@@ -60,7 +60,7 @@ test "an unreached point neither joins a filling nor blocks it" {
   expect closed.surface.unreached == [44] and closed.given_up.is_empty()
 }
 
-test "nor does a point that was merged away" {
+test "a point that was merged away neither joins a filling nor blocks it" {
   points = grid_with_gap(4.0, 5.0)
   again = points.map(point => Point { ..point, position: point.position + vec3(0.001, 0.0, 0.0) })
   closed = reconstruct_closed(points + again, [0.75], 8, merging: MergingDistance(0.01))
@@ -90,7 +90,7 @@ test "a hole stays if an island lies in it, even where rounding lifts the island
   expect changes_nothing(points, 0.75, 20, each(false, true))
 }
 
-test "or if one stands through it" {
+test "a hole stays if an island stands through it" {
   standing = [vec3(4.0, 4.0, -0.5), vec3(5.0, 4.0, -0.5), vec3(4.5, 4.0, 0.5)].map(
     position => Point { position, normal: vec3(0.0, -1.0, 0.0) }
   )
@@ -100,7 +100,7 @@ test "or if one stands through it" {
   expect changes_nothing(points, 0.75, 20, each(false, true))
 }
 
-test "but it's closed under an island that's above it" {
+test "a hole is closed under an island that's above it" {
   closed = reconstruct_closed(island_at(each(1.0, 1e-9)), [0.75], 20)
   expect closed.added.size == 14 and closed.surface.faces.size == 117 + 14
   expect hole_sizes(closed.surface) == [36, 3]

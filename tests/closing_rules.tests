@@ -171,7 +171,7 @@ test "where no areas tie, closing does just what the plain way does" (
   _ = expect_as_plain(points, F64(tenths) / 10.0, limit, may_give_up_points)
 }
 
-test "that's so on crowded clouds too, where many points are given up" {
+test "closing does what the plain way does on crowded clouds, where many points are given up" {
   shape = each(Shape.rough_sphere, Shape.rough_sheet)
   var given_up = 0
   for seed in 0..40 {
@@ -295,7 +295,7 @@ test "where specks share borders with larger pieces, closing still does what the
   expect all_held >= 10
 }
 
-test "extreme coordinates still give a consistent answer" (seed: u32) {
+test "closing at extreme coordinates reports each missing edge" (seed: u32) {
   set_time_limit(120s)
   points = extreme_cloud(20, seed)
   surface = ballpivot.reconstruct_closed(points, [1.0, 1e15, 1e100], 100, true).surface

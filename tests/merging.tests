@@ -82,7 +82,7 @@ test "a distance that's negative or isn't finite is refused, by name" {
   panic("the distance was accepted")
 }
 
-test "a huge distance keeps only the first point" {
+test "a huge merging distance keeps only the first point" {
   var work = merged(grid(10), each(1e300, F64.max_value()))
   work.roll(1.0)
   expect work.left_out() == List.filled_by(99, i => 1 + i)
@@ -127,7 +127,7 @@ fn face_count(points: [Point]) -> Size fails ballpivot.BadPoint | ballpivot.BadR
   faces.size
 }
 
-test "a caller that doesn't merge needn't know of it" { expect face_count(grid(2)) == 2 }
+test "a caller that doesn't merge needn't know of merging" { expect face_count(grid(2)) == 2 }
 
 type Count = Int where 0 <= it <= 120
 type Eighths = Int where 0 <= it <= 24

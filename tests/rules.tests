@@ -201,7 +201,7 @@ test "no two faces cross or overlap, whatever the cloud's shape" (
 }
 
 // The radii are those at which a ball just fits a square, a cube or another ring of the lattice.
-test "nor do they where the balls fit a lattice exactly, and its points face every way" (
+test "no two faces cross where the balls fit a lattice exactly, and its points face every way" (
   count: Count,
   seed: u32,
   is_tilted: Bool,
@@ -314,7 +314,7 @@ fn expect_no_way_on_after_each(points: [Point], radii: [F64], merging: MergingDi
     - reconstruct(points, radii[..1], merging).faces.size
 }
 
-test "that holds after each later ball too, whether it's larger or smaller" (
+test "after each later ball, an edge is only left open if the next face would break a rule" (
   count: Count,
   seed: u32,
   radii: Radii,
@@ -324,7 +324,7 @@ test "that holds after each later ball too, whether it's larger or smaller" (
   _ = expect_no_way_on_after_each(points, in_units(radii), each_merging(distance))
 }
 
-test "and on clouds where the later balls do add faces" {
+test "where later balls add faces, an edge is only left open if the next would break a rule" {
   points = scan.sample(each(Shape.rough_sphere, Shape.jumble), 50, u32(each(0..4)))
   expect expect_no_way_on_after_each(points, [0.35, 0.5, 0.8, 1.5], each_merging(6)) > 0
 }
@@ -361,23 +361,25 @@ test "the ball never rolls on through a point that it can't use" (
   )
 }
 
-test "not even on crowded clouds, where it meets many" {
+test "on crowded clouds, the ball never rolls on through a point that it can't use" {
   points = scan.sample(each(Shape.rough_sphere, Shape.jumble), 50, u32(each(0..50)))
   expect_first_touches(points, [0.35, 0.5, 0.8, 1.5])
 }
 
 // Such a sphere doesn't always close. A needle can oppose its points, or stand up like a fin.
-test "the same holds where points that nearly coincide make needle-thin faces" (seed: u32) {
+test "among needle-thin faces, an edge is only left open if the next face would break a rule" (
+  seed: u32,
+) {
   expect_no_way_on(shapes.doubled_sphere(60, seed, each(1e-9, 1e-7)), 2.0)
 }
 
-test "and on the spheres with a steep needle and with a fin" {
+test "at a steep needle or a fin, an edge is only left open if the next face would break a rule" {
   expect_no_way_on(shapes.doubled_sphere(60, each(3829800095, 3921017601), 1e-9), 2.0)
 }
 
 const extreme_radii = [1e-320, 1e-99, 1.0, 1e15, 1e100, F64.max_value()]
 
-test "extreme coordinates still give a consistent answer" (count: Count, seed: u32) {
+test "rolling at extreme coordinates reports each missing edge" (count: Count, seed: u32) {
   set_time_limit(120s)
   expect_holes_match_missing_edges(reconstruct(extreme_cloud(count, seed), extreme_radii))
 }
@@ -401,10 +403,10 @@ test "no face opposes its points in exact arithmetic, at extreme coordinates" (
   expect_no_face_opposes(extreme_cloud(count, seed), extreme_radii)
 }
 
-test "nor on the five points where one once did" {
+test "no face opposes its points on the five extreme points where one once did" {
   expect_no_face_opposes(extreme_cloud(5, 0), extreme_radii)
 }
 
-test "nor where points nearly coincide" (seed: u32) {
+test "no face opposes its points in exact arithmetic, where points nearly coincide" (seed: u32) {
   expect_no_face_opposes(shapes.doubled_sphere(20, seed, each(1e-13, 1e-9)), [2.0])
 }

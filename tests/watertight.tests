@@ -10,7 +10,7 @@ fn is_watertight(closed: ClosedSurface) -> Bool {
   closed.surface.holes.is_empty() and not closed.surface.faces.is_empty()
 }
 
-test "README.md shows that same test" {
+test "README.md shows the test for a watertight surface that's checked here" {
   expect readme.contains(
     "\nis_watertight = closed.surface.holes.is_empty() and not closed.surface.faces.is_empty()\n"
   )
