@@ -6,7 +6,7 @@
 
 import vectors { Axis, Vec2, vec2 }
 import ./bounds { Bounds }
-import ./geometry { Face, Point, Vector, shorter }
+import ./geometry { Face, Point, Vector, area_vector }
 
 // How far off a coordinate may be, as a share of its size. That's also several times the error of
 // the formulas below, which have fewer than 10 roundings of 1.1e-16 each.
@@ -64,7 +64,7 @@ pub fn Triangle.collides_with(self, other: Triangle) -> Bool {
 type Corners { a: Vector, b: Vector, c: Vector, view: Axis, inward: Sign }
 
 fn Corners.of(a: Vector, b: Vector, c: Vector) -> Corners {
-  view = (b - a).cross(shorter(c - a, c - b)).dominant_axis()
+  view = area_vector(a, b, c).dominant_axis()
   Corners { a, b, c, view, inward: turn(a, b, c, view) }
 }
 

@@ -3,7 +3,7 @@
 part proofs/filling
 
 import ./contact { Triangle }
-import ./geometry { Face, Point }
+import ./geometry { Face, Point, area_vector, direction }
 import ./holes { is_simple, net_along, net_around, steps }
 import ./mesh { run_along, runs_each_edge_once }
 import ./surroundings { Surroundings }
@@ -160,8 +160,8 @@ fn area_of(face: Face, points: [Point]) -> F64 {
   proved require face.is_within(points.size)
 
   (a, b, c) = (points[face.a].position, points[face.b].position, points[face.c].position)
-  product = (b - a).cross(geometry.shorter(c - a, c - b))
+  product = area_vector(a, b, c)
 
   // The square of the product's length could overflow.
-  product.dot(geometry.direction(product) else return 0.0) / 2.0
+  product.dot(direction(product) else return 0.0) / 2.0
 }

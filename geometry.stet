@@ -29,6 +29,13 @@ pub fn shorter(one: Vector, other: Vector) -> Vector {
   if one.length_squared() <= other.length_squared() { one } else { other }
 }
 
+// Points to the side from which the corners run counterclockwise, and is twice as long as their
+// triangle's area. The step to c gives the same product from a or from b, but for rounding. The
+// shorter one is used, since from the far end of a needle, the other two corners look the same.
+pub fn area_vector(a: Vector, b: Vector, c: Vector) -> Vector {
+  (b - a).cross(shorter(c - a, c - b))
+}
+
 // Whether the two normals are at more than a right angle.
 pub fn Point.opposes(self, other: Point) -> Bool {
   claim if direction(@normal) is not none and direction(other.normal) is not none {

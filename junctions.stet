@@ -4,7 +4,7 @@
 // border arrives along one side of a fan, and leaves along the near side of the fan across the
 // hole.
 
-import ./geometry { Face, Point, Vector, direction, shorter }
+import ./geometry { Face, Point, Vector, area_vector, direction }
 
 // For each missing edge, the point that its border goes to next. It's empty if no holes meet, since
 // there's then no choice.
@@ -70,7 +70,7 @@ pub fn turns(missing: [(Int, Int)], faces: [Face], points: [Point]) -> Turns {
 
 fn outside_of(face: Face, points: [Point]) -> Vector? {
   (a, b, c) = (points[face.a].position, points[face.b].position, points[face.c].position)
-  direction((b - a).cross(shorter(c - a, c - b)))
+  direction(area_vector(a, b, c))
 }
 
 fn Junction.add_turns(edit self, here: Int, edit found: Turns) {

@@ -6,7 +6,7 @@
 import vectors { vec3 }
 import ./bounds { Bounds }
 import ./contact { Triangle }
-import ./geometry { Vector, direction, shorter }
+import ./geometry { Vector, area_vector, direction }
 
 // How much thicker a slab is made on each side, as a share of its triangle's largest coordinate.
 // That's thousands of times any rounding here, and leaves the close calls to
@@ -59,7 +59,7 @@ pub fn Probe.of(triangle: Triangle, axes: Axes) -> Probe {
   (a, b, c) = triangle.positions()
 
   // Any directions are safe, even zero. They only have to be close to these to rule much out.
-  outside = direction((b - a).cross(shorter(c - a, c - b))) else Vector.zero()
+  outside = direction(area_vector(a, b, c)) else Vector.zero()
   walls = [
     Wall.of(triangle, outside, axes),
     Wall.of(triangle, outside.cross(b - a), axes),
