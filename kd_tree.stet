@@ -8,9 +8,10 @@ const leaf_size = 16
 
 pub data Entry { index: Int, position: Vector }
 
-// A node holds entries[start..end], which lie in the box from low to high. Its descendants follow
-// it directly, and `after` is the first node past them.
-type Node { low: Vector, high: Vector, start: Int, end: Int, after: Int }
+// A node's box holds all of the entries below it. Its descendants follow it directly, and `after`
+// is the first node past them. A leaf has entries[start..end], and any other node has none of its
+// own.
+type Node { bounds: Bounds, start: Int, end: Int, after: Int }
 
 // Entries that are close in space tend to be close in the list.
 pub type KdTree { pub readonly entries: List<Entry>, nodes: List<Node> }
@@ -39,7 +40,7 @@ fn KdTree.add_subtree(edit self, start: Int, end: Int) {
   }
 
   at = @nodes.size
-  @nodes.push(Node { low, high, start, end, after: at + 1 })
+  @nodes.push(Node { bounds: Bounds { low, high }, start, end, after: at + 1 })
   if end - start <= leaf_size { return }
 
   axis = (high - low).dominant_axis()
@@ -58,13 +59,31 @@ fn KdTree.add_subtree(edit self, start: Int, end: Int) {
   // allow(deep-input): each level halves a side of the box, so an F64's range bounds the depth.
   @add_subtree(start, split)
   @add_subtree(split, end)
+  @nodes[at].end = @nodes[at].start
   @nodes[at].after = @nodes.size
+}
+
+// Where a walk goes on to from a node.
+type Step = into | past | stop
+
+// Visits the nodes from the root down, each with its place in the list.
+fn KdTree.walk(self, visit: fn(Int, Node) -> Step) {
+  var at = 0
+  while at < @nodes.size {
+    decreases @nodes.size - at
+
+    match visit(at, @nodes[at]) {
+      :into => at += 1
+      :past => at = @nodes[at].after
+      :stop => return
+    }
+  }
 }
 
 // Returns the length of the diagonal of the box around all the entries.
 pub fn KdTree.extent(self) -> F64 {
   root = @nodes.first() else return 0.0
-  (root.high - root.low).length()
+  (root.bounds.high - root.bounds.low).length()
 }
 
 // Visits each entry that's at most `radius` from the center.
@@ -99,23 +118,17 @@ pub fn KdTree.gap_at(self, at: Int) -> F64? {
 // Visits each entry whose squared distance is within a limit. The visitor is given that squared
 // distance, and returns the limit for the rest of the search.
 fn KdTree.search(self, center: Vector, first_limit: F64, visit: fn(Entry, F64) -> F64) {
-  var limit = first_limit, at = 0
-  while at < @nodes.size {
-    decreases @nodes.size - at
-
-    node = @nodes[at]
-    if (center.max(node.low).min(node.high) - center).length_squared() > limit {
-      at = node.after
-      continue
-    }
-
-    at += 1
-    if node.after > at { continue }
+  var limit = first_limit
+  @walk((_, node) => {
+    nearest = center.max(node.bounds.low).min(node.bounds.high)
+    if (nearest - center).length_squared() > limit { return :past }
     for entry in @entries[node.start..node.end] {
       squared = (entry.position - center).length_squared()
       if squared <= limit { limit = visit(entry, squared) }
     }
-  }
+
+    :into
+  })
 }
 
 // For each node of a tree, a box around all that's attached to its entries. It lets the tree find
@@ -127,10 +140,8 @@ pub spec fn Attachments.fit(self, tree: KdTree) -> Bool { @boxes.size == tree.no
 pub fn Attachments.new(tree: KdTree) -> Attachments {
   claim result.fit(tree)
 
-  Attachments { boxes: tree.nodes.map(node => node.bounds()) }
+  Attachments { boxes: tree.nodes.map(node => node.bounds) }
 }
-
-fn Node.bounds(self) -> Bounds { Bounds { low: @low, high: @high } }
 
 // Records that something within these bounds is attached to the tree's entry at this position.
 pub fn Attachments.add(edit self, tree: KdTree, position: Vector, bounds: Bounds) {
@@ -138,37 +149,20 @@ pub fn Attachments.add(edit self, tree: KdTree, position: Vector, bounds: Bounds
 
   claim @fit(tree)
 
-  var at = 0
-  while at < tree.nodes.size {
-    decreases tree.nodes.size - at
-
-    node = tree.nodes[at]
-    if node.bounds().meets(Bounds { low: position, high: position }) {
-      @boxes[at] = @boxes[at].joined(bounds)
-      at += 1
-      if node.after == at { return }
-    } else {
-      at = node.after
-    }
-  }
+  tree.walk((at, node) => {
+    if not node.bounds.meets(Bounds { low: position, high: position }) { return :past }
+    @boxes[at] = @boxes[at].joined(bounds)
+    if node.after == at + 1 { :stop } else { :into }
+  })
 }
 
 // Visits each entry that has something attached which meets the bounds, and some others nearby.
 pub fn Attachments.each_near(self, tree: KdTree, bounds: Bounds, visit: fn(Entry)) {
   proved require @fit(tree)
 
-  var at = 0
-  while at < tree.nodes.size {
-    decreases tree.nodes.size - at
-
-    node = tree.nodes[at]
-    if not @boxes[at].meets(bounds) {
-      at = node.after
-      continue
-    }
-
-    at += 1
-    if node.after > at { continue }
+  tree.walk((at, node) => {
+    if not @boxes[at].meets(bounds) { return :past }
     for entry in tree.entries[node.start..node.end] { visit(entry) }
-  }
+    :into
+  })
 }
