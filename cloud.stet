@@ -2,7 +2,7 @@
 
 import random
 import sorted
-import ./geometry { Face, Point, Vector, direction }
+import ./geometry { Face, Point, Vector, direction, points_where }
 import ./kd_tree { Entry, KdTree }
 
 // Distances get squared. These bounds keep the squares well inside the range of an F64.
@@ -220,12 +220,7 @@ pub fn Cloud.left_out(self) -> List<Int> {
 
   claim every i in 1..result.size { result[i - 1] < result[i] }
 
-  var found = List<Int>()
-  for index, is_left_out in @is_left_out {
-    if is_left_out { found.push(index) }
-  }
-
-  found
+  points_where(@points.size, point => @is_left_out[point])
 }
 
 pub fn Cloud.site(self, index: Int) -> Site {

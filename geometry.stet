@@ -21,6 +21,22 @@ const right_angle_slack = 1e-6
 // could turn the face's outside by more than the slack above.
 const least_bend = 1e-8
 
+// Returns the indexes of the wanted points in a list of this size, in increasing order.
+pub fn points_where(count: Size, is_wanted: pure fn(Int) -> Bool) -> List<Int> {
+  claim every point: Int {
+    result.has(point) == (0 <= point < count and is_wanted(point))
+  }
+
+  claim every i in 1..result.size { result[i - 1] < result[i] }
+
+  var found = List<Int>()
+  for point in 0..count {
+    if is_wanted(point) { found.push(point) }
+  }
+
+  found
+}
+
 // Returns the vector scaled to a length of 1, or none if it's zero or isn't finite. The division
 // keeps the square of a very long or short vector in range.
 pub fn direction(vector: Vector) -> Vector? { (vector / vector.max_abs_component()).normalize() }

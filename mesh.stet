@@ -2,7 +2,7 @@
 
 part proofs/mesh
 
-import ./geometry { Face }
+import ./geometry { Face, points_where }
 
 // outgoing[from] lists each point that a face's edge runs to from that one.
 pub type Mesh { pub readonly faces: List<Face>, outgoing: List<List<Int>> }
@@ -83,7 +83,7 @@ pub fn Mesh.has_edge(self, from: Int, to: Int) -> Bool {
 }
 
 pub fn Mesh.is_reached(self, point: Int) -> Bool {
-  proved require 0 <= point < @point_count()
+  require 0 <= point < @point_count()
 
   claim result == reach(@faces, point)
 
@@ -134,16 +134,7 @@ pub fn Mesh.unreached(self) -> List<Int> {
 
   claim every i in 1..result.size { result[i - 1] < result[i] }
 
-  var points = List<Int>()
-  for point in 0..@outgoing.size {
-    invariant every done: Int {
-      points.has(done) == (0 <= done < point and not reach(@faces, done))
-    }
-
-    if not @is_reached(point) { points.push(point) }
-  }
-
-  points
+  points_where(@point_count(), point => not @is_reached(point))
 }
 
 // Returns those of these points that are in a face. Both lists are in increasing order.
@@ -158,12 +149,9 @@ pub fn Mesh.reached_among(self, points: [Int]) -> List<Int> {
   claim every i in 1..result.size { result[i - 1] < result[i] }
   claim never panics
 
-  var reached = List<Int>()
-  for point in points {
-    if @is_reached(point) { reached.push(point) }
-  }
-
-  reached
+  proof filter_keeps_order(points, point => reach(@faces, point))
+  prove points.filter(point => @is_reached(point)) == points.filter(point => reach(@faces, point))
+  points.filter(point => @is_reached(point))
 }
 
 // Whether the edge has one face, which runs along it the other way.

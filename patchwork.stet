@@ -5,7 +5,7 @@ part proofs/patchwork
 import ./bounds { nowhere }
 import ./cloud { Cloud, uses_kept_points }
 import ./contact { Triangle, bounds_of, face_bounds }
-import ./geometry { Face }
+import ./geometry { Face, points_where }
 import ./holes { net_along }
 import ./kd_tree { Attachments }
 import ./mesh { have_same_edge, reach, runs_each_edge_once }
@@ -143,21 +143,6 @@ pub fn Patchwork.unreached(self) -> List<Int> {
   claim every i in 1..result.size { result[i - 1] < result[i] }
 
   points_where(@around.size, point => not @around[point].any(face => @keeps(face)))
-}
-
-fn points_where(count: Size, is_wanted: pure fn(Int) -> Bool) -> List<Int> {
-  claim every point: Int {
-    result.has(point) == (0 <= point < count and is_wanted(point))
-  }
-
-  claim every i in 1..result.size { result[i - 1] < result[i] }
-
-  var found = List<Int>()
-  for point in 0..count {
-    if is_wanted(point) { found.push(point) }
-  }
-
-  found
 }
 
 // Whether it joins three of the points, and no face runs along any of its edges in the same

@@ -74,3 +74,13 @@ proof fn paired_edges_balance(edges: [(Int, Int)], point: Int) {
 
   flipping_negates_surplus(edges, point)
 }
+
+proof fn filter_keeps_order(points: [Int], is_wanted: fn(Int) -> Bool) {
+  require every i in 1..points.size { points[i - 1] < points[i] }
+
+  spec found = points.filter(is_wanted)
+  claim every i in 1..found.size { found[i - 1] < found[i] }
+  claim if found.last() is some(last) { points.last() is some(end) and last <= end }
+
+  if points.size > 0 { filter_keeps_order(points[..points.size - 1], is_wanted) }
+}
