@@ -4,8 +4,9 @@ part proofs/filling
 
 import ./contact { Triangle }
 import ./geometry { Face, Point, area_vector, direction }
-import ./holes { is_simple, net_along, net_around, steps }
+import ./holes { net_along }
 import ./mesh { run_along, runs_each_edge_once }
+import ./rings { is_simple, net_around, steps_split }
 import ./surroundings { Surroundings }
 
 // Whether these are n - 2 faces on the border's n points, which have the border as their outline.

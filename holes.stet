@@ -5,26 +5,7 @@ part proofs/holes
 import ./geometry { Face }
 import ./junctions { Turns }
 import ./mesh { is_missing, reach, surplus }
-
-// The edges from each point of the path to the next, and from its last point to `end`.
-pub spec fn steps(path: [Int], end: Int) -> [(Int, Int)] {
-  claim result.size == path.size
-  claim every i, point in path { result[i] == (point, path.get(i + 1) else end) }
-
-  last = path.last() else return []
-  steps(path[..path.size - 1], last) + [(last, end)]
-}
-
-pub spec fn sides(border: [Int]) -> [(Int, Int)] { steps(border, border.first() else 0) }
-
-// How many times the borders run along this edge.
-pub spec fn times_along(borders: [List<Int>], from: Int, to: Int) -> Int {
-  borders.sum(border => sides(border).count_of((from, to)))
-}
-
-pub spec fn is_simple(border: [Int]) -> Bool {
-  border.size > 0 and border.all_distinct(point => point)
-}
+import ./rings { is_simple, sides, steps, steps_split, times_along }
 
 // Each edge that has one face is on exactly one border, which runs the way that the missing face
 // would, and no other edge is on any. A border has three or more points, and passes none twice.
@@ -34,12 +15,8 @@ pub spec fn are_holes_of(borders: [List<Int>], faces: [Face]) -> Bool {
   }) and every border in borders { border.size >= 3 and is_simple(border) }
 }
 
-// How many more times the border runs along this edge than back along it.
-pub spec fn net_around(border: [Int], from: Int, to: Int) -> Int {
-  sides(border).count_of((from, to)) - sides(border).count_of((to, from))
-}
-
-// The same for faces. An edge between two of them counts for nothing, so this leaves their outline.
+// How many more times the faces run along this edge than back along it. An edge between two of them
+// counts for nothing, so this leaves their outline.
 pub spec fn net_along(faces: [Face], from: Int, to: Int) -> Int {
   faces.sum(face => Int(face.has_edge(from, to)) - Int(face.has_edge(to, from)))
 }

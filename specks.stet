@@ -3,8 +3,9 @@
 part proofs/specks
 
 import ./geometry { Face }
-import ./holes { are_holes_of, sides, times_along }
+import ./holes { are_holes_of }
 import ./mesh { is_missing, run_along, runs_each_edge_once }
+import ./rings { edges_around, sides, times_along }
 
 // The fewest faces that a piece may have. It's checked as it's made, so the calls that take one
 // have no new way to fail.
@@ -400,10 +401,4 @@ fn face_along(from: Int, to: Int, faces: [Face], around: [List<Int>]) -> Int? {
 // The face's edges, the way that a neighbor runs along them.
 fn reversed_edges(face: Face) -> [(Int, Int); 3] {
   [(face.b, face.a), (face.c, face.b), (face.a, face.c)]
-}
-
-fn edges_around(border: [Int]) -> List<(Int, Int)> {
-  claim result == sides(border)
-
-  List.filled_by(border.size, i => (border[i], border.get(i + 1) else border[0]))
 }

@@ -52,8 +52,8 @@ proof fn turning_keeps_outline(border: [Int], at: Int) {
   turned = border[at + 1..] + border[..at] + [border[at]]
   if at + 1 < border.size {
     split = border.size - at - 1
-    holes.steps_split(border, at + 1, border[0])
-    holes.steps_split(turned, split, turned[0])
+    steps_split(border, at + 1, border[0])
+    steps_split(turned, split, turned[0])
   }
 }
 

@@ -56,5 +56,5 @@ proof fn outlines_join(ring: [Int], middle: Int) {
         + net_around([a, b, c], from, to)
   }
 
-  holes.steps_split(ring[..ring.size - 1], middle, c)
+  steps_split(ring[..ring.size - 1], middle, c)
 }

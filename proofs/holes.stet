@@ -26,12 +26,6 @@ spec fn is_without(rest: [(Int, Int)], edges: [(Int, Int)], here: Int, next: Int
     }
 }
 
-pub proof fn steps_split(path: [Int], place: Int, end: Int) {
-  require 0 <= place < path.size
-
-  claim steps(path, end) == steps(path[..place], path[place]) + steps(path[place..], end)
-}
-
 // A shorter border would run along one edge both ways, but an edge can only be missing one way.
 pub proof fn border_has_three_points(borders: [List<Int>], border: List<Int>, faces: [Face]) {
   require borders.has(border), border.size > 0
