@@ -8,9 +8,7 @@ import ./closing { check_limit, close_holes }
 import ./cloud { Cloud, Site, is_valid_point, no_merging, uses_kept_points }
 import ./geometry { shorter }
 import ./hinge { Hinge }
-import ./holes { are_holes_of }
-import ./junctions
-import ./loops
+import ./holes { are_holes_of, borders_of }
 import ./mesh {
   Mesh, grows_at_open_edges, is_missing, may_follow, reach, run_along, runs_each_edge_once,
 }
@@ -284,13 +282,7 @@ pub fn Reconstruction.surface(self) -> Surface {
   claim terminates
   claim never panics
 
-  missing = @mesh.missing_edges()
-  turns = junctions.turns(missing, @mesh.faces, @cloud.points)
-  borders = holes.trace(missing, loops.untangle(turns, @cloud.points))
-  prove every border in borders { border.size >= 3 } by {
-    holes.border_has_three_points(borders, border, @mesh.faces)
-  }
-
+  borders = borders_of(@mesh, @cloud.points)
   Surface { faces: @mesh.faces, holes: borders, unreached: @mesh.unreached() }
 }
 

@@ -9,7 +9,7 @@ import ./holes { are_holes_of, borders_are_reached, net_along }
 import ./mesh { is_missing, reach, run_along, runs_each_edge_once }
 import ./patchwork { Patchwork, faces_split, having }
 import ./probe { Axes }
-import ./rings { is_simple, net_around, sides, steps_split, times_along }
+import ./rings { is_simple, net_around, sides, times_along, turning_keeps_sides }
 import ./surroundings { Surroundings }
 
 // The most points that a border may have, if its hole is to be closed.

@@ -1,11 +1,15 @@
 // Joins the edges that lack a face into the borders of holes.
+//
+// The edges are walked once. Where holes touch, junctions.stet says which way a walk goes on. If a
+// walk passes a point twice, loops.stet cuts it into loops. Each loop is a border.
 
 part proofs/holes
 
-import ./geometry { Face }
+import ./geometry { Face, Point }
 import ./junctions { Turns }
-import ./mesh { is_missing, reach, surplus }
-import ./rings { is_simple, sides, steps, steps_split, times_along }
+import ./loops
+import ./mesh { Mesh, is_missing, reach, surplus }
+import ./rings { is_among, is_simple, sides, steps, times_along, turning_keeps_sides }
 
 // Each edge that has one face is on exactly one border, which runs the way that the missing face
 // would, and no other edge is on any. A border has three or more points, and passes none twice.
@@ -21,34 +25,93 @@ pub spec fn net_along(faces: [Face], from: Int, to: Int) -> Int {
   faces.sum(face => Int(face.has_edge(from, to)) - Int(face.has_edge(to, from)))
 }
 
+pub fn borders_of(mesh: Mesh, points: [Point]) -> List<List<Int>> {
+  proved require mesh.point_count() == points.size
+
+  claim are_holes_of(result, mesh.faces)
+  claim terminates
+  claim never panics
+
+  missing = mesh.missing_edges()
+  var borders = trace(missing, junctions.turns(missing, mesh.faces, points), points)
+  prove every border in borders { border.size >= 3 } by {
+    border_has_three_points(borders, border, mesh.faces)
+  }
+
+  prove every border in borders { is_among(border, points.size) } by {
+    borders_are_reached(borders, mesh.faces, border)
+  }
+
+  put_in_order(edit borders, missing, points.size)
+  borders
+}
+
 // Returns loops that use each edge once, and don't pass any point twice. As many of the edges have
 // to leave each point as arrive at it, which is so for the edges that a mesh is missing.
-//
-// The turns choose which loop gets which edge. The claims hold whatever they are, since a walk that
-// comes back to a point is cut there.
-pub fn trace(edges: [(Int, Int)], turns: Turns) -> List<List<Int>> {
+fn trace(edges: [(Int, Int)], turns: Turns, points: [Point]) -> List<List<Int>> {
   proved require every point: Int { surplus(edges, point) == 0 }
+  proved require every edge in edges { 0 <= edge.0 < points.size }
 
   claim every from: Int, to: Int { times_along(result, from, to) == edges.count_of((from, to)) }
   claim every border in result { is_simple(border) }
   claim terminates
   claim never panics
 
-  var exits = Exits.of(edges), loops = List<List<Int>>()
+  var exits = Exits.of(edges), borders = List<List<Int>>()
   starts = exits.by_point.keys()
   for done, start in starts {
     invariant every edge in exits.left { edges.has(edge) and starts[done..].has(edge.0) }
+    invariant share_out(borders, exits.left, edges)
 
-    // Each edge is either on a loop or still to be walked.
-    invariant every from: Int, to: Int {
-      times_along(loops, from, to) + exits.left.count_of((from, to)) == edges.count_of((from, to))
+    while exits.walk(start, turns) is some(walk) {
+      invariant every edge in exits.left { edges.has(edge) and starts[done..].has(edge.0) }
+      invariant share_out(borders, exits.left, edges)
+
+      spec left = exits.left
+
+      decreases left.size
+
+      borders += loops.cut(walk, points)
     }
-
-    exits.walk(start, turns, edit loops)
   }
 
   prove exits.left.is_empty()
-  loops
+  borders
+}
+
+// Ranks the points by where an edge first leaves them in the list. Each border then starts at its
+// first point by rank, and they're listed by those. Closing tries the holes in this order, so a
+// change to it can change the faces.
+fn put_in_order(edit borders: List<List<Int>>, edges: [(Int, Int)], point_count: Size) {
+  proved require every edge in edges { 0 <= edge.0 < point_count }
+  proved require every border in borders {
+    border.size >= 3 and is_simple(border) and is_among(border, point_count)
+  }
+
+  claim every border in borders { border.size >= 3 and is_simple(border) }
+  claim every from: Int, to: Int {
+    times_along(borders, from, to) == times_along(old borders, from, to)
+  }
+
+  claim never panics
+
+  var rank = List.filled(point_count, 0)
+  for at, (from, _) in reverse edges { rank[from] = at }
+  for at in 0..borders.size {
+    invariant every border in borders {
+      border.size >= 3 and is_simple(border) and is_among(border, point_count)
+    }
+
+    invariant every from: Int, to: Int {
+      times_along(borders, from, to) == times_along(old borders, from, to)
+    }
+
+    first = borders[at].find_min_by(point => rank[point]) else continue
+    proof turning_keeps_sides(borders[at], first)
+    borders[at].rotate_left(first)
+  }
+
+  borders.sort_by(border => (rank[border[0]], -border[1]))
 }
 
 // The edges that haven't been walked yet, as the points that they lead to from each point.
@@ -69,47 +132,44 @@ fn Exits.of(edges: [(Int, Int)]) -> Exits {
   Exits { by_point, left: proof_only(edges) }
 }
 
-// Follows edges from the start until there's no way on, and adds the loops that they make.
-fn Exits.walk(edit self, start: Int, turns: Turns, edit loops: List<List<Int>>) {
+// Follows the turns from the start until they lead back to the walk's first edge, and returns the
+// points that it passed. It's none if no edge leaves the start.
+fn Exits.walk(edit self, start: Int, turns: Turns) -> List<Int>? {
   proved require every point: Int { surplus(@left, point) == 0 }
-  proved require every border in loops { is_simple(border) }
 
   claim every point: Int { surplus(@left, point) == 0 }
-  claim every edge in @left { (old @left).has(edge) and edge.0 != start }
-  claim every border in loops { is_simple(border) }
-  claim every from: Int, to: Int {
-    times_along(loops, from, to) + @left.count_of((from, to))
-      == times_along(old loops, from, to) + (old @left).count_of((from, to))
+  claim every edge in @left { (old @left).has(edge) }
+  claim if result is some(walk) {
+    walk.first() == start and is_taken_from(old @left, walk, start, @left)
+  } else {
+    @left == old @left and every edge in @left { edge.0 != start }
   }
 
   claim never panics
 
-  var trail = Trail {}, here = start, wanted: Int? = none
+  var walk = List<Int>(), here = start, wanted: Int? = none
   while @leave(here, wanted) is some(next) {
     invariant every point: Int {
       surplus(@left, point) == Int(point == here) - Int(point == start)
     }
 
-    invariant not trail.points.has(here) and (trail.points.first() else here) == start
-    invariant every from: Int, to: Int {
-      times_along(loops, from, to)
-          + steps(trail.points, here).count_of((from, to))
-          + @left.count_of((from, to))
-        == times_along(old loops, from, to) + (old @left).count_of((from, to))
-    }
+    invariant (walk.first() else here) == start and is_taken_from(old @left, walk, here, @left)
+    invariant every edge in @left { (old @left).has(edge) }
+    invariant walk.size > 0 or @left == old @left
 
     spec left = @left
 
     decreases left.size
 
-    if trail.step(here, next) is some(border) { loops.push(border) }
+    walk.push(here)
     (wanted, here) = (turns.get((here, next)), next)
+    if here == start and wanted == walk.get(1) { return walk }
   }
 
   // Any other point that the walk has come to has an edge left to leave by.
   prove surplus(@left, here) <= 0
   prove here == start
-  if not trail.points.is_empty() { panic("a border can only end where it began") }
+  if walk.is_empty() { none } else { walk }
 }
 
 // Removes an edge that leaves this point, if there is one, and returns where it leads.
@@ -130,41 +190,6 @@ fn Exits.leave(edit self, here: Int, wanted: Int?) -> Int? {
   next = try take_exit(edit @by_point[here], wanted)
   @left = proof_only(without_edge(@left, here, next))
   next
-}
-
-// The part of a walk that hasn't yet closed into a loop, with each point's place in it.
-type Trail { points: List<Int> = [], places: Map<Int, Int> = Map() }
-  claim every place, point in @points { @places.get(point) == place }
-  claim every point, place in @places { @points.get(place) == point }
-
-// Walks on from here to next. If that's already on the trail, removes and returns the loop.
-fn Trail.step(edit self, here: Int, next: Int) -> List<Int>? {
-  proved require not @points.has(here)
-
-  claim not @points.has(next) and (@points.first() else next) == ((old @points).first() else here)
-  claim if result is some(border) { is_simple(border) }
-  claim steps(@points, next) + (if result is some(border) { sides(border) } else { [] })
-    == steps(old @points, here) + [(here, next)]
-
-  @places[here] = @points.size
-  @points.push(here)
-  prove steps(@points, next) == steps(old @points, here) + [(here, next)]
-  place = try @places.get(next)
-  spec walked = @points
-  prove walked.all_distinct(point => point)
-  proof steps_split(walked, place, next)
-  border = @points.split_off(place)
-  for at, point in border {
-    invariant every i, kept in walked {
-      @places.get(kept) == if place <= i < place + at { none } else { some(i) }
-    }
-
-    invariant every kept, i in @places { walked.get(i) == kept }
-
-    @places.swap_remove(point)
-  }
-
-  border
 }
 
 // Removes and returns the wanted exit, or else any. A walk only lacks one where there's no choice,

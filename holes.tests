@@ -12,7 +12,7 @@ fn retraced(loops: [List<Int>], fans: [(Int, Int, Int)], seed: u32) -> List<List
   rng.shuffle(edit edges)
 
   faces = fans.map(((a, b, c)) => Face { a, b, c })
-  from_lowest(trace(edges, junctions.turns(edges, faces, grid(5))))
+  from_lowest(trace(edges, junctions.turns(edges, faces, grid(5)), grid(5)))
 }
 
 test "separate holes each get a border" (seed: u32) {
@@ -36,4 +36,11 @@ test "two patches that meet at a point each get their own rim" (seed: u32) {
   loops: List<List<Int>> = [[6, 12, 7], [12, 17, 18]]
   fans = [(12, 6, 7), (12, 18, 17)]
   expect retraced(loops, fans, seed) == loops
+}
+
+test "borders start at the point that an edge first leaves, and are listed in the order of those" {
+  edges = [(7, 1), (4, 2), (4, 3), (2, 5), (3, 6), (5, 4), (6, 4), (8, 7), (1, 8)]
+  var borders: List<List<Int>> = [[2, 5, 4], [6, 4, 3], [8, 7, 1]]
+  put_in_order(edit borders, edges, 9)
+  expect borders == [[7, 1, 8], [4, 3, 6], [4, 2, 5]]
 }

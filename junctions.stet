@@ -6,13 +6,9 @@
 
 import ./geometry { Face, Point, Vector, area_vector, direction }
 
-// For each missing edge, the point that its border goes to next. It's empty if no holes meet, since
-// there's then no choice.
+// For each missing edge that arrives at a junction, the point that its border goes to next. From
+// any other point there's only one way on.
 pub type Turns = Map<(Int, Int), Int>
-
-pub spec fn are_at_points(turns: Turns, point_count: Int) -> Bool {
-  every edge, _ in turns { 0 <= edge.1 < point_count }
-}
 
 // A missing edge that leaves a junction. It's the counterclockwise side of a fan.
 type Exit { to: Int, offset: Vector }
@@ -29,27 +25,18 @@ pub fn turns(missing: [(Int, Int)], faces: [Face], points: [Point]) -> Turns {
   proved require every (from, to) in missing { 0 <= from < points.size and 0 <= to < points.size }
   proved require every face in faces { face.is_within(points.size) }
 
-  claim are_at_points(result, points.size)
   claim terminates
   claim never panics
 
-  var junctions = Map<Int, Junction>()
+  var exit_counts = List.filled(points.size, 0), junctions = Map<Int, Junction>()
+  for (from, _) in missing { exit_counts[from] += 1 }
   for (from, to) in missing {
-    invariant every here, _ in junctions { 0 <= here < points.size }
-
+    if exit_counts[from] < 2 { continue }
     offset = points[to].position - points[from].position
     junctions.get_or_insert(from, Junction {}).exits.push(Exit { to, offset })
   }
 
-  var found = Turns()
-  if junctions.size == missing.size { return found }
-  for (from, to) in missing {
-    invariant are_at_points(found, points.size)
-
-    if junctions.get(to)?.exits is some([only]) { found[(from, to)] = only.to }
-  }
-
-  junctions.retain((_, junction) => junction.exits.size > 1)
+  if junctions.is_empty() { return Turns() }
   for face in faces {
     Face { a, b, c } = face
     for (here, next, last) in [(a, b, c), (b, c, a), (c, a, b)] {
@@ -59,12 +46,8 @@ pub fn turns(missing: [(Int, Int)], faces: [Face], points: [Point]) -> Turns {
     }
   }
 
-  for here, edit junction in junctions {
-    invariant are_at_points(found, points.size)
-
-    junction.add_turns(here, edit found)
-  }
-
+  var found = Turns()
+  for here, edit junction in junctions { junction.add_turns(here, edit found) }
   found
 }
 
@@ -74,8 +57,6 @@ fn outside_of(face: Face, points: [Point]) -> Vector? {
 }
 
 fn Junction.add_turns(edit self, here: Int, edit found: Turns) {
-  claim every edge, _ in found { edge.1 == here or (old found).has(edge) }
-
   (axis, first) = (@outside, @exits.first()?.offset else return)
   @exits.sort_by(exit => angle_around(axis, first, exit.offset))
   for at, exit in @exits {

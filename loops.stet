@@ -1,39 +1,40 @@
-// Shares out the edges of holes that touch, where following the turns would pass a point twice.
+// Cuts a walk that passes a point twice into loops, which are the borders of holes that touch.
 //
 // Such a walk can often be cut into loops in more than one way. The loop of least length goes
 // first, since that's the likeliest to be a gap, and nothing here depends on how the points are
 // numbered.
 
+part proofs/loops
+
 import ./geometry { Point }
-import ./junctions { Turns, are_at_points }
+import ./rings { edges_around, is_among, is_simple, sides, steps, steps_split, times_along }
 
-// Returns turns that lead around the same edges, in loops that pass no point twice.
-pub fn untangle(take turns: Turns, points: [Point]) -> Turns {
-  proved require are_at_points(turns, points.size)
+// Whether the loops run along just the walk's edges, and none passes a point twice.
+pub spec fn are_loops_of(loops: [List<Int>], walk: [Int]) -> Bool {
+  (every ring in loops { is_simple(ring) }) and every from: Int, to: Int {
+    times_along(loops, from, to) == sides(walk).count_of((from, to))
+  }
+}
 
+pub fn cut(take walk: List<Int>, points: [Point]) -> List<List<Int>> {
+  proved require walk.size > 0 and is_among(walk, points.size)
+
+  claim are_loops_of(result, old walk)
   claim terminates
   claim never panics
 
-  var untangled = Turns()
-  for start in turns.keys() {
-    invariant are_at_points(turns, points.size)
+  if is_loop(walk) { return [walk] }
+  loops = cut_shortest_first(walk, points)
 
-    var walk = List<Int>(), edge = start
-    while turns.swap_remove(edge) is some(next) {
-      decreases turns.size
+  // The other branch is only here for the proof, and no walk is known to take it. That the loops
+  // above are right depends on how their lengths are rounded, which is tested but isn't proved.
+  if are_checked_loops_of(loops, walk) { loops } else { cut_for_proof(walk) }
+}
 
-      walk.push(edge.1)
-      edge = (edge.1, next)
-    }
+fn is_loop(ring: [Int]) -> Bool {
+  claim if result { is_simple(ring) }
 
-    for ring in cut(walk, points) {
-      for at, here in ring {
-        untangled[(ring[(at - 1).floor_mod(ring.size)], here)] = ring[(at + 1) % ring.size]
-      }
-    }
-  }
-
-  untangled
+  ring.size > 0 and Set.of(ring).size == ring.size
 }
 
 // A stretch of a walk that ends where it began. It has `count` edges, and the first of them leaves
@@ -42,13 +43,12 @@ type Stretch { first: Size, count: Size, length: F64 }
 
 // Cuts off each stretch in turn, from the shortest up, unless it has lost its first or last edge.
 // Any loops within it are shorter and have gone, so what's left of it passes no point twice.
-fn cut(take walk: List<Int>, points: [Point]) -> List<List<Int>> {
-  proved require every point in walk { 0 <= point < points.size }
+fn cut_shortest_first(take walk: List<Int>, points: [Point]) -> List<List<Int>> {
+  proved require is_among(walk, points.size)
 
   claim terminates
   claim never panics
 
-  if Set.of(walk).size == walk.size { return [walk] }
   start_by_position(edit walk, points)
 
   // For an edge that's been cut off, how many edges from there on are known to have been.
@@ -80,9 +80,9 @@ fn cut(take walk: List<Int>, points: [Point]) -> List<List<Int>> {
 // Turns the walk to start at an edge that's chosen by position alone. Then its lengths are rounded
 // the same way, and its ties go the same way, wherever it was entered.
 fn start_by_position(edit walk: List<Int>, points: [Point]) {
-  proved require every point in walk { 0 <= point < points.size }
+  proved require is_among(walk, points.size)
 
-  claim every point in walk { 0 <= point < points.size }
+  claim is_among(walk, points.size)
   claim never panics
 
   edges = List.filled_by(walk.size, at => {
@@ -95,7 +95,7 @@ fn start_by_position(edit walk: List<Int>, points: [Point]) {
 
 // Returns the stretch from each visit of a point to each other visit of it.
 fn stretches(walk: [Int], points: [Point]) -> List<Stretch> {
-  proved require every point in walk { 0 <= point < points.size }
+  proved require is_among(walk, points.size)
 
   claim every stretch in result { stretch.first < walk.size and stretch.count > 0 }
   claim never panics

@@ -1,6 +1,6 @@
 import random
 import ./shapes { facing_up, grid }
-import ./surfaces { edges_around, from_lowest }
+import ./surfaces { from_lowest }
 
 // The grid is five points wide, and the walk passes points 11 and 12 twice each.
 test "the shortest loop is cut off first, wherever the walk starts" {
@@ -16,7 +16,7 @@ test "the first loop to be cut off is the one of least length, and not of fewest
 
 // Tries every stretch of the walk, and measures each one by itself.
 fn plain_cut(walk: [Int], points: [Point]) -> List<List<Int>> {
-  edges = edges_around(walk)
+  edges = surfaces.edges_around(walk)
   var closed = List<List<(Int, Int)>>()
   for first in 0..edges.size {
     for count in 1..=edges.size {
@@ -69,9 +69,14 @@ test "where lengths tie or are lost in rounding, the loops are simple, and the s
   var rng = random.new(u64(seed)), points = grid(5)
   points[1].position.z = each(0.0, 1e100)
   var walk = tangled_walk(count, edit rng)
+  if walk.is_empty() { return }
   rings = from_lowest(cut(walk, points))
   expect rings.all(ring => Set.of(ring).size == ring.size)
-  expect rings.flat_map(ring => edges_around(ring)).sorted() == edges_around(walk).sorted()
+  expect rings.flat_map(ring => surfaces.edges_around(ring)).sorted()
+    == surfaces.edges_around(walk).sorted()
+
+  // The loops that are only there for the proof are never needed.
+  expect is_loop(walk) or rings == from_lowest(cut_shortest_first(walk, points))
   walk.rotate_left(rng.below(walk.size + 1))
   expect from_lowest(cut(walk, points)) == rings
 }

@@ -26,6 +26,10 @@ pub spec fn is_simple(border: [Int]) -> Bool {
   border.size > 0 and border.all_distinct(point => point)
 }
 
+pub spec fn is_among(ring: [Int], point_count: Int) -> Bool {
+  every point in ring { 0 <= point < point_count }
+}
+
 // How many more times the border runs along this edge than back along it.
 pub spec fn net_around(border: [Int], from: Int, to: Int) -> Int {
   sides(border).count_of((from, to)) - sides(border).count_of((to, from))
@@ -35,4 +39,18 @@ pub proof fn steps_split(path: [Int], place: Int, end: Int) {
   require 0 <= place < path.size
 
   claim steps(path, end) == steps(path[..place], path[place]) + steps(path[place..], end)
+}
+
+pub proof fn turning_keeps_sides(ring: [Int], first: Int) {
+  require 0 <= first < ring.size
+
+  spec turned = ring[first..] + ring[..first]
+  claim every from: Int, to: Int {
+    sides(turned).count_of((from, to)) == sides(ring).count_of((from, to))
+  }
+
+  if first > 0 {
+    steps_split(ring, first, ring[0])
+    steps_split(turned, ring.size - first, turned[0])
+  }
 }

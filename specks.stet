@@ -5,7 +5,7 @@ part proofs/specks
 import ./geometry { Face }
 import ./holes { are_holes_of }
 import ./mesh { is_missing, run_along, runs_each_edge_once }
-import ./rings { edges_around, sides, times_along }
+import ./rings { edges_around, is_among, sides, times_along }
 
 // The fewest faces that a piece may have. It's checked as it's made, so the calls that take one
 // have no new way to fail.

@@ -49,12 +49,9 @@ proof fn turning_keeps_outline(border: [Int], at: Int) {
       == net_around(border, from, to)
   }
 
-  turned = border[at + 1..] + border[..at] + [border[at]]
-  if at + 1 < border.size {
-    split = border.size - at - 1
-    steps_split(border, at + 1, border[0])
-    steps_split(turned, split, turned[0])
-  }
+  prove border[at + 1..] + border[..at] + [border[at]] == border[at + 1..] + border[..at + 1]
+
+  if at + 1 < border.size { turning_keeps_sides(border, at + 1) }
 }
 
 // Taking a face from the side of a ring puts its third corner into the ring.

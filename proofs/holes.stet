@@ -26,8 +26,29 @@ spec fn is_without(rest: [(Int, Int)], edges: [(Int, Int)], here: Int, next: Int
     }
 }
 
+// Whether `rest` is the edges, less those along the path from its first point to `end`.
+spec fn is_taken_from(edges: [(Int, Int)], path: [Int], end: Int, rest: [(Int, Int)]) -> Bool {
+  rest.size + path.size == edges.size
+    and (every point in path {
+      any edge in edges { edge.0 == point }
+    })
+    and every from: Int, to: Int {
+      steps(path, end).count_of((from, to)) + rest.count_of((from, to))
+        == edges.count_of((from, to))
+    }
+}
+
+// Whether each edge is either on a border or left to walk, and those that are left make loops.
+spec fn share_out(borders: [List<Int>], left: [(Int, Int)], edges: [(Int, Int)]) -> Bool {
+  (every border in borders { is_simple(border) })
+    and (every point: Int { surplus(left, point) == 0 })
+    and every from: Int, to: Int {
+      times_along(borders, from, to) + left.count_of((from, to)) == edges.count_of((from, to))
+    }
+}
+
 // A shorter border would run along one edge both ways, but an edge can only be missing one way.
-pub proof fn border_has_three_points(borders: [List<Int>], border: List<Int>, faces: [Face]) {
+proof fn border_has_three_points(borders: [List<Int>], border: List<Int>, faces: [Face]) {
   require borders.has(border), border.size > 0
   require every point in border { Int.min_value() <= point <= Int.max_value() }
   require every from: Int, to: Int {

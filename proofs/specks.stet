@@ -98,10 +98,6 @@ proof fn size_decides(piece: [Int], faces: [Face], fewest: Int) {
   }
 }
 
-spec fn is_among(ring: [Int], point_count: Int) -> Bool {
-  every point in ring { 0 <= point < point_count }
-}
-
 spec fn are_mates(mates: Mates, one: Int, other: Int) -> Bool {
   mates.get(one) is some(others) and others.has(other)
 }
