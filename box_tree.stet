@@ -44,27 +44,65 @@ pub fn BoxTree.add(edit self, place: Size, bounds: Bounds) {
 
 // Returns the first place whose item is wanted, of those whose bounds are near. A box has to count
 // as near if any box within it does, and `nowhere` mustn't.
-pub fn BoxTree.find(self, is_near: pure fn(Bounds) -> Bool, is_wanted: fn(Size) -> Bool) -> Size? {
-  var place = 0, height = @levels.size - 1
+pub fn BoxTree.find(
+  self,
+  is_near: pure fn(Bounds) -> Bool,
+  is_wanted: pure fn(Size) -> Bool,
+) -> Size? {
+  var from = 0
+  while @next_near(from, is_near) is some(place) {
+    decreases @size - from
+
+    if is_wanted(place) { return place }
+    from = place + 1
+  }
+
+  none
+}
+
+// The same, but returns every such place, in order.
+pub fn BoxTree.find_all(
+  self,
+  is_near: pure fn(Bounds) -> Bool,
+  is_wanted: pure fn(Size) -> Bool,
+) -> List<Size> {
+  claim every place in result { place < @size }
+
+  var from = 0, found = List<Size>()
+  while @next_near(from, is_near) is some(place) {
+    decreases @size - from
+
+    if is_wanted(place) { found.push(place) }
+    from = place + 1
+  }
+
+  found
+}
+
+// Returns the first place from this one on whose bounds are near.
+fn BoxTree.next_near(self, from: Size, is_near: pure fn(Bounds) -> Bool) -> Size? {
+  claim if result is some(place) { from <= place < @size }
+
+  var place: Int = from, height = @height_at(from)
   while place < @size {
-    invariant place >= 0 and 0 <= height < @levels.size
+    invariant place >= from and 0 <= height < @levels.size
 
     decreases (@size - place, height)
 
     level = @levels[height]
     if is_near(level.boxes[place >> level.shift]) {
-      if height > 0 {
-        height -= 1
-        continue
-      }
-
-      if is_wanted(place) { return place }
+      if height == 0 { return place }
+      height -= 1
+    } else {
+      place += 1 << level.shift
+      height = @height_at(place)
     }
-
-    // The next box to look at is the largest that starts where this one ends.
-    place += 1 << level.shift
-    height = min(Int(u64(place).trailing_zeros()) / 2, @levels.size - 1)
   }
 
   none
+}
+
+// Returns the level of the largest box that starts at this place.
+fn BoxTree.height_at(self, place: Int) -> Int {
+  min(Int(u64(place).trailing_zeros()) / 2, @levels.size - 1)
 }

@@ -18,16 +18,10 @@ test "a search comes to just the added items that are near, in order, and stops 
     if bounds.meets(around) { near.push(place) }
   }
 
-  var visited = List<Size>()
-  found = tree.find(
-    box => box.meets(around),
-    place => {
-      visited.push(place)
-      false
-    },
-  )
-
-  expect found is none and visited == near
+  expect tree.find_all(box => box.meets(around), _ => true) == near
+  expect tree.find_all(box => box.meets(around), place => place % 3 == 0)
+    == near.filter(place => place % 3 == 0)
+  expect tree.find(box => box.meets(around), _ => false) is none
   expect tree.find(box => box.meets(around), place => place % 3 == 0)
     == near.first_where(place => place % 3 == 0)
 }

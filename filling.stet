@@ -58,9 +58,7 @@ pub fn find(
     )
 
     triangles = faces.map(face => Triangle.of(face, points))
-    unhit = near.unhit
-    near.add_obstacles(triangles, without)
-    if near.unhit == unhit {
+    if not near.add_obstacles(triangles, without) {
       return if collides_with_itself(triangles) { none } else { faces }
     }
   }

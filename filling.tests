@@ -85,7 +85,7 @@ test "the filling is the smallest of all that are allowed, and miss the obstacle
   var near = Surroundings.of(triangles, Axes.around(shapes.up))
 
   // A triangle collides with itself, so this makes one a known obstacle from the start.
-  near.add_obstacles(triangles.first_items(each(0, 1)), none)
+  _ = near.add_obstacles(triangles.first_items(each(0, 1)), none)
   found = find(border, points, edit near, none, face => not face.has_edge(1, 3))
   if best is some(faces)
       and not faces.any(one => faces.any(other => one != other and collide(points, one, other))) {

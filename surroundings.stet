@@ -60,42 +60,39 @@ pub fn Surroundings.blocks(edit self, face: Face, points: [Point], without: Int?
 }
 
 // Makes an obstacle of each triangle that collides with one of these, besides those at `without`.
-pub fn Surroundings.add_obstacles(edit self, filling: [Triangle], without: Int?) {
-  claim @unhit <= old @unhit
+// Says whether any of them is new.
+pub fn Surroundings.add_obstacles(edit self, filling: [Triangle], without: Int?) -> Bool {
+  claim if result { @unhit < old @unhit }
   claim never panics
 
+  var is_any_new = false
   for triangle in filling {
-    for at in @hits(Probe.of(triangle, @axes), without) { @add_obstacle(at) }
+    invariant @unhit + Int(is_any_new) <= old @unhit
+
+    probe = Probe.of(triangle, @axes)
+    hits = @all.find_all(box => probe.may_meet(box), at => is_hit(@triangles[at], probe, without))
+    for at in hits {
+      invariant @unhit + Int(is_any_new) <= old @unhit
+
+      if @add_obstacle(at) { is_any_new = true }
+    }
   }
+
+  is_any_new
 }
 
-// Returns the places of the triangles that the probe collides with.
-fn Surroundings.hits(self, probe: Probe, without: Int?) -> List<Size> {
-  claim every at in result { at < @triangles.size }
-  claim never panics
-
-  var found = List<Size>()
-  _ = @all.find(
-    box => probe.may_meet(box),
-    at => {
-      if is_hit(@triangles[at], probe, without) { found.push(at) }
-      false
-    },
-  )
-
-  found
-}
-
-fn Surroundings.add_obstacle(edit self, at: Size) {
+// Says whether it wasn't one already.
+fn Surroundings.add_obstacle(edit self, at: Size) -> Bool {
   proved require at < @triangles.size
 
-  claim @unhit <= old @unhit and @triangles.size == old @triangles.size
+  claim @unhit + Int(result) == old @unhit and @triangles.size == old @triangles.size
   claim never panics
 
-  if @is_obstacle[at] { return }
+  if @is_obstacle[at] { return false }
   @obstacles.add(at, @axes.bounds_of(@triangles[at]))
   @is_obstacle[at] = true
   @unhit -= 1
+  true
 }
 
 fn is_hit(other: Triangle, probe: Probe, without: Int?) -> Bool {

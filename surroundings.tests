@@ -29,7 +29,7 @@ test "a face is blocked just if it collides with a remaining one that a filling 
     expect near.blocks(triangle.face, points, without) == hit.any(face => obstacles.has(face))
 
     if rng.below(8) == 0 {
-      near.add_obstacles([triangle], without)
+      expect near.add_obstacles([triangle], without) == hit.any(face => not obstacles.has(face))
       obstacles.extend(hit)
       expect near.unhit == others.count(other => not obstacles.has(other.face))
     }
