@@ -7,7 +7,7 @@ import ./filling { is_border }
 import ./geometry { Face, Point, Vector }
 import ./holes { are_holes_of, borders_are_reached, net_along }
 import ./mesh { is_missing, reach, run_along, runs_each_edge_once }
-import ./patchwork { Patchwork, faces_split, having }
+import ./patchwork { Patchwork, faces_split, lacking }
 import ./probe { Axes }
 import ./rings { is_simple, net_around, sides, times_along, turning_keeps_sides }
 import ./surroundings { Surroundings }
@@ -103,7 +103,7 @@ fn fill_as_it_is(edit patchwork: Patchwork, border: [Int], cloud: Cloud) -> Bool
   proved require every point in border { reach(patchwork.remaining(), point) }
 
   var near = Surroundings.of(patchwork.faces_near(border, cloud), axes_of(border, cloud.points))
-  fill(edit patchwork, border, none, edit near, cloud)
+  fill(edit patchwork, border, edit near, cloud)
 }
 
 // Gives up the border's first point, by index, that lets the hole be filled. Says whether one did.
@@ -128,7 +128,7 @@ fn widen_and_fill(edit patchwork: Patchwork, border: [Int], limit: Limit, cloud:
     wider = widened(border, at, patchwork.faces_at(border[at])) else continue
     if 3 <= wider.size <= limit
         and Set.of(wider).size == wider.size
-        and fill(edit patchwork, wider, border[at], edit near, cloud) {
+        and fill_without(edit patchwork, border[at], wider, edit near, cloud) {
       return true
     }
   }
@@ -183,38 +183,57 @@ fn widened(border: [Int], at: Int, take faces: List<Face>) -> List<Int>? {
   if faces.is_empty() and wider.pop() == wider.first() { wider } else { none }
 }
 
-// If the border has a filling once `without` is given up, does both. Says whether it had one.
-// `near` has to have every face that meets the box around the border.
-fn fill(
+// Gives up the point and fills the border. If there's no filling, it takes the point back.
+fn fill_without(
   edit patchwork: Patchwork,
+  point: Int,
   border: [Int],
-  without: Int?,
   edit near: Surroundings,
   cloud: Cloud,
 ) -> Bool {
   proved require patchwork.is_over(cloud) and is_border(border, cloud.points.size)
-  proved require every point in border { reach(patchwork.remaining(), point) and without != point }
-  proved require if without is some(point) { 0 <= point < cloud.points.size }
+  proved require reach(patchwork.remaining(), point)
+  proved require every corner in border { reach(patchwork.remaining(), corner) and corner != point }
 
   claim patchwork.is_over(cloud) and patchwork.made.starts_with((old patchwork).made)
-  claim every point, is_given_up in patchwork.is_given_up {
-    is_given_up == ((old patchwork).is_given_up[point] or (result and without == point))
+  claim every i, is_given_up in patchwork.is_given_up {
+    is_given_up == ((old patchwork).is_given_up[i] or (result and i == point))
   }
 
   claim if result {
-    adds_outline(patchwork.remaining(), (old patchwork).remaining_without(without), border)
+    adds_outline(patchwork.remaining(), lacking((old patchwork).remaining(), point), border)
   } else {
     identical(patchwork, old patchwork)
   }
 
-  prove every point in border { not patchwork.is_given_up[point] and cloud.keeps(point) }
-  found = filling.find(border, cloud.points, edit near, without, face => {
-    patchwork.has_room_for(face, without)
-  })
+  prove every corner in border + [point] {
+    not patchwork.is_given_up[corner] and cloud.keeps(corner)
+  }
 
-  faces = found else return false
-  if without is some(point) { patchwork.give_up(point) }
-  patchwork.add(faces, cloud)
+  spec earlier = patchwork
+  near.set_aside(patchwork.faces_at(point))
+  patchwork.give_up(point)
+  if fill(edit patchwork, border, edit near, cloud) { return true }
+  patchwork.take_back(point, proof_only(earlier))
+  false
+}
+
+// Adds the border's filling, and says whether it has one. `near` has to have every face that meets
+// the box around the border.
+fn fill(edit patchwork: Patchwork, border: [Int], edit near: Surroundings, cloud: Cloud) -> Bool {
+  proved require patchwork.is_over(cloud) and is_border(border, cloud.points.size)
+  proved require every point in border { not patchwork.is_given_up[point] and cloud.keeps(point) }
+
+  claim patchwork.is_over(cloud) and patchwork.made.starts_with((old patchwork).made)
+  claim patchwork.is_given_up == (old patchwork).is_given_up
+  claim if result {
+    adds_outline(patchwork.remaining(), (old patchwork).remaining(), border)
+  } else {
+    identical(patchwork, old patchwork)
+  }
+
+  found = filling.find(border, cloud.points, edit near, face => patchwork.has_room_for(face))
+  patchwork.add(found else return false, cloud)
   true
 }
 

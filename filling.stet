@@ -26,8 +26,7 @@ pub spec fn is_border(border: [Int], point_count: Int) -> Bool {
 }
 
 // Returns the filling with the least area, of those whose faces agree with their points, have room
-// on their edges and collide with nothing `near`, besides the faces at the point `without`. It's
-// none if that one collides with itself.
+// on their edges and collide with nothing `near`. It's none if that one collides with itself.
 //
 // Looking for collisions is the slow part, and most of what's near is never in the way. So each
 // search only avoids the obstacles that earlier ones ran into, and the first to run into nothing is
@@ -36,7 +35,6 @@ pub fn find(
   border: [Int],
   points: [Point],
   edit near: Surroundings,
-  without: Int?,
   has_room: pure fn(Face) -> Bool,
 ) -> List<Face>? {
   proved require is_border(border, points.size)
@@ -54,11 +52,11 @@ pub fn find(
       border,
       points,
       face => face.agrees_with(points) and has_room(face),
-      face => near.blocks(face, points, without),
+      face => near.blocks(face, points),
     )
 
     triangles = faces.map(face => Triangle.of(face, points))
-    if not near.add_obstacles(triangles, without) {
+    if not near.add_obstacles(triangles) {
       return if collides_with_itself(triangles) { none } else { faces }
     }
   }

@@ -14,7 +14,7 @@ fn whole_ring(points: [Point]) -> List<Int> { List.filled_by(points.size, i => i
 
 fn unhindered(border: [Int], points: [Point]) -> List<Face>? {
   var near = Surroundings.of([], Axes.around(shapes.up))
-  find(border, points, edit near, none, _ => true)
+  find(border, points, edit near, _ => true)
 }
 
 fn collide(points: [Point], one: Face, other: Face) -> Bool {
@@ -85,8 +85,8 @@ test "the filling is the smallest of all that are allowed, and miss the obstacle
   var near = Surroundings.of(triangles, Axes.around(shapes.up))
 
   // A triangle collides with itself, so this makes one a known obstacle from the start.
-  _ = near.add_obstacles(triangles.first_items(each(0, 1)), none)
-  found = find(border, points, edit near, none, face => not face.has_edge(1, 3))
+  _ = near.add_obstacles(triangles.first_items(each(0, 1)))
+  found = find(border, points, edit near, face => not face.has_edge(1, 3))
   if best is some(faces)
       and not faces.any(one => faces.any(other => one != other and collide(points, one, other))) {
     expect found == faces

@@ -27,9 +27,13 @@ pub type Patchwork {
 // The faces that remain, in the order that they were made.
 pub spec fn Patchwork.remaining(self) -> [Face] { avoiding(@made, @is_given_up) }
 
-// Those that would remain, if `without` were given up too.
-pub spec fn Patchwork.remaining_without(self, without: Int?) -> [Face] {
-  if without is some(point) { lacking(@remaining(), point) } else { @remaining() }
+// Whether it only differs from the earlier one in that the point is given up.
+pub spec fn Patchwork.is_just_without(self, point: Int, earlier: Patchwork) -> Bool {
+  @made == earlier.made
+    and @around == earlier.around
+    and identical(@attachments, earlier.attachments)
+    and @is_given_up.size == earlier.is_given_up.size
+    and every i, is_so in @is_given_up { is_so == (earlier.is_given_up[i] or i == point) }
 }
 
 // Whether it was made for this cloud, and each face obeys the rules for the cloud's points.
@@ -86,11 +90,21 @@ pub fn Patchwork.add(edit self, faces: [Face], cloud: Cloud) {
 pub fn Patchwork.give_up(edit self, point: Int) {
   proved require 0 <= point < @is_given_up.size
 
-  claim @remaining() == (old self).remaining_without(point)
+  claim @is_just_without(point, old self) and @remaining() == lacking((old self).remaining(), point)
 
   spec before = @is_given_up
   @is_given_up[point] = true
   proof marking_takes_faces(@made, before, @is_given_up, point)
+}
+
+// Undoes `give_up`. `earlier` is the patchwork as it was before that.
+pub fn Patchwork.take_back(edit self, point: Int, earlier: ProofOnly<Patchwork>) {
+  proved require earlier.is_given_up.get(point) == false and @is_just_without(point, earlier)
+
+  claim identical(self, earlier)
+
+  @is_given_up[point] = false
+  prove @is_given_up == earlier.is_given_up
 }
 
 // Whether none of the face's points has been given up.
@@ -100,13 +114,6 @@ fn Patchwork.keeps(self, face: Face) -> Bool {
   claim result == avoids(face, @is_given_up)
 
   not (@is_given_up[face.a] or @is_given_up[face.b] or @is_given_up[face.c])
-}
-
-// The same, if `without` were given up too.
-fn Patchwork.would_keep(self, face: Face, without: Int?) -> Bool {
-  require face.is_within(@is_given_up.size)
-
-  @keeps(face) and not (without is some(point) and face.has_corner(point))
 }
 
 // Returns the faces that remain, in the order that they were made.
@@ -146,27 +153,27 @@ pub fn Patchwork.unreached(self) -> List<Int> {
 }
 
 // Whether it joins three of the points, and no face runs along any of its edges in the same
-// direction, besides those at the point `without`.
-pub fn Patchwork.has_room_for(self, face: Face, without: Int?) -> Bool {
+// direction.
+pub fn Patchwork.has_room_for(self, face: Face) -> Bool {
   claim if result {
-    every other in @remaining_without(without) { not have_same_edge(face, other) }
+    every other in @remaining() { not have_same_edge(face, other) }
   }
 
   claim never panics
 
   face.is_within(@around.size)
-    and not @has_edge(face.a, face.b, without)
-    and not @has_edge(face.b, face.c, without)
-    and not @has_edge(face.c, face.a, without)
+    and not @has_edge(face.a, face.b)
+    and not @has_edge(face.b, face.c)
+    and not @has_edge(face.c, face.a)
 }
 
-fn Patchwork.has_edge(self, from: Int, to: Int, without: Int?) -> Bool {
+fn Patchwork.has_edge(self, from: Int, to: Int) -> Bool {
   proved require 0 <= from < @around.size
 
   claim never panics
 
   prove every face in @around[from] { face.is_within(@is_given_up.size) }
-  @around[from].any(face => face.has_edge(from, to) and @would_keep(face, without))
+  @around[from].any(face => face.has_edge(from, to) and @keeps(face))
 }
 
 // Returns the corners of the faces at these points, with repeats.

@@ -21,6 +21,8 @@ pub type Surroundings {
   pub readonly unhit: Size,
   // For a face that's been tried, an obstacle that it collides with.
   blockers: Map<Face, Face>,
+  // The few faces that are in no filling's way for now.
+  aside: List<Face> = [],
 }
   claim @all.size == @triangles.size and @obstacles.size == @triangles.size
   claim @is_obstacle.size == @triangles.size and @unhit == @is_obstacle.count(is_so => not is_so)
@@ -43,25 +45,29 @@ pub fn Surroundings.of(take triangles: List<Triangle>, axes: Axes) -> Surroundin
   }
 }
 
-// Whether the face collides with an obstacle, besides those at the point `without`.
-pub fn Surroundings.blocks(edit self, face: Face, points: [Point], without: Int?) -> Bool {
+// Treats these faces as gone, in place of any that were set aside before.
+pub fn Surroundings.set_aside(edit self, take faces: List<Face>) { @aside = faces }
+
+fn Surroundings.is_present(self, face: Face) -> Bool { not @aside.has(face) }
+
+// Whether the face collides with an obstacle.
+pub fn Surroundings.blocks(edit self, face: Face, points: [Point]) -> Bool {
   proved require face.is_within(points.size)
 
   claim @unhit == old @unhit
   claim never panics
 
   if @unhit == @triangles.size { return false }
-  if @blockers.get(face) is some(known) and stays(known, without) { return true }
+  if @blockers.get(face) is some(known) and @is_present(known) { return true }
 
   probe = Probe.of(Triangle.of(face, points), @axes)
-  found = @obstacles.find(box => probe.may_meet(box), at => is_hit(@triangles[at], probe, without))
+  found = @obstacles.find(box => probe.may_meet(box), at => @is_hit(at, probe))
   @blockers[face] = @triangles[found else return false].face
   true
 }
 
-// Makes an obstacle of each triangle that collides with one of these, besides those at `without`.
-// Says whether any of them is new.
-pub fn Surroundings.add_obstacles(edit self, filling: [Triangle], without: Int?) -> Bool {
+// Makes an obstacle of each triangle that collides with one of these. Says whether any is new.
+pub fn Surroundings.add_obstacles(edit self, filling: [Triangle]) -> Bool {
   claim if result { @unhit < old @unhit }
   claim never panics
 
@@ -70,7 +76,7 @@ pub fn Surroundings.add_obstacles(edit self, filling: [Triangle], without: Int?)
     invariant @unhit + Int(is_any_new) <= old @unhit
 
     probe = Probe.of(triangle, @axes)
-    hits = @all.find_all(box => probe.may_meet(box), at => is_hit(@triangles[at], probe, without))
+    hits = @all.find_all(box => probe.may_meet(box), at => @is_hit(at, probe))
     for at in hits {
       invariant @unhit + Int(is_any_new) <= old @unhit
 
@@ -95,10 +101,6 @@ fn Surroundings.add_obstacle(edit self, at: Size) -> Bool {
   true
 }
 
-fn is_hit(other: Triangle, probe: Probe, without: Int?) -> Bool {
-  stays(other.face, without) and probe.collides_with(other)
-}
-
-fn stays(face: Face, without: Int?) -> Bool {
-  not (without is some(point) and face.has_corner(point))
+fn Surroundings.is_hit(self, at: Size, probe: Probe) -> Bool {
+  @is_present(@triangles[at].face) and probe.collides_with(@triangles[at])
 }

@@ -3,7 +3,7 @@ import ./shapes { facing_up }
 
 type Count = Int where 0 <= it <= 40
 
-// Faces are asked about again and again, with different points given up, so an answer that's
+// Faces are asked about again and again, with other faces set aside, so an answer that's
 // remembered for too long would show.
 test "a face is blocked just if it collides with a remaining one that a filling has run into" (
   count: Count,
@@ -21,15 +21,16 @@ test "a face is blocked just if it collides with a remaining one that a filling 
   var near = Surroundings.of(others, Axes.around(points[0].position)), obstacles = Set<Face>()
   for _ in 0..40 {
     triangle = tried[rng.below(4)]
-    without: Int? = if rng.below(4) == 0 { none } else { rng.below(points.size) }
+    point = if rng.below(4) == 0 { -1 } else { rng.below(points.size) }
+    near.set_aside(others.map(other => other.face).filter(face => face.has_corner(point)))
     hit = others
       .filter(other => triangle.collides_with(other))
       .map(other => other.face)
-      .filter(face => not face.has_corner(without else -1))
-    expect near.blocks(triangle.face, points, without) == hit.any(face => obstacles.has(face))
+      .filter(face => not face.has_corner(point))
+    expect near.blocks(triangle.face, points) == hit.any(face => obstacles.has(face))
 
     if rng.below(8) == 0 {
-      expect near.add_obstacles([triangle], without) == hit.any(face => not obstacles.has(face))
+      expect near.add_obstacles([triangle]) == hit.any(face => not obstacles.has(face))
       obstacles.extend(hit)
       expect near.unhit == others.count(other => not obstacles.has(other.face))
     }
