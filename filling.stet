@@ -69,7 +69,7 @@ fn collides_with_itself(triangles: [Triangle]) -> Bool {
 }
 
 // The best filling for a stretch of the border, together with the edge from its end to its start.
-type Piece { area: F64, faces: List<Face> }
+type Filling { area: F64, faces: List<Face> }
 
 // Returns the filling with the least area, of those whose faces are allowed and aren't blocked.
 // Only allowed faces are given to `is_blocked`.
@@ -87,66 +87,66 @@ fn smallest(
 
   claim never panics
 
-  // pieces[length - 1][start] is for the stretch of that many edges. One edge needs no face.
-  var pieces = List<List<Piece?>>()
-  pieces.push(List.filled(border.size - 1, some(Piece { area: 0.0, faces: [] })))
+  // fillings[length - 1][start] is for the stretch of that many edges. One edge needs no face.
+  var fillings = List<List<Filling?>>()
+  fillings.push(List.filled(border.size - 1, some(Filling { area: 0.0, faces: [] })))
   for length in 2..border.size {
-    invariant pieces.size == length - 1 and are_pieces_of(pieces, border)
-    invariant every row in pieces {
-      every piece in row {
-        if piece is some(found) {
+    invariant fillings.size == length - 1 and fill_stretches(fillings, border)
+    invariant every row in fillings {
+      every filling in row {
+        if filling is some(found) {
           every face in found.faces { allows(face) }
         }
       }
     }
 
     row = List.filled_by(border.size - length, start => {
-      best_piece(border, start, start + length, pieces, points, allows, is_blocked)
+      best_filling(border, start, start + length, fillings, points, allows, is_blocked)
     })
 
-    pieces.push(row)
+    fillings.push(row)
   }
 
-  pieces[border.size - 2][0]?.faces
+  fillings[border.size - 2][0]?.faces
 }
 
 // The edge between a stretch's ends has one face, whose third corner splits it into two shorter
 // ones.
-fn best_piece(
+fn best_filling(
   border: [Int],
   start: Int,
   end: Int,
-  pieces: [List<Piece?>],
+  fillings: [List<Filling?>],
   points: [Point],
   allows: pure fn(Face) -> Bool,
   is_blocked: fn(Face) -> Bool,
-) -> Piece? {
+) -> Filling? {
   proved require is_border(border, points.size) and 0 <= start < end < border.size
-  proved require pieces.size == end - start - 1 and are_pieces_of(pieces, border)
-  proved require every row in pieces {
-    every piece in row {
-      if piece is some(found) {
+  proved require fillings.size == end - start - 1 and fill_stretches(fillings, border)
+  proved require every row in fillings {
+    every filling in row {
+      if filling is some(found) {
         every face in found.faces { allows(face) }
       }
     }
   }
 
-  claim if result is some(piece) {
-    fills_stretch(piece.faces, border[start..end + 1])
-      and every face in piece.faces { allows(face) }
+  claim if result is some(filling) {
+    fills_stretch(filling.faces, border[start..end + 1])
+      and every face in filling.faces { allows(face) }
   }
 
   claim never panics
 
-  var best: Piece? = none
+  var best: Filling? = none
   for middle in start + 1..end {
-    before = pieces[middle - start - 1][start] else continue
-    after = pieces[end - middle - 1][middle] else continue
+    before = fillings[middle - start - 1][start] else continue
+    after = fillings[end - middle - 1][middle] else continue
     face = Face { a: border[start], b: border[middle], c: border[end] }
     area = before.area + after.area + area_of(face, points)
     if area < (best?.area else F64.infinity()) and allows(face) and not is_blocked(face) {
-      proof pieces_join(border, start, middle, end, before.faces, after.faces)
-      best = Piece { area, faces: before.faces + after.faces + [face] }
+      proof fillings_join(border, start, middle, end, before.faces, after.faces)
+      best = Filling { area, faces: before.faces + after.faces + [face] }
     }
   }
 

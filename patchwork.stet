@@ -108,7 +108,7 @@ pub fn Patchwork.take_back(edit self, point: Int, earlier: ProofOnly<Patchwork>)
 }
 
 // Whether none of the face's points has been given up.
-fn Patchwork.keeps(self, face: Face) -> Bool {
+fn Patchwork.still_has(self, face: Face) -> Bool {
   require face.is_within(@is_given_up.size)
 
   claim result == avoids(face, @is_given_up)
@@ -120,7 +120,7 @@ fn Patchwork.keeps(self, face: Face) -> Bool {
 pub fn Patchwork.faces(self) -> List<Face> {
   claim result == @remaining()
 
-  @made.filter(face => @keeps(face))
+  @made.filter(face => @still_has(face))
 }
 
 // Returns how many of the first faces that were made remain.
@@ -129,7 +129,7 @@ pub fn Patchwork.count_remaining(self, first: Size) -> Size {
 
   claim result == avoiding(@made[..first], @is_given_up).size
 
-  @made[..first].count(face => @keeps(face))
+  @made[..first].count(face => @still_has(face))
 }
 
 pub fn Patchwork.faces_at(self, point: Int) -> List<Face> {
@@ -138,7 +138,7 @@ pub fn Patchwork.faces_at(self, point: Int) -> List<Face> {
   claim result == having(@remaining(), point)
 
   proof filters_commute(@made, @is_given_up, point)
-  @around[point].filter(face => @keeps(face))
+  @around[point].filter(face => @still_has(face))
 }
 
 // Returns the points that are in no face, in increasing order.
@@ -149,7 +149,7 @@ pub fn Patchwork.unreached(self) -> List<Int> {
 
   claim every i in 1..result.size { result[i - 1] < result[i] }
 
-  points_where(@around.size, point => not @around[point].any(face => @keeps(face)))
+  points_where(@around.size, point => not @around[point].any(face => @still_has(face)))
 }
 
 // Whether it joins three of the points, and no face runs along any of its edges in the same
@@ -173,7 +173,7 @@ fn Patchwork.has_edge(self, from: Int, to: Int) -> Bool {
   claim never panics
 
   prove every face in @around[from] { face.is_within(@is_given_up.size) }
-  @around[from].any(face => face.has_edge(from, to) and @keeps(face))
+  @around[from].any(face => face.has_edge(from, to) and @still_has(face))
 }
 
 // Returns the corners of the faces at these points, with repeats.
@@ -206,7 +206,7 @@ pub fn Patchwork.faces_near(self, points: [Int], cloud: Cloud) -> List<Triangle>
   var near = List<Triangle>()
   @attachments.each_near(cloud.tree, bounds, entry => {
     for face in @around[entry.index] {
-      if face.a != entry.index or not @keeps(face) { continue }
+      if face.a != entry.index or not @still_has(face) { continue }
       if face_bounds(face, cloud.points).meets(bounds) {
         near.push(Triangle.of(face, cloud.points))
       }

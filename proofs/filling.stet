@@ -12,15 +12,15 @@ spec fn fills_stretch(faces: [Face], stretch: [Int]) -> Bool {
     and not run_along(faces, stretch[0], stretch[stretch.size - 1])
 }
 
-spec fn are_pieces_of(pieces: [List<Piece?>], border: [Int]) -> Bool {
-  every at, row in pieces {
-    row.size == border.size - at - 1 and every start, piece in row {
-      if piece is some(found) { fills_stretch(found.faces, border[start..start + at + 2]) }
+spec fn fill_stretches(fillings: [List<Filling?>], border: [Int]) -> Bool {
+  every at, row in fillings {
+    row.size == border.size - at - 1 and every start, filling in row {
+      if filling is some(found) { fills_stretch(found.faces, border[start..start + at + 2]) }
     }
   }
 }
 
-proof fn pieces_join(
+proof fn fillings_join(
   border: [Int],
   start: Int,
   middle: Int,
