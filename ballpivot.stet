@@ -6,6 +6,7 @@ part proofs/ballpivot
 
 import ./closing { check_limit, close_holes }
 import ./cloud { Cloud, Site, is_valid_point, no_merging, uses_kept_points }
+import ./fewest_faces { no_dropping }
 import ./geometry { shorter }
 import ./hinge { Hinge }
 import ./holes { are_holes_of, borders_of }
@@ -13,7 +14,8 @@ import ./mesh {
   Mesh, grows_at_open_edges, is_missing, may_follow, reach, run_along, runs_each_edge_once,
 }
 import ./patchwork { Patchwork, avoiding, avoids }
-import ./specks { drop_specks, is_in_speck, is_dropped_rim, no_dropping, without_specks }
+import ./speck_rules { after_dropping, is_dropped_rim, is_in_speck }
+import ./specks { drop_specks }
 
 pub type Point = geometry.Point
 pub type Face = geometry.Face
@@ -21,8 +23,8 @@ pub type BadPoint = cloud.BadPoint
 pub type MergingDistance = cloud.MergingDistance
 pub type BadDistance = cloud.BadDistance
 pub type BadLimit = closing.BadLimit
-pub type FewestFaces = specks.FewestFaces
-pub type BadFewest = specks.BadFewest
+pub type FewestFaces = fewest_faces.FewestFaces
+pub type BadFewest = fewest_faces.BadFewest
 
 // A radius has to be finite and greater than 0.
 pub data BadRadius { radius: F64 }
@@ -90,7 +92,7 @@ pub spec fn is_closed_without_specks(
   fewest: Int,
 ) -> Bool {
   ClosedSurface { surface, added, given_up } = closed
-  kept = without_specks(rolled.faces, rolled.holes, fewest)
+  kept = after_dropping(rolled.faces, rolled.holes, fewest)
     .filter(face => not (given_up.has(face.a) or given_up.has(face.b) or given_up.has(face.c)))
   surface.faces.starts_with(kept)
     and added.size == surface.faces.size - kept.size
@@ -333,7 +335,7 @@ pub fn Reconstruction.closed_surface(
   checked = check_limit(limit)
   var start = @surface()
   spec rolled = start
-  drop_specks(edit start.faces, edit start.holes, fewest, @cloud.points.size)
+  drop_specks(edit start.faces, edit start.holes, fewest.count, @cloud.points.size)
   var patchwork = Patchwork.of(start.faces, @cloud)
   open = close_holes(edit patchwork, start.holes, checked, may_give_up_points, @cloud)
   (faces, unreached) = (patchwork.faces(), patchwork.unreached())

@@ -6,111 +6,33 @@ import ./geometry { Face }
 import ./holes { are_holes_of }
 import ./mesh { is_missing, run_along, runs_each_edge_once }
 import ./rings { edges_around, is_among, sides, times_along }
-
-// The fewest faces that a piece may have. It's checked as it's made, so the calls that take one
-// have no new way to fail.
-pub type FewestFaces { pub readonly count: Int }
-  claim @count >= 0
-
-pub const no_dropping = FewestFaces { count: 0 }
-
-// The fewest faces can't be negative.
-pub data BadFewest { fewest: Int }
-
-BadFewest is Shown {
-  fn text(self) -> Text { "the fewest faces, {@fewest}, isn't a number of 0 or more" }
-}
-
-pub fn FewestFaces.new(count: Int) -> FewestFaces fails BadFewest {
-  claim succeeds == (count >= 0)
-  claim if succeeds { result.count == count }
-  claim terminates
-  claim never panics
-
-  if count < 0 { fail BadFewest { fewest: count } }
-  FewestFaces { count }
-}
-
-pub spec fn share_an_edge(one: Face, other: Face) -> Bool {
-  other.has_edge(one.b, one.a) or other.has_edge(one.c, one.b) or other.has_edge(one.a, one.c)
-}
-
-// Whether the part is made of whole pieces, so that no face outside it shares an edge with it.
-pub spec fn is_whole(part: [Face], faces: [Face]) -> Bool {
-  every one in part {
-    every other in faces { not share_an_edge(one, other) or part.has(other) }
-  }
-}
-
-// Whether the face's piece has fewer faces than this. That's the smallest whole part that it's in.
-pub spec fn is_in_speck(face: Face, faces: [Face], fewest: Int) -> Bool {
-  any part: List<Face> {
-    part.has(face) and is_whole(part, faces) and part.size < fewest
-  }
-}
-
-pub spec fn lies_along(face: Face, border: [Int]) -> Bool {
-  edges = sides(border)
-  edges.has((face.b, face.a)) or edges.has((face.c, face.b)) or edges.has((face.a, face.c))
-}
-
-// Whether the two share an edge or a hole's border, so that neither can go without the other.
-pub spec fn are_tied(one: Face, other: Face, borders: [List<Int>]) -> Bool {
-  share_an_edge(one, other)
-    or any border in borders { lies_along(one, border) and lies_along(other, border) }
-}
-
-// Whether the part is all specks, and is tied to no face outside it.
-pub spec fn is_loose(part: [Face], faces: [Face], borders: [List<Int>], fewest: Int) -> Bool {
-  every one in part {
-    is_in_speck(one, faces, fewest)
-      and every other in faces { not are_tied(one, other, borders) or part.has(other) }
-  }
-}
-
-// Whether the face is in a speck that shares no border with a piece that stays.
-pub spec fn must_go(face: Face, faces: [Face], borders: [List<Int>], fewest: Int) -> Bool {
-  any part: List<Face> { part.has(face) and is_loose(part, faces, borders, fewest) }
-}
-
-pub spec fn without_specks(faces: [Face], borders: [List<Int>], fewest: Int) -> [Face] {
-  faces.filter(face => not must_go(face, faces, borders, fewest))
-}
-
-// Whether every face along the border must go.
-pub spec fn is_dropped_rim(
-  border: [Int],
-  faces: [Face],
-  borders: [List<Int>],
-  fewest: Int,
-) -> Bool {
-  every face in faces {
-    not lies_along(face, border) or must_go(face, faces, borders, fewest)
-  }
+import ./speck_rules {
+  after_dropping, are_linked, is_dropped_rim, is_in_speck, is_whole, lies_along, must_go,
+  share_an_edge,
 }
 
 // Takes away each speck that shares no border with a piece that stays, and its rims.
 pub fn drop_specks(
   edit faces: List<Face>,
   edit borders: List<List<Int>>,
-  fewest: FewestFaces,
+  fewest: Int,
   point_count: Size,
 ) {
   proved require runs_each_edge_once(faces) and are_holes_of(borders, faces)
   proved require every face in faces { face.is_within(point_count) }
 
-  claim faces == without_specks(old faces, old borders, fewest.count) and is_whole(faces, old faces)
+  claim faces == after_dropping(old faces, old borders, fewest) and is_whole(faces, old faces)
   claim runs_each_edge_once(faces) and are_holes_of(borders, faces)
   claim every border in borders { (old borders).has(border) }
   claim every border in old borders {
-    borders.has(border) or is_dropped_rim(border, old faces, old borders, fewest.count)
+    borders.has(border) or is_dropped_rim(border, old faces, old borders, fewest)
   }
 
   claim terminates
   claim never panics
 
   // Every piece has a face, so there's no need to look for them.
-  if fewest.count <= 1 { return }
+  if fewest <= 1 { return }
 
   prove every border in borders { is_among(border, point_count) } by {
     holes.borders_are_reached(borders, faces, border)
@@ -120,9 +42,9 @@ pub fn drop_specks(
   is_dropped = mark_dropped(faces, borders, around, fewest)
   kept = unmarked(faces, is_dropped)
   open = borders.filter(border => not is_all_marked(border, is_dropped, faces, around))
-  proof marks_match(faces, is_dropped, borders, fewest.count)
-  prove open == borders.filter(border => not is_dropped_rim(border, faces, borders, fewest.count))
-  proof rims_go_with_their_faces(faces, borders, fewest.count)
+  proof marks_match(faces, is_dropped, borders, fewest)
+  prove open == borders.filter(border => not is_dropped_rim(border, faces, borders, fewest))
+  proof rims_go_with_their_faces(faces, borders, fewest)
   faces = kept
   borders = open
 }
@@ -146,34 +68,34 @@ fn mark_dropped(
   faces: [Face],
   borders: [List<Int>],
   around: [List<Int>],
-  fewest: FewestFaces,
+  fewest: Int,
 ) -> List<Bool> {
   proved require runs_each_edge_once(faces) and lists_by_point(around, faces)
   proved require every border in borders { is_among(border, around.size) }
 
   claim result.size == faces.size
-  claim every i, face in faces { result[i] == must_go(face, faces, borders, fewest.count) }
+  claim every i, face in faces { result[i] == must_go(face, faces, borders, fewest) }
   claim terminates
   claim never panics
 
   mates = border_mates(borders, faces, around)
   var is_dropped = mark_specks(faces, around, fewest)
   var waiting = mates.keys().filter(at => not is_dropped[at])
-  proof specks_are_whole(is_dropped, faces, borders, fewest.count)
+  proof specks_are_whole(is_dropped, faces, borders, fewest)
   while waiting.pop() is some(at) {
-    invariant marks_at_least(is_dropped, faces, borders, fewest.count)
+    invariant marks_at_least(is_dropped, faces, borders, fewest)
     invariant every i in waiting { is_dropped.get(i) == false }
     invariant is_spread(is_dropped, waiting, faces, mates)
 
     decreases is_dropped.count(is_so => is_so) + waiting.size
 
     tied = tied_to(at, faces, around, mates)
-    prove every other in tied { not must_go(faces[other], faces, borders, fewest.count) }
+    prove every other in tied { not must_go(faces[other], faces, borders, fewest) }
 
     spare(tied, edit is_dropped, edit waiting)
   }
 
-  proof marked_faces_must_go(is_dropped, faces, borders, mates, fewest.count)
+  proof marked_faces_must_go(is_dropped, faces, borders, mates, fewest)
   is_dropped
 }
 
@@ -200,30 +122,30 @@ fn spare(spared: [Int], edit is_dropped: List<Bool>, edit waiting: List<Int>) {
 }
 
 // Says of each face whether it's in a speck.
-fn mark_specks(faces: [Face], around: [List<Int>], fewest: FewestFaces) -> List<Bool> {
+fn mark_specks(faces: [Face], around: [List<Int>], fewest: Int) -> List<Bool> {
   proved require runs_each_edge_once(faces) and lists_by_point(around, faces)
 
   claim result.size == faces.size
-  claim every i, face in faces { result[i] == is_in_speck(face, faces, fewest.count) }
+  claim every i, face in faces { result[i] == is_in_speck(face, faces, fewest) }
   claim terminates
   claim never panics
 
   var is_seen = List.filled(faces.size, false), is_small = List.filled(faces.size, false)
   for at in 0..faces.size {
     invariant every i in 0..faces.size {
-      not is_seen[i] or is_small[i] == is_in_speck(faces[i], faces, fewest.count)
+      not is_seen[i] or is_small[i] == is_in_speck(faces[i], faces, fewest)
     }
 
     if is_seen[at] { continue }
     piece = piece_from(at, faces, around, edit is_seen)
-    proof size_decides(piece, faces, fewest.count)
+    proof size_decides(piece, faces, fewest)
     spec before = is_small
     for done, member in piece {
       invariant every i in 0..faces.size {
-        is_small[i] == if piece[..done].has(i) { piece.size < fewest.count } else { before[i] }
+        is_small[i] == if piece[..done].has(i) { piece.size < fewest } else { before[i] }
       }
 
-      is_small[member] = piece.size < fewest.count
+      is_small[member] = piece.size < fewest
     }
   }
 

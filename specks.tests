@@ -1,7 +1,7 @@
 import ./surfaces { face }
 
 // Returns the faces that aren't in specks, and those that are.
-fn split(faces: [Face], fewest: FewestFaces, point_count: Size) -> (List<Face>, List<Face>) {
+fn split(faces: [Face], fewest: Int, point_count: Size) -> (List<Face>, List<Face>) {
   marks = mark_specks(faces, faces_by_point(faces, point_count), fewest)
   (unmarked(faces, marks), unmarked(faces, marks.map(is_marked => not is_marked)))
 }
@@ -11,24 +11,14 @@ test "a piece is counted whole, in whatever order its faces come" {
   strip = [face(0, 1, 2), face(2, 3, 4), face(2, 1, 3)].list()
   pair = [face(5, 6, 7), face(7, 6, 8)].list()
   faces = [strip[0], pair[0], strip[1], pair[1], strip[2]].list()
-  expect split(faces, FewestFaces(each(0, 1, 2)), 9) == (faces, [])
-  expect split(faces, FewestFaces(3), 9) == (strip, pair)
-  expect split(faces, FewestFaces(each(4, Int.max_value())), 9) == ([], faces)
+  expect split(faces, each(0, 1, 2), 9) == (faces, [])
+  expect split(faces, 3, 9) == (strip, pair)
+  expect split(faces, each(4, Int.max_value()), 9) == ([], faces)
 }
 
 test "faces that only share a point are in different pieces" {
   faces = [face(0, 1, 2), face(2, 1, 3), face(3, 4, 5)].list()
-  expect split(faces, FewestFaces(2), 6) == (faces[..2].list(), [faces[2]])
-}
-
-test "a negative number of faces is refused, and named" {
-  count = each(-1, Int.min_value())
-  _ = FewestFaces(count) catch e {
-    expect e.fewest == count and "{e}" == "the fewest faces, {count}, isn't a number of 0 or more"
-    return
-  }
-
-  panic("the number was accepted")
+  expect split(faces, 2, 6) == (faces[..2].list(), [faces[2]])
 }
 
 // Three cells of a grid that's five points wide, in the shape of an L whose inner corner is
@@ -41,7 +31,7 @@ const elbow_rim: List<Int> = [0, 5, 10, 11, 6, 7, 2, 1]
 
 // Returns the borders that are left, once the pieces with fewer than two faces are dropped.
 fn without_lone_faces(take faces: List<Face>, take borders: List<List<Int>>) -> List<List<Int>> {
-  drop_specks(edit faces, edit borders, FewestFaces(2), 25)
+  drop_specks(edit faces, edit borders, 2, 25)
   borders
 }
 

@@ -71,8 +71,8 @@ proof fn no_edge_opens(rolled: [Face], borders: [List<Int>], faces: [Face], open
 proof fn one_drops_nothing(closed: ClosedSurface, rolled: Surface, limit: Int) {
   claim is_closed_without_specks(closed, rolled, limit, 1) == is_closed_from(closed, rolled, limit)
 
-  prove without_specks(rolled.faces, rolled.holes, 1) == rolled.faces
-  prove without_specks(rolled.faces, rolled.holes, 0) == rolled.faces
+  prove after_dropping(rolled.faces, rolled.holes, 1) == rolled.faces
+  prove after_dropping(rolled.faces, rolled.holes, 0) == rolled.faces
 }
 
 proof fn speck_points_need_specks(points: [Int], faces: [Face], fewest: Int) {

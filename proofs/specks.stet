@@ -107,7 +107,7 @@ spec fn are_tied_mates(mates: Mates, faces: [Face], borders: [List<Int>]) -> Boo
     not are_mates(mates, one, other)
       or (0 <= one < faces.size
         and 0 <= other < faces.size
-        and are_tied(faces[one], faces[other], borders))
+        and are_linked(faces[one], faces[other], borders))
   }
 }
 
@@ -173,7 +173,7 @@ proof fn marked_faces_must_go(
 
   prove every i, one in faces {
     every j, other in faces {
-      not are_tied(one, other, borders) or not marks[i] or marks[j]
+      not are_linked(one, other, borders) or not marks[i] or marks[j]
     }
   }
 
@@ -188,7 +188,7 @@ proof fn marks_match(faces: [Face], marks: [Bool], borders: [List<Int>], fewest:
   require marks.size == faces.size
   require every i, face in faces { marks[i] == must_go(face, faces, borders, fewest) }
 
-  claim without_marked(faces, marks) == without_specks(faces, borders, fewest)
+  claim without_marked(faces, marks) == after_dropping(faces, borders, fewest)
 
   first_marks_match(faces, marks, borders, fewest, faces.size)
 }
@@ -212,7 +212,7 @@ proof fn first_marks_match(
 proof fn rims_go_with_their_faces(faces: [Face], borders: [List<Int>], fewest: Int) {
   require runs_each_edge_once(faces), are_holes_of(borders, faces)
 
-  spec kept = without_specks(faces, borders, fewest)
+  spec kept = after_dropping(faces, borders, fewest)
   spec open = borders.filter(border => not is_dropped_rim(border, faces, borders, fewest))
   claim is_whole(kept, faces) and are_holes_of(open, kept)
 
