@@ -6,6 +6,7 @@ part proofs/ballpivot
 
 import ./closing { check_limit, close_holes }
 import ./cloud { Cloud, Site, is_valid_point, no_merging, uses_kept_points }
+import ./face_index { FaceIndex }
 import ./fewest_faces { no_dropping }
 import ./geometry { shorter }
 import ./hinge { Hinge }
@@ -333,11 +334,14 @@ pub fn Reconstruction.closed_surface(
   claim never panics
 
   checked = check_limit(limit)
-  var start = @surface()
-  spec rolled = start
-  drop_specks(edit start.faces, edit start.holes, fewest.count, @cloud.points.size)
-  var patchwork = Patchwork.of(start.faces, @cloud)
-  open = close_holes(edit patchwork, start.holes, checked, may_give_up_points, @cloud)
+  spec rolled = @surface()
+  var index = FaceIndex.of(@mesh.faces, @cloud.points.size)
+  var borders = borders_of(@mesh, @cloud.points)
+  drop_specks(edit index, edit borders, fewest.count)
+  spec start = index.faces
+  rolled_count = index.faces.size
+  var patchwork = Patchwork.of(index, @cloud)
+  open = close_holes(edit patchwork, borders, checked, may_give_up_points, @cloud)
   (faces, unreached) = (patchwork.faces(), patchwork.unreached())
   proof no_edge_opens(rolled.faces, rolled.holes, faces, open)
 
@@ -346,13 +350,13 @@ pub fn Reconstruction.closed_surface(
     given_up.has(point) == (reach(rolled.faces, point) and not reach(faces, point))
   }
 
-  proof marks_are_given_up(patchwork.made, start.faces, patchwork.is_given_up, given_up)
+  proof marks_are_given_up(patchwork.made.faces, start, patchwork.is_given_up, given_up)
   prove may_give_up_points or are_only_in_specks(given_up, rolled.faces, fewest.count)
   prove if not may_give_up_points and fewest.count <= 1 { given_up.is_empty() } by {
     speck_points_need_specks(given_up, rolled.faces, fewest.count)
   }
 
-  first_added = patchwork.count_remaining(start.faces.size)
+  first_added = patchwork.count_remaining(rolled_count)
   added = List.filled_by(faces.size - first_added, i => first_added + i)
   closed = ClosedSurface { surface: Surface { faces, holes: open, unreached }, added, given_up }
   prove is_closed_without_specks(closed, rolled, limit, fewest.count)

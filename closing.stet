@@ -34,7 +34,7 @@ pub spec fn are_some_of(open: [List<Int>], holes: [List<Int>], limit: Int) -> Bo
 
 // Faces were only made after the earlier ones, and points were only given up from these borders.
 pub spec fn follows(later: Patchwork, earlier: Patchwork, holes: [List<Int>]) -> Bool {
-  later.made.starts_with(earlier.made)
+  later.made.faces.starts_with(earlier.made.faces)
     and later.is_given_up.size == earlier.is_given_up.size
     and every point, is_given_up in later.is_given_up {
       not is_given_up or earlier.is_given_up[point] or any border in holes { border.has(point) }
@@ -195,7 +195,7 @@ fn fill_without(
   proved require reach(patchwork.remaining(), point)
   proved require every corner in border { reach(patchwork.remaining(), corner) and corner != point }
 
-  claim patchwork.is_over(cloud) and patchwork.made.starts_with((old patchwork).made)
+  claim patchwork.is_over(cloud) and patchwork.made.faces.starts_with((old patchwork).made.faces)
   claim every i, is_given_up in patchwork.is_given_up {
     is_given_up == ((old patchwork).is_given_up[i] or (result and i == point))
   }
@@ -224,7 +224,7 @@ fn fill(edit patchwork: Patchwork, border: [Int], edit near: Surroundings, cloud
   proved require patchwork.is_over(cloud) and is_border(border, cloud.points.size)
   proved require every point in border { not patchwork.is_given_up[point] and cloud.keeps(point) }
 
-  claim patchwork.is_over(cloud) and patchwork.made.starts_with((old patchwork).made)
+  claim patchwork.is_over(cloud) and patchwork.made.faces.starts_with((old patchwork).made.faces)
   claim patchwork.is_given_up == (old patchwork).is_given_up
   claim if result {
     adds_outline(patchwork.remaining(), (old patchwork).remaining(), border)

@@ -1,4 +1,5 @@
 import vectors { vec3 }
+import ./face_index { FaceIndex }
 
 // Returns the faces at point 0 that join each of these points to the next.
 fn fan(rim: [Int]) -> List<Face> {
@@ -35,7 +36,7 @@ fn cone_faces(first: Int) -> List<Face> {
 
 fn added_faces(points: [Point], faces: [Face], holes: [List<Int>]) -> List<Face> {
   cloud = Cloud.new(points)
-  var patchwork = Patchwork.of(faces, cloud)
+  var patchwork = Patchwork.of(FaceIndex.of(faces, points.size), cloud)
   _ = close_holes(edit patchwork, holes, 4, false, cloud)
   patchwork.faces()[faces.size..]
 }

@@ -5,6 +5,7 @@ part proofs/patchwork
 import ./bounds { nowhere }
 import ./cloud { Cloud, uses_kept_points }
 import ./contact { Triangle, bounds_of, face_bounds }
+import ./face_index { FaceIndex, having }
 import ./geometry { Face, points_where }
 import ./holes { net_along }
 import ./kd_tree { Attachments }
@@ -12,25 +13,19 @@ import ./mesh { have_same_edge, reach, runs_each_edge_once }
 
 // Giving up a point only marks it, since it would be slow to take its faces out of a long list.
 pub type Patchwork {
-  pub readonly made: List<Face>,
+  pub readonly made: FaceIndex,
   pub readonly is_given_up: List<Bool>,
-  // The faces that were made at each point.
-  around: List<List<Face>>,
-  // Each face is attached to its first corner.
   attachments: Attachments,
 }
-  claim @around.size == @is_given_up.size
-  claim every face in @made { face.is_within(@around.size) }
-  claim every point, faces in @around { faces == having(@made, point) }
+  claim @made.point_count() == @is_given_up.size
   claim runs_each_edge_once(@remaining())
 
 // The faces that remain, in the order that they were made.
-pub spec fn Patchwork.remaining(self) -> [Face] { avoiding(@made, @is_given_up) }
+pub spec fn Patchwork.remaining(self) -> [Face] { avoiding(@made.faces, @is_given_up) }
 
 // Whether it only differs from the earlier one in that the point is given up.
 pub spec fn Patchwork.is_just_without(self, point: Int, earlier: Patchwork) -> Bool {
-  @made == earlier.made
-    and @around == earlier.around
+  identical(@made, earlier.made)
     and identical(@attachments, earlier.attachments)
     and @is_given_up.size == earlier.is_given_up.size
     and every i, is_so in @is_given_up { is_so == (earlier.is_given_up[i] or i == point) }
@@ -38,9 +33,9 @@ pub spec fn Patchwork.is_just_without(self, point: Int, earlier: Patchwork) -> B
 
 // Whether it was made for this cloud, and each face obeys the rules for the cloud's points.
 pub spec fn Patchwork.is_over(self, cloud: Cloud) -> Bool {
-  @around.size == cloud.points.size
+  @made.point_count() == cloud.points.size
     and @attachments.fit(cloud.tree)
-    and every face in @made { is_allowed(face, cloud) }
+    and every face in @made.faces { is_allowed(face, cloud) }
 }
 
 pub spec fn is_allowed(face: Face, cloud: Cloud) -> Bool {
@@ -49,21 +44,21 @@ pub spec fn is_allowed(face: Face, cloud: Cloud) -> Bool {
     and uses_kept_points(face, cloud)
 }
 
-pub fn Patchwork.of(faces: [Face], cloud: Cloud) -> Patchwork {
-  proved require runs_each_edge_once(faces) and every face in faces { is_allowed(face, cloud) }
+pub fn Patchwork.of(take made: FaceIndex, cloud: Cloud) -> Patchwork {
+  proved require made.point_count() == cloud.points.size and runs_each_edge_once(made.faces)
+  proved require every face in made.faces { is_allowed(face, cloud) }
 
-  claim result.is_over(cloud) and result.made == faces and result.remaining() == faces
-  claim not result.is_given_up.has(true)
+  claim result.is_over(cloud) and result.made.faces == (old made).faces
+  claim result.remaining() == (old made).faces and not result.is_given_up.has(true)
 
-  var patchwork = Patchwork {
-    made: [],
-    is_given_up: List.filled(cloud.points.size, false),
-    around: List.filled(cloud.points.size, List<Face>()),
-    attachments: Attachments.new(cloud.tree),
-  }
+  var attachments = Attachments.new(cloud.tree)
+  for face in made.faces { attach(edit attachments, face, cloud) }
+  Patchwork { made, is_given_up: List.filled(cloud.points.size, false), attachments }
+}
 
-  patchwork.add(faces, cloud)
-  patchwork
+// A face is attached to its first corner.
+fn attach(edit attachments: Attachments, face: Face, cloud: Cloud) {
+  attachments.add(cloud.tree, cloud.points[face.a].position, face_bounds(face, cloud.points))
 }
 
 pub fn Patchwork.add(edit self, faces: [Face], cloud: Cloud) {
@@ -71,18 +66,14 @@ pub fn Patchwork.add(edit self, faces: [Face], cloud: Cloud) {
   proved require every face in faces { is_allowed(face, cloud) and avoids(face, @is_given_up) }
 
   claim @is_over(cloud) and @is_given_up == old @is_given_up
-  claim @made == old @made + faces and @remaining() == (old self).remaining() + faces
+  claim @made.faces == old @made.faces + faces and @remaining() == (old self).remaining() + faces
 
   for at, face in faces {
-    invariant @made == old @made + faces[..at] and @around.size == cloud.points.size
-    invariant every point, listed in @around { listed == having(@made, point) }
+    invariant @made.faces == old @made.faces + faces[..at]
+      and @made.point_count() == cloud.points.size
 
-    @made.push(face)
-    @around[face.a].push(face)
-    @around[face.b].push(face)
-    @around[face.c].push(face)
-    bounds = face_bounds(face, cloud.points)
-    @attachments.add(cloud.tree, cloud.points[face.a].position, bounds)
+    @made.add(face)
+    attach(edit @attachments, face, cloud)
   }
 }
 
@@ -94,7 +85,7 @@ pub fn Patchwork.give_up(edit self, point: Int) {
 
   spec before = @is_given_up
   @is_given_up[point] = true
-  proof marking_takes_faces(@made, before, @is_given_up, point)
+  proof marking_takes_faces(@made.faces, before, @is_given_up, point)
 }
 
 // Undoes `give_up`. `earlier` is the patchwork as it was before that.
@@ -120,16 +111,16 @@ fn Patchwork.still_has(self, face: Face) -> Bool {
 pub fn Patchwork.faces(self) -> List<Face> {
   claim result == @remaining()
 
-  @made.filter(face => @still_has(face))
+  @made.faces.filter(face => @still_has(face))
 }
 
 // Returns how many of the first faces that were made remain.
 pub fn Patchwork.count_remaining(self, first: Size) -> Size {
-  proved require first <= @made.size
+  proved require first <= @made.faces.size
 
-  claim result == avoiding(@made[..first], @is_given_up).size
+  claim result == avoiding(@made.faces[..first], @is_given_up).size
 
-  @made[..first].count(face => @still_has(face))
+  @made.faces[..first].count(face => @still_has(face))
 }
 
 pub fn Patchwork.faces_at(self, point: Int) -> List<Face> {
@@ -137,8 +128,10 @@ pub fn Patchwork.faces_at(self, point: Int) -> List<Face> {
 
   claim result == having(@remaining(), point)
 
-  proof filters_commute(@made, @is_given_up, point)
-  @around[point].filter(face => @still_has(face))
+  proof filters_commute(@made.faces, @is_given_up, point)
+  var faces = @made.faces_at(point)
+  faces.retain(face => @still_has(face))
+  faces
 }
 
 // Returns the points that are in no face, in increasing order.
@@ -149,7 +142,15 @@ pub fn Patchwork.unreached(self) -> List<Int> {
 
   claim every i in 1..result.size { result[i - 1] < result[i] }
 
-  points_where(@around.size, point => not @around[point].any(face => @still_has(face)))
+  points_where(@made.point_count(), point => not @is_reached(point))
+}
+
+fn Patchwork.is_reached(self, point: Int) -> Bool {
+  require 0 <= point < @is_given_up.size
+
+  claim result == reach(@remaining(), point)
+
+  @made.places_at(point).any(at => @still_has(@made.faces[at]))
 }
 
 // Whether it joins three of the points, and no face runs along any of its edges in the same
@@ -161,19 +162,21 @@ pub fn Patchwork.has_room_for(self, face: Face) -> Bool {
 
   claim never panics
 
-  face.is_within(@around.size)
+  face.is_within(@made.point_count())
     and not @has_edge(face.a, face.b)
     and not @has_edge(face.b, face.c)
     and not @has_edge(face.c, face.a)
 }
 
 fn Patchwork.has_edge(self, from: Int, to: Int) -> Bool {
-  proved require 0 <= from < @around.size
+  proved require 0 <= from < @made.point_count()
 
   claim never panics
 
-  prove every face in @around[from] { face.is_within(@is_given_up.size) }
-  @around[from].any(face => face.has_edge(from, to) and @still_has(face))
+  @made.places_at(from).any(at => {
+    face = @made.faces[at]
+    face.has_edge(from, to) and @still_has(face)
+  })
 }
 
 // Returns the corners of the faces at these points, with repeats.
@@ -205,7 +208,8 @@ pub fn Patchwork.faces_near(self, points: [Int], cloud: Cloud) -> List<Triangle>
 
   var near = List<Triangle>()
   @attachments.each_near(cloud.tree, bounds, entry => {
-    for face in @around[entry.index] {
+    for at in @made.places_at(entry.index) {
+      face = @made.faces[at]
       if face.a != entry.index or not @still_has(face) { continue }
       if face_bounds(face, cloud.points).meets(bounds) {
         near.push(Triangle.of(face, cloud.points))

@@ -1,5 +1,7 @@
 // Rings of points, such as a hole's border, and the edges that they run along.
 
+import ./geometry { Face }
+
 // The edges from each point of the path to the next, and from its last point to `end`.
 pub spec fn steps(path: [Int], end: Int) -> [(Int, Int)] {
   claim result.size == path.size
@@ -28,6 +30,12 @@ pub spec fn is_simple(border: [Int]) -> Bool {
 
 pub spec fn is_among(ring: [Int], point_count: Int) -> Bool {
   every point in ring { 0 <= point < point_count }
+}
+
+// Whether the face runs along one of the ring's edges the other way.
+pub spec fn lies_along(face: Face, ring: [Int]) -> Bool {
+  edges = sides(ring)
+  edges.has((face.b, face.a)) or edges.has((face.c, face.b)) or edges.has((face.a, face.c))
 }
 
 // How many more times the border runs along this edge than back along it.

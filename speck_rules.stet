@@ -2,7 +2,7 @@
 // that finds them.
 
 import ./geometry { Face }
-import ./rings { sides }
+import ./rings { lies_along }
 
 pub spec fn share_an_edge(one: Face, other: Face) -> Bool {
   other.has_edge(one.b, one.a) or other.has_edge(one.c, one.b) or other.has_edge(one.a, one.c)
@@ -20,11 +20,6 @@ pub spec fn is_in_speck(face: Face, faces: [Face], fewest: Int) -> Bool {
   any part: List<Face> {
     part.has(face) and is_whole(part, faces) and part.size < fewest
   }
-}
-
-pub spec fn lies_along(face: Face, border: [Int]) -> Bool {
-  edges = sides(border)
-  edges.has((face.b, face.a)) or edges.has((face.c, face.b)) or edges.has((face.a, face.c))
 }
 
 // Whether the two share an edge or a hole's border, so that neither can go without the other.

@@ -2,30 +2,25 @@
 
 part proofs/specks
 
+import ./face_index { FaceIndex }
 import ./geometry { Face }
 import ./holes { are_holes_of }
 import ./mesh { is_missing, run_along, runs_each_edge_once }
-import ./rings { edges_around, is_among, sides, times_along }
+import ./rings { is_among, lies_along, sides, times_along }
 import ./speck_rules {
-  after_dropping, are_linked, is_dropped_rim, is_in_speck, is_whole, lies_along, must_go,
-  share_an_edge,
+  after_dropping, are_linked, is_dropped_rim, is_in_speck, is_whole, must_go, share_an_edge,
 }
 
 // Takes away each speck that shares no border with a piece that stays, and its rims.
-pub fn drop_specks(
-  edit faces: List<Face>,
-  edit borders: List<List<Int>>,
-  fewest: Int,
-  point_count: Size,
-) {
-  proved require runs_each_edge_once(faces) and are_holes_of(borders, faces)
-  proved require every face in faces { face.is_within(point_count) }
+pub fn drop_specks(edit index: FaceIndex, edit borders: List<List<Int>>, fewest: Int) {
+  proved require runs_each_edge_once(index.faces) and are_holes_of(borders, index.faces)
 
-  claim faces == after_dropping(old faces, old borders, fewest) and is_whole(faces, old faces)
-  claim runs_each_edge_once(faces) and are_holes_of(borders, faces)
+  claim index.faces == after_dropping((old index).faces, old borders, fewest)
+    and is_whole(index.faces, (old index).faces)
+  claim runs_each_edge_once(index.faces) and are_holes_of(borders, index.faces)
   claim every border in borders { (old borders).has(border) }
   claim every border in old borders {
-    borders.has(border) or is_dropped_rim(border, old faces, old borders, fewest)
+    borders.has(border) or is_dropped_rim(border, (old index).faces, old borders, fewest)
   }
 
   claim terminates
@@ -34,18 +29,17 @@ pub fn drop_specks(
   // Every piece has a face, so there's no need to look for them.
   if fewest <= 1 { return }
 
-  prove every border in borders { is_among(border, point_count) } by {
-    holes.borders_are_reached(borders, faces, border)
+  prove every border in borders { is_among(border, index.point_count()) } by {
+    holes.borders_are_reached(borders, index.faces, border)
   }
 
-  around = faces_by_point(faces, point_count)
-  is_dropped = mark_dropped(faces, borders, around, fewest)
-  kept = unmarked(faces, is_dropped)
-  open = borders.filter(border => not is_all_marked(border, is_dropped, faces, around))
-  proof marks_match(faces, is_dropped, borders, fewest)
-  prove open == borders.filter(border => not is_dropped_rim(border, faces, borders, fewest))
-  proof rims_go_with_their_faces(faces, borders, fewest)
-  faces = kept
+  is_dropped = mark_dropped(index, borders, fewest)
+  kept = unmarked(index.faces, is_dropped)
+  open = borders.filter(border => not is_all_marked(border, is_dropped, index))
+  proof marks_match(index.faces, is_dropped, borders, fewest)
+  prove open == borders.filter(border => not is_dropped_rim(border, index.faces, borders, fewest))
+  proof rims_go_with_their_faces(index.faces, borders, fewest)
+  index = FaceIndex.of(kept, index.point_count())
   borders = open
 }
 
@@ -64,38 +58,35 @@ fn unmarked(faces: [Face], is_marked: [Bool]) -> List<Face> {
 
 // Says of each face whether it must go. Each speck's faces are marked at first. Then those that are
 // tied to an unmarked face are spared, and those that are tied to them, and so on.
-fn mark_dropped(
-  faces: [Face],
-  borders: [List<Int>],
-  around: [List<Int>],
-  fewest: Int,
-) -> List<Bool> {
-  proved require runs_each_edge_once(faces) and lists_by_point(around, faces)
-  proved require every border in borders { is_among(border, around.size) }
+fn mark_dropped(index: FaceIndex, borders: [List<Int>], fewest: Int) -> List<Bool> {
+  proved require runs_each_edge_once(index.faces)
+  proved require every border in borders { is_among(border, index.point_count()) }
 
-  claim result.size == faces.size
-  claim every i, face in faces { result[i] == must_go(face, faces, borders, fewest) }
+  claim result.size == index.faces.size
+  claim every i, face in index.faces { result[i] == must_go(face, index.faces, borders, fewest) }
   claim terminates
   claim never panics
 
-  mates = border_mates(borders, faces, around)
-  var is_dropped = mark_specks(faces, around, fewest)
+  mates = border_mates(borders, index)
+  var is_dropped = mark_specks(index, fewest)
   var waiting = mates.keys().filter(at => not is_dropped[at])
-  proof specks_are_whole(is_dropped, faces, borders, fewest)
+  proof specks_are_whole(is_dropped, index.faces, borders, fewest)
   while waiting.pop() is some(at) {
-    invariant marks_at_least(is_dropped, faces, borders, fewest)
+    invariant marks_at_least(is_dropped, index.faces, borders, fewest)
     invariant every i in waiting { is_dropped.get(i) == false }
-    invariant is_spread(is_dropped, waiting, faces, mates)
+    invariant is_spread(is_dropped, waiting, index.faces, mates)
 
     decreases is_dropped.count(is_so => is_so) + waiting.size
 
-    tied = tied_to(at, faces, around, mates)
-    prove every other in tied { not must_go(faces[other], faces, borders, fewest) }
+    tied = tied_to(at, index, mates)
+    prove every other in tied {
+      not must_go(index.faces[other], index.faces, borders, fewest)
+    }
 
     spare(tied, edit is_dropped, edit waiting)
   }
 
-  proof marked_faces_must_go(is_dropped, faces, borders, mates, fewest)
+  proof marked_faces_must_go(is_dropped, index.faces, borders, mates, fewest)
   is_dropped
 }
 
@@ -122,26 +113,27 @@ fn spare(spared: [Int], edit is_dropped: List<Bool>, edit waiting: List<Int>) {
 }
 
 // Says of each face whether it's in a speck.
-fn mark_specks(faces: [Face], around: [List<Int>], fewest: Int) -> List<Bool> {
-  proved require runs_each_edge_once(faces) and lists_by_point(around, faces)
+fn mark_specks(index: FaceIndex, fewest: Int) -> List<Bool> {
+  proved require runs_each_edge_once(index.faces)
 
-  claim result.size == faces.size
-  claim every i, face in faces { result[i] == is_in_speck(face, faces, fewest) }
+  claim result.size == index.faces.size
+  claim every i, face in index.faces { result[i] == is_in_speck(face, index.faces, fewest) }
   claim terminates
   claim never panics
 
-  var is_seen = List.filled(faces.size, false), is_small = List.filled(faces.size, false)
-  for at in 0..faces.size {
-    invariant every i in 0..faces.size {
-      not is_seen[i] or is_small[i] == is_in_speck(faces[i], faces, fewest)
+  var is_seen = List.filled(index.faces.size, false)
+  var is_small = List.filled(index.faces.size, false)
+  for at in 0..index.faces.size {
+    invariant every i in 0..index.faces.size {
+      not is_seen[i] or is_small[i] == is_in_speck(index.faces[i], index.faces, fewest)
     }
 
     if is_seen[at] { continue }
-    piece = piece_from(at, faces, around, edit is_seen)
-    proof size_decides(piece, faces, fewest)
+    piece = piece_from(at, index, edit is_seen)
+    proof size_decides(piece, index.faces, fewest)
     spec before = is_small
     for done, member in piece {
-      invariant every i in 0..faces.size {
+      invariant every i in 0..index.faces.size {
         is_small[i] == if piece[..done].has(i) { piece.size < fewest } else { before[i] }
       }
 
@@ -156,19 +148,18 @@ fn mark_specks(faces: [Face], around: [List<Int>], fewest: Int) -> List<Bool> {
 type Mates = Map<Int, List<Int>>
 
 // Pairs each border's first face with all of its faces, which is enough to tie them together.
-fn border_mates(borders: [List<Int>], faces: [Face], around: [List<Int>]) -> Mates {
-  proved require runs_each_edge_once(faces) and lists_by_point(around, faces)
-  proved require every border in borders { is_among(border, around.size) }
+fn border_mates(borders: [List<Int>], index: FaceIndex) -> Mates {
+  proved require every border in borders { is_among(border, index.point_count()) }
 
-  claim are_tied_mates(result, faces, borders)
-  claim every border in borders { ties_up(result, border, faces) }
+  claim are_tied_mates(result, index.faces, borders)
+  claim every border in borders { ties_up(result, border, index.faces) }
   claim never panics
 
   var mates = Mates()
   for done, border in borders {
-    invariant every earlier in borders[..done] { ties_up(mates, earlier, faces) }
+    invariant every earlier in borders[..done] { ties_up(mates, earlier, index.faces) }
 
-    pair_with_first(faces_along(border, faces, around), edit mates)
+    pair_with_first(index.along(border), edit mates)
   }
 
   mates
@@ -199,128 +190,75 @@ fn pair_with_first(along: [Int], edit mates: Mates) {
 }
 
 // Returns the indexes of the face's neighbors and its mates.
-fn tied_to(at: Int, faces: [Face], around: [List<Int>], mates: Mates) -> List<Int> {
-  proved require runs_each_edge_once(faces) and lists_by_point(around, faces)
-  proved require 0 <= at < faces.size
+fn tied_to(at: Int, index: FaceIndex, mates: Mates) -> List<Int> {
+  proved require 0 <= at < index.faces.size
 
   claim every other: Int {
     result.has(other)
       == (are_mates(mates, at, other)
-        or (0 <= other < faces.size and share_an_edge(faces[at], faces[other])))
+        or (0 <= other < index.faces.size and share_an_edge(index.faces[at], index.faces[other])))
   }
 
   claim never panics
 
-  Face { a, b, c } = faces[at]
-  var tied = faces_along([a, b, c], faces, around)
+  Face { a, b, c } = index.faces[at]
+  var tied = index.along([a, b, c])
   if mates.get(at) is some(others) { tied.extend(others) }
   tied
 }
 
-fn is_all_marked(border: [Int], is_marked: [Bool], faces: [Face], around: [List<Int>]) -> Bool {
-  proved require runs_each_edge_once(faces) and lists_by_point(around, faces)
-  proved require is_among(border, around.size) and is_marked.size == faces.size
+fn is_all_marked(border: [Int], is_marked: [Bool], index: FaceIndex) -> Bool {
+  proved require is_among(border, index.point_count()) and is_marked.size == index.faces.size
 
-  claim result == every at, face in faces { not lies_along(face, border) or is_marked[at] }
+  claim result == every at, face in index.faces { not lies_along(face, border) or is_marked[at] }
   claim never panics
 
-  faces_along(border, faces, around).all(at => is_marked[at])
-}
-
-// Returns the indexes of the faces that run along the ring's edges the other way.
-fn faces_along(ring: [Int], faces: [Face], around: [List<Int>]) -> List<Int> {
-  proved require runs_each_edge_once(faces) and lists_by_point(around, faces)
-  proved require is_among(ring, around.size)
-
-  claim every at in result { 0 <= at < faces.size and lies_along(faces[at], ring) }
-  claim every at, face in faces { not lies_along(face, ring) or result.has(at) }
-  claim never panics
-
-  edges_around(ring).filter_map(((from, to)) => face_along(to, from, faces, around))
-}
-
-// Returns the indexes of the faces at each point.
-fn faces_by_point(faces: [Face], point_count: Size) -> List<List<Int>> {
-  proved require every face in faces { face.is_within(point_count) }
-
-  claim lists_by_point(result, faces)
-  claim never panics
-
-  var around = List.filled(point_count, List<Int>())
-  for at, face in faces {
-    around[face.a].push(at)
-    around[face.b].push(at)
-    around[face.c].push(at)
-  }
-
-  around
+  index.along(border).all(at => is_marked[at])
 }
 
 // Returns the indexes of the faces in this one's piece, and marks them as seen.
-fn piece_from(
-  first: Int,
-  faces: [Face],
-  around: [List<Int>],
-  edit is_seen: List<Bool>,
-) -> List<Int> {
-  proved require runs_each_edge_once(faces) and lists_by_point(around, faces)
-  proved require marks_whole_pieces(is_seen, faces) and is_seen.get(first) == false
+fn piece_from(first: Int, index: FaceIndex, edit is_seen: List<Bool>) -> List<Int> {
+  proved require marks_whole_pieces(is_seen, index.faces) and is_seen.get(first) == false
 
-  claim is_piece(result, faces) and result.has(first) and marks_whole_pieces(is_seen, faces)
-  claim every i in 0..faces.size { is_seen[i] == (old is_seen[i] or result.has(i)) }
+  claim is_piece(result, index.faces)
+    and result.has(first)
+    and marks_whole_pieces(is_seen, index.faces)
+  claim every i in 0..index.faces.size { is_seen[i] == (old is_seen[i] or result.has(i)) }
   claim terminates
   claim never panics
 
   var piece: List<Int> = [first], next = 0
   is_seen[first] = true
   while next < piece.size {
-    invariant 0 <= next <= piece.size and piece.has(first) and is_joined_up(piece, faces)
+    invariant 0 <= next <= piece.size and piece.has(first) and is_joined_up(piece, index.faces)
     invariant marks_just(is_seen, old is_seen, piece)
-    invariant every done in 0..next { has_neighbors(piece, piece[done], faces) }
+    invariant every done in 0..next { has_neighbors(piece, piece[done], index.faces) }
 
     decreases is_seen.count(is_so => not is_so) + piece.size - next
 
     spec start = piece
     spec work_left = is_seen.count(is_so => not is_so) + piece.size
-    edges = reversed_edges(faces[piece[next]])
-    for side, (from, to) in edges {
-      invariant piece.starts_with(start) and is_joined_up(piece, faces)
+    Face { a, b, c } = index.faces[piece[next]]
+    neighbors = index.along([a, b, c])
+    for done, neighbor in neighbors {
+      invariant piece.starts_with(start) and is_joined_up(piece, index.faces)
       invariant marks_just(is_seen, old is_seen, piece)
       invariant is_seen.count(is_so => not is_so) + piece.size == work_left
-      invariant every done in 0..side {
-        every i, face in faces {
-          not face.has_edge(edges[done].0, edges[done].1) or is_seen[i]
-        }
-      }
+      invariant every at in neighbors[..done] { is_seen[at] }
 
-      neighbor = face_along(from, to, faces, around) else continue
       if is_seen[neighbor] { continue }
-      proof neighbor_joins(piece, next, neighbor, faces)
+      proof neighbor_joins(piece, next, neighbor, index.faces)
       is_seen[neighbor] = true
       piece.push(neighbor)
     }
 
-    prove every i, face in faces { not share_an_edge(faces[piece[next]], face) or is_seen[i] }
-    prove has_neighbors(piece, piece[next], faces)
+    prove every i, face in index.faces {
+      not share_an_edge(index.faces[piece[next]], face) or is_seen[i]
+    }
+
+    prove has_neighbors(piece, piece[next], index.faces)
     next += 1
   }
 
   piece
-}
-
-// Returns the index of the face that runs along this edge, if one does.
-fn face_along(from: Int, to: Int, faces: [Face], around: [List<Int>]) -> Int? {
-  proved require runs_each_edge_once(faces) and lists_by_point(around, faces)
-  proved require 0 <= from < around.size
-
-  claim if result is some(at) { 0 <= at < faces.size and faces[at].has_edge(from, to) }
-  claim every at, face in faces { not face.has_edge(from, to) or result == at }
-  claim never panics
-
-  around[from].first_where(at => faces[at].has_edge(from, to))
-}
-
-// The face's edges, the way that a neighbor runs along them.
-fn reversed_edges(face: Face) -> [(Int, Int); 3] {
-  [(face.b, face.a), (face.c, face.b), (face.a, face.c)]
 }

@@ -2,7 +2,7 @@ import ./surfaces { face }
 
 // Returns the faces that aren't in specks, and those that are.
 fn split(faces: [Face], fewest: Int, point_count: Size) -> (List<Face>, List<Face>) {
-  marks = mark_specks(faces, faces_by_point(faces, point_count), fewest)
+  marks = mark_specks(FaceIndex.of(faces, point_count), fewest)
   (unmarked(faces, marks), unmarked(faces, marks.map(is_marked => not is_marked)))
 }
 
@@ -31,7 +31,8 @@ const elbow_rim: List<Int> = [0, 5, 10, 11, 6, 7, 2, 1]
 
 // Returns the borders that are left, once the pieces with fewer than two faces are dropped.
 fn without_lone_faces(take faces: List<Face>, take borders: List<List<Int>>) -> List<List<Int>> {
-  drop_specks(edit faces, edit borders, 2, 25)
+  var index = FaceIndex.of(faces, 25)
+  drop_specks(edit index, edit borders, 2)
   borders
 }
 

@@ -12,10 +12,6 @@ pub spec fn avoiding(faces: [Face], is_marked: [Bool]) -> [Face] {
   faces.filter(face => avoids(face, is_marked))
 }
 
-pub spec fn having(faces: [Face], point: Int) -> [Face] {
-  faces.filter(face => face.has_corner(point))
-}
-
 pub spec fn lacking(faces: [Face], point: Int) -> [Face] {
   faces.filter(face => not face.has_corner(point))
 }

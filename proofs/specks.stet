@@ -2,19 +2,6 @@
 
 part of specks
 
-// Whether each face's index is listed at its three points.
-spec fn lists_by_point(around: [List<Int>], faces: [Face]) -> Bool {
-  (every listed in around {
-    every at in listed { 0 <= at < faces.size }
-  })
-    and every at, face in faces {
-      face.is_within(around.size)
-        and around[face.a].has(at)
-        and around[face.b].has(at)
-        and around[face.c].has(at)
-    }
-}
-
 spec fn marks_whole_pieces(is_seen: [Bool], faces: [Face]) -> Bool {
   is_seen.size == faces.size and every i, one in faces {
     every j, other in faces { not share_an_edge(one, other) or is_seen[i] == is_seen[j] }
