@@ -211,7 +211,7 @@ fn fill_without(
   }
 
   spec earlier = patchwork
-  near.set_aside(patchwork.faces_at(point))
+  near.set_aside(point)
   patchwork.give_up(point)
   if fill(edit patchwork, border, edit near, cloud) { return true }
   patchwork.take_back(point, proof_only(earlier))

@@ -1,18 +1,29 @@
-// A list of faces that can be searched by point and by edge. A face's place is its index in the
+// A list of faces that can be searched by point. A face's place is its index in the
 // list.
 
 part proofs/face_index
 
 import ./geometry { Face }
-import ./rings { is_among, lies_along, sides }
 
-// around[point] has the places of the faces at that point, in increasing order.
-pub type FaceIndex { pub readonly faces: List<Face>, around: List<List<Int>> }
+// around[point] has the edges that leave that point, in the order of their faces.
+pub type FaceIndex { pub readonly faces: List<Face>, around: List<List<(Int, Int)>> }
   claim every face in @faces { face.is_within(@around.size) }
-  claim every point, places in @around { places == listed_at(@faces, point) }
+  claim every point, edges in @around { edges == listed_at(@faces, point) }
 
 pub spec fn having(faces: [Face], point: Int) -> [Face] {
   faces.filter(face => face.has_corner(point))
+}
+
+pub spec fn are_edges_from(edges: [(Int, Int)], point: Int, faces: [Face]) -> Bool {
+  (every (to, at) in edges { 0 <= at < faces.size and faces[at].has_edge(point, to) })
+    and every at, face in faces {
+      not face.has_corner(point) or edges.has((after(point, face), at))
+    }
+}
+
+// The face's next corner.
+pub spec fn after(point: Int, face: Face) -> Int {
+  if face.a == point { face.b } else if face.b == point { face.c } else { face.a }
 }
 
 pub fn FaceIndex.of(take faces: List<Face>, point_count: Size) -> FaceIndex {
@@ -21,12 +32,12 @@ pub fn FaceIndex.of(take faces: List<Face>, point_count: Size) -> FaceIndex {
   claim result.faces == old faces and result.point_count() == point_count
   claim never panics
 
-  var around = List.filled(point_count, List<Int>())
+  var around = List.filled(point_count, List<(Int, Int)>())
   for at, face in faces {
     invariant around.size == point_count
-    invariant every point, places in around { places == listed_at(faces[..at], point) }
+    invariant every point, edges in around { edges == listed_at(faces[..at], point) }
 
-    list_at_corners(edit around, face, at)
+    list_edges(edit around, face, at)
   }
 
   FaceIndex { faces, around }
@@ -37,14 +48,14 @@ pub fn FaceIndex.add(edit self, face: Face) {
 
   claim @faces == old @faces + [face] and @point_count() == (old self).point_count()
 
-  list_at_corners(edit @around, face, @faces.size)
+  list_edges(edit @around, face, @faces.size)
   @faces.push(face)
 }
 
-fn list_at_corners(edit around: List<List<Int>>, face: Face, place: Int) {
-  around[face.a].push(place)
-  around[face.b].push(place)
-  around[face.c].push(place)
+fn list_edges(edit around: List<List<(Int, Int)>>, face: Face, place: Int) {
+  around[face.a].push((face.b, place))
+  around[face.b].push((face.c, place))
+  around[face.c].push((face.a, place))
 }
 
 pub fn FaceIndex.point_count(self) -> Size { @around.size }
@@ -56,43 +67,14 @@ pub fn FaceIndex.faces_at(self, point: Int) -> List<Face> {
   claim never panics
 
   proof places_hold_faces(@faces, point)
-  @around[point].map(at => @faces[at])
+  @around[point].map(((_, at)) => @faces[at])
 }
 
-// Returns the places of the faces at the point. It's for loops that are too hot to copy the faces.
-pub fn FaceIndex.places_at(self, point: Int) -> [Int] {
+// For each face at the point, returns where its edge from that point leads, and its place.
+pub fn FaceIndex.edges_from(self, point: Int) -> [(Int, Int)] {
   require 0 <= point < @point_count()
 
-  claim every at in result { 0 <= at < @faces.size and @faces[at].has_corner(point) }
-  claim every at, face in @faces { not face.has_corner(point) or result.has(at) }
+  claim are_edges_from(result, point, @faces)
 
   @around[point]
-}
-
-// Returns the places of the faces that run along the ring's edges the other way.
-pub fn FaceIndex.along(self, ring: [Int]) -> List<Int> {
-  proved require is_among(ring, @point_count())
-
-  claim every at in result { 0 <= at < @faces.size and lies_along(@faces[at], ring) }
-  claim every at, face in @faces { not lies_along(face, ring) or result.has(at) }
-  claim never panics
-
-  var found = List<Int>()
-  for side, from in ring {
-    invariant every at in found { 0 <= at < @faces.size and lies_along(@faces[at], ring) }
-    invariant every at, face in @faces {
-      found.has(at) or every done in 0..side { not face.has_edge(sides(ring)[done].1, ring[done]) }
-    }
-
-    to = ring.get(side + 1) else ring[0]
-    spec before = found
-    places = @places_at(to)
-    for tried, at in places {
-      invariant found == before + places[..tried].filter(at => @faces[at].has_edge(to, from))
-
-      if @faces[at].has_edge(to, from) { found.push(at) }
-    }
-  }
-
-  found
 }

@@ -119,9 +119,10 @@ pub fn KdTree.gap_at(self, at: Int) -> F64? {
 // distance, and returns the limit for the rest of the search.
 fn KdTree.search(self, center: Vector, first_limit: F64, visit: fn(Entry, F64) -> F64) {
   var limit = first_limit
-  @walk((_, node) => {
+  @walk((at, node) => {
     nearest = center.max(node.bounds.low).min(node.bounds.high)
     if (nearest - center).length_squared() > limit { return :past }
+    if node.after > at + 1 { return :into }
     for entry in @entries[node.start..node.end] {
       squared = (entry.position - center).length_squared()
       if squared <= limit { limit = visit(entry, squared) }

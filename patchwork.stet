@@ -58,6 +58,8 @@ pub fn Patchwork.of(take made: FaceIndex, cloud: Cloud) -> Patchwork {
 
 // A face is attached to its first corner.
 fn attach(edit attachments: Attachments, face: Face, cloud: Cloud) {
+  proved require attachments.fit(cloud.tree) and face.is_within(cloud.points.size)
+
   attachments.add(cloud.tree, cloud.points[face.a].position, face_bounds(face, cloud.points))
 }
 
@@ -129,9 +131,7 @@ pub fn Patchwork.faces_at(self, point: Int) -> List<Face> {
   claim result == having(@remaining(), point)
 
   proof filters_commute(@made.faces, @is_given_up, point)
-  var faces = @made.faces_at(point)
-  faces.retain(face => @still_has(face))
-  faces
+  @made.faces_at(point).filter(face => @still_has(face))
 }
 
 // Returns the points that are in no face, in increasing order.
@@ -150,7 +150,7 @@ fn Patchwork.is_reached(self, point: Int) -> Bool {
 
   claim result == reach(@remaining(), point)
 
-  @made.places_at(point).any(at => @still_has(@made.faces[at]))
+  @made.edges_from(point).any(((_, at)) => @still_has(@made.faces[at]))
 }
 
 // Whether it joins three of the points, and no face runs along any of its edges in the same
@@ -173,10 +173,7 @@ fn Patchwork.has_edge(self, from: Int, to: Int) -> Bool {
 
   claim never panics
 
-  @made.places_at(from).any(at => {
-    face = @made.faces[at]
-    face.has_edge(from, to) and @still_has(face)
-  })
+  @made.edges_from(from).any(((end, at)) => end == to and @still_has(@made.faces[at]))
 }
 
 // Returns the corners of the faces at these points, with repeats.
@@ -208,7 +205,7 @@ pub fn Patchwork.faces_near(self, points: [Int], cloud: Cloud) -> List<Triangle>
 
   var near = List<Triangle>()
   @attachments.each_near(cloud.tree, bounds, entry => {
-    for at in @made.places_at(entry.index) {
+    for (_, at) in @made.edges_from(entry.index) {
       face = @made.faces[at]
       if face.a != entry.index or not @still_has(face) { continue }
       if face_bounds(face, cloud.points).meets(bounds) {

@@ -21,8 +21,8 @@ pub type Surroundings {
   pub readonly unhit: Size,
   // For a face that's been tried, an obstacle that it collides with.
   blockers: Map<Face, Face>,
-  // The few faces that are in no filling's way for now.
-  aside: List<Face> = [],
+  // The point whose faces count as gone, while its hole is widened.
+  aside: Int? = none,
 }
   claim @all.size == @triangles.size and @obstacles.size == @triangles.size
   claim @is_obstacle.size == @triangles.size and @unhit == @is_obstacle.count(is_so => not is_so)
@@ -45,10 +45,12 @@ pub fn Surroundings.of(take triangles: List<Triangle>, axes: Axes) -> Surroundin
   }
 }
 
-// Treats these faces as gone, in place of any that were set aside before.
-pub fn Surroundings.set_aside(edit self, take faces: List<Face>) { @aside = faces }
+// Treats the faces at this point as gone, in place of any that were set aside before.
+pub fn Surroundings.set_aside(edit self, point: Int) { @aside = point }
 
-fn Surroundings.is_present(self, face: Face) -> Bool { not @aside.has(face) }
+fn Surroundings.is_present(self, face: Face) -> Bool {
+  not (@aside is some(point) and face.has_corner(point))
+}
 
 // Whether the face collides with an obstacle.
 pub fn Surroundings.blocks(edit self, face: Face, points: [Point]) -> Bool {

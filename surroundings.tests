@@ -22,7 +22,7 @@ test "a face is blocked just if it collides with a remaining one that a filling 
   for _ in 0..40 {
     triangle = tried[rng.below(4)]
     point = if rng.below(4) == 0 { -1 } else { rng.below(points.size) }
-    near.set_aside(others.map(other => other.face).filter(face => face.has_corner(point)))
+    near.set_aside(point)
     hit = others
       .filter(other => triangle.collides_with(other))
       .map(other => other.face)
