@@ -5,16 +5,14 @@ pub module
 part proofs/ballpivot
 
 import ./closing { check_limit, close_holes }
-import ./cloud { Cloud, Site, is_valid_point, no_merging, uses_kept_points }
+import ./cloud { Cloud, is_valid_point, no_merging, uses_kept_points }
 import ./face_index { FaceIndex }
 import ./fewest_faces { no_dropping }
-import ./geometry { shorter }
-import ./hinge { Hinge }
+import ./geometry
 import ./holes { are_holes_of, borders_of }
-import ./mesh {
-  Mesh, grows_at_open_edges, is_missing, may_follow, reach, run_along, runs_each_edge_once,
-}
+import ./mesh { Mesh, grows_at_open_edges, is_missing, reach, runs_each_edge_once }
 import ./patchwork { Patchwork, avoiding, avoids }
+import ./rolling
 import ./speck_rules { after_dropping, is_dropped_rim, is_in_speck }
 import ./specks { drop_specks }
 
@@ -33,11 +31,6 @@ pub data BadRadius { radius: F64 }
 BadRadius is Shown {
   fn text(self) -> Text { "the radius {@radius} isn't a finite number greater than 0" }
 }
-
-// A ball this many times the size of the cloud is as good as flat. A far larger one would miss the
-// points that rounding has put just below a flat sheet, and the square of its radius could
-// overflow.
-const flat_ball_ratio = 1e4
 
 // Every number in it is an index into the list of points.
 pub data Surface {
@@ -271,13 +264,7 @@ pub fn Reconstruction.roll(edit self, radius: F64) fails BadRadius {
   claim never panics
 
   check_radius(radius)
-  var ball = Ball { radius: min(radius, flat_ball_ratio * @cloud.tree.extent()) }
-  @spread(0, edit ball)
-  for at in 0..@cloud.tree.entries.size {
-    point = @cloud.tree.entries[at].index
-    first_new = @mesh.faces.size
-    if not @mesh.is_reached(point) and @seed(point, edit ball) { @spread(first_new, edit ball) }
-  }
+  rolling.roll(edit @mesh, @cloud, radius)
 }
 
 pub fn Reconstruction.surface(self) -> Surface {
@@ -362,78 +349,4 @@ pub fn Reconstruction.closed_surface(
   prove is_closed_without_specks(closed, rolled, limit, fewest.count)
   proof one_drops_nothing(closed, rolled, limit)
   closed
-}
-
-// `near` is scratch space for the sites within the ball's reach.
-type Ball { radius: F64, near: List<Site> = [] }
-
-// Pivots around the edges of each face from `first` on, including the faces that this adds.
-fn Reconstruction.spread(edit self, first: Size, edit ball: Ball) {
-  var next = first
-  while next < @mesh.faces.size {
-    decreases @cloud.points.size * @cloud.points.size - next
-
-    proof mesh.faces_are_limited(@mesh)
-    Face { a, b, c } = @mesh.faces[next]
-    @pivot(a, b, c, edit ball)
-    @pivot(b, c, a, edit ball)
-    @pivot(c, a, b, edit ball)
-    next += 1
-  }
-}
-
-// Rolls the ball off the face (from, to, behind) over its first edge, if that edge is open. If the
-// first point that it touches can't be used, the edge stays open.
-fn Reconstruction.pivot(edit self, from: Int, to: Int, behind: Int, edit ball: Ball) {
-  proved require run_along(@mesh.faces, from, to) and 0 <= behind < @cloud.points.size
-
-  claim never panics
-
-  if @mesh.has_edge(to, from) { return }
-
-  (start, end, corner) = (@cloud.site(from), @cloud.site(to), @cloud.site(behind).position)
-
-  // From the far end of a needle, rounding would put the corner on the edge.
-  backward = shorter(corner - start.position, corner - end.position)
-  hinge = Hinge.of(start, end, backward, ball.radius) else return
-  @cloud.find_near(start, ball.radius, edit ball.near)
-  touched = hinge.stops(ball.near).first() else return
-  if not @mesh.is_enclosed(touched) { _ = @add(Face { a: to, b: from, c: touched }) }
-}
-
-// Tries to rest the ball on this unreached point and two others, and says whether it made a face.
-fn Reconstruction.seed(edit self, point: Int, edit ball: Ball) -> Bool {
-  proved require @cloud.keeps(point) and not reach(@mesh.faces, point)
-
-  claim never panics
-
-  start = @cloud.site(point)
-  @cloud.find_near(start, ball.radius, edit ball.near)
-  if ball.near.count(site => not @mesh.is_reached(site.index)) < 2 { return false }
-
-  // The nearest sites block the most, so with them first a buried edge is given up sooner.
-  ball.near.sort_by(site => (site.position - start.position).length_squared())
-  for partner in ball.near {
-    invariant identical(self, old self)
-
-    // Each triangle only needs trying from its lowest index.
-    if partner.index < point or @mesh.is_reached(partner.index) { continue }
-    across = (partner.position - start.position).unit_perpendicular() else continue
-    hinge = Hinge.of(start, partner, across, ball.radius) else continue
-    for third in hinge.stops(ball.near) {
-      if not @mesh.is_reached(third) and @add(Face { a: partner.index, b: point, c: third }) {
-        return true
-      }
-    }
-  }
-
-  false
-}
-
-fn Reconstruction.add(edit self, face: Face) -> Bool {
-  proved require may_follow(face, @mesh.faces) and uses_kept_points(face, @cloud)
-
-  claim result or identical(self, old self)
-
-  face.agrees_with(@cloud.points) and @mesh.add(face)
 }
