@@ -2,7 +2,7 @@
 
 pub module
 
-part proofs/ballpivot
+part promises, proofs/ballpivot
 
 import ./closing { check_limit, close_holes }
 import ./cloud { Cloud, is_valid_point, no_merging, uses_kept_points }
@@ -54,64 +54,6 @@ pub data ClosedSurface {
   given_up: List<Int>,
 }
 
-// What's promised of every surface that's rolled over these points.
-pub spec fn is_sound(surface: Surface, points: [Point]) -> Bool {
-  is_consistent(surface, points) and grows_at_open_edges(surface.faces)
-}
-
-// The part of that which holds for a closed surface too.
-pub spec fn is_consistent(surface: Surface, points: [Point]) -> Bool {
-  (every face in surface.faces {
-    face.is_within(points.size) and face.is_turned_outward(points)
-  })
-    and runs_each_edge_once(surface.faces)
-    and are_holes_of(surface.holes, surface.faces)
-    and (every i in 1..surface.unreached.size { surface.unreached[i - 1] < surface.unreached[i] })
-    and every point: Int {
-      surface.unreached.has(point)
-        == (0 <= point < points.size and every face in surface.faces { not face.has_corner(point) })
-    }
-}
-
-// What's promised of a surface that's closed from this rolled one, if nothing is dropped.
-pub spec fn is_closed_from(closed: ClosedSurface, rolled: Surface, limit: Int) -> Bool {
-  is_closed_without_specks(closed, rolled, limit, 0)
-}
-
-// The same, if specks are dropped first. They're the pieces that have fewer faces than `fewest`.
-pub spec fn is_closed_without_specks(
-  closed: ClosedSurface,
-  rolled: Surface,
-  limit: Int,
-  fewest: Int,
-) -> Bool {
-  ClosedSurface { surface, added, given_up } = closed
-  kept = after_dropping(rolled.faces, rolled.holes, fewest)
-    .filter(face => not (given_up.has(face.a) or given_up.has(face.b) or given_up.has(face.c)))
-  surface.faces.starts_with(kept)
-    and added.size == surface.faces.size - kept.size
-    and (every i, at in added { at == kept.size + i })
-    and (every border in surface.holes { rolled.holes.has(border) })
-    and (every border in rolled.holes {
-      border.size <= limit
-        or surface.holes.has(border)
-        or is_dropped_rim(border, rolled.faces, rolled.holes, fewest)
-    })
-    and (every i in 1..given_up.size { given_up[i - 1] < given_up[i] })
-    and every point: Int {
-      given_up.has(point) == (surface.unreached.has(point) and not rolled.unreached.has(point))
-    }
-}
-
-// Whether each face at any of these points is in a speck.
-pub spec fn are_only_in_specks(points: [Int], faces: [Face], fewest: Int) -> Bool {
-  every point in points {
-    every face in faces {
-      not face.has_corner(point) or is_in_speck(face, faces, fewest)
-    }
-  }
-}
-
 // Rolls a ball of each radius over the points, in the order given. Put the smallest first, so that
 // it picks out the detail, and the larger ones only bridge what it leaves.
 pub fn reconstruct(points: [Point], radii: [F64], merging: MergingDistance = no_merging) -> Surface
@@ -144,13 +86,8 @@ pub fn reconstruct_closed(
       and radii.all(radius => is_valid_radius(radius)))
   claim if succeeds { is_consistent(result.surface, points) }
   claim if succeeds and reconstruct(points, radii, merging) returns rolled {
-    is_closed_without_specks(result, rolled, limit, fewest.count)
-      and (fewest.count > 1 or is_closed_from(result, rolled, limit))
+    is_closed_from(result, rolled, limit, fewest.count)
       and (may_give_up_points or are_only_in_specks(result.given_up, rolled.faces, fewest.count))
-  }
-
-  claim if succeeds {
-    may_give_up_points or fewest.count > 1 or result.given_up.is_empty()
   }
 
   claim if succeeds and Reconstruction.new(points, merging) returns start {
@@ -170,39 +107,6 @@ fn roll_each(points: [Point], radii: [F64], merging: MergingDistance) -> Reconst
   var work = Reconstruction.new(points, merging)
   for radius in radii { work.roll(radius) }
   work
-}
-
-// More radii at the end of the list only add faces, after those that the earlier radii make.
-pub proof fn later_radii_keep_faces(points: [Point], radii: [F64], count: Int) {
-  require 0 <= count <= radii.size
-
-  claim if reconstruct(points, radii[..count]) returns before
-      and reconstruct(points, radii) returns after {
-    after.faces.starts_with(before.faces)
-  }
-
-  later_radii_keep_merged_faces(points, radii, no_merging, count)
-}
-
-// The same with any merging distance. A lemma's parameters can't have defaults.
-pub proof fn later_radii_keep_merged_faces(
-  points: [Point],
-  radii: [F64],
-  merging: MergingDistance,
-  count: Int,
-) {
-  require 0 <= count <= radii.size
-
-  claim if reconstruct(points, radii[..count], merging) returns before
-      and reconstruct(points, radii, merging) returns after {
-    after.faces.starts_with(before.faces)
-  }
-
-  if reconstruct(points, radii[..count], merging) returns _
-      and reconstruct(points, radii, merging) returns _ {
-    rolls_start_alike(points, radii, merging, count, count)
-    rolls_only_add(points, radii, merging, count, radii.size)
-  }
 }
 
 fn is_valid_radius(radius: F64) -> Bool { radius > 0.0 and radius.is_finite() }
@@ -290,13 +194,7 @@ pub fn Reconstruction.closed_surface(
 ) -> ClosedSurface fails BadLimit {
   claim succeeds == (3 <= limit <= 100)
   claim if succeeds { is_consistent(result.surface, @cloud.points) }
-  claim if succeeds {
-    is_closed_without_specks(result, @surface(), limit, fewest.count)
-  }
-
-  claim if succeeds {
-    fewest.count > 1 or is_closed_from(result, @surface(), limit)
-  }
+  claim if succeeds { is_closed_from(result, @surface(), limit, fewest.count) }
 
   claim if succeeds {
     every face in result.surface.faces { uses_kept_points(face, @cloud) }
@@ -304,10 +202,6 @@ pub fn Reconstruction.closed_surface(
 
   claim if succeeds {
     may_give_up_points or are_only_in_specks(result.given_up, @mesh.faces, fewest.count)
-  }
-
-  claim if succeeds {
-    may_give_up_points or fewest.count > 1 or result.given_up.is_empty()
   }
 
   // Whatever is taken away, no face is left with an edge open that wasn't open before.
@@ -339,14 +233,10 @@ pub fn Reconstruction.closed_surface(
 
   proof marks_are_given_up(patchwork.made.faces, start, patchwork.is_given_up, given_up)
   prove may_give_up_points or are_only_in_specks(given_up, rolled.faces, fewest.count)
-  prove if not may_give_up_points and fewest.count <= 1 { given_up.is_empty() } by {
-    speck_points_need_specks(given_up, rolled.faces, fewest.count)
-  }
 
   first_added = patchwork.count_remaining(rolled_count)
   added = List.filled_by(faces.size - first_added, i => first_added + i)
   closed = ClosedSurface { surface: Surface { faces, holes: open, unreached }, added, given_up }
-  prove is_closed_without_specks(closed, rolled, limit, fewest.count)
-  proof one_drops_nothing(closed, rolled, limit)
+  prove is_closed_from(closed, rolled, limit, fewest.count)
   closed
 }

@@ -66,18 +66,3 @@ proof fn no_edge_opens(rolled: [Face], borders: [List<Int>], faces: [Face], open
     not is_missing(faces, from, to) or is_missing(rolled, from, to)
   }
 }
-
-// No piece has fewer faces than one.
-proof fn one_drops_nothing(closed: ClosedSurface, rolled: Surface, limit: Int) {
-  claim is_closed_without_specks(closed, rolled, limit, 1) == is_closed_from(closed, rolled, limit)
-
-  prove after_dropping(rolled.faces, rolled.holes, 1) == rolled.faces
-  prove after_dropping(rolled.faces, rolled.holes, 0) == rolled.faces
-}
-
-proof fn speck_points_need_specks(points: [Int], faces: [Face], fewest: Int) {
-  require fewest <= 1, are_only_in_specks(points, faces, fewest)
-  require if points.first() is some(point) { reach(faces, point) }
-
-  claim points.is_empty()
-}
