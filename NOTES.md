@@ -23,8 +23,8 @@ And when holes are closed:
     Closing never gives a border that rolling didn't list.
 11. No face that closing adds crosses or overlaps another face.
 12. A rolled face only goes with the whole of a piece that has too few faces, or with a point that's
-    given up to widen a hole, if I allow that. No other point is given up than those that this leaves in
-    no face.
+    given up to widen a hole, if I allow that. The points that are given up are just those that this
+    leaves in no face.
 
 ## Other rules
 These are the ones that neither SPEC.md nor README.md gives.

@@ -12,7 +12,7 @@ fn is_watertight(closed: ClosedSurface) -> Bool {
 
 test "README.md shows the test for a watertight surface that's checked here" {
   expect readme.contains(
-    "\nis_watertight = closed.surface.holes.is_empty() and not closed.surface.faces.is_empty()\n"
+    "\n  is_watertight = closed.surface.holes.is_empty() and not closed.surface.faces.is_empty()\n"
   )
 }
 
