@@ -85,8 +85,6 @@ fn BoxTree.next_near(self, from: Size, is_near: pure fn(Bounds) -> Bool) -> Size
 
   var place: Int = from, height = @height_at(from)
   while place < @size {
-    invariant place >= from and 0 <= height < @levels.size
-
     decreases (@size - place, height)
 
     level = @levels[height]

@@ -206,10 +206,6 @@ fn fill_without(
     identical(patchwork, old patchwork)
   }
 
-  prove every corner in border + [point] {
-    not patchwork.is_given_up[corner] and cloud.keeps(corner)
-  }
-
   spec earlier = patchwork
   near.set_aside(point)
   patchwork.give_up(point)

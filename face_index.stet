@@ -33,12 +33,7 @@ pub fn FaceIndex.of(take faces: List<Face>, point_count: Size) -> FaceIndex {
   claim never panics
 
   var around = List.filled(point_count, List<(Int, Int)>())
-  for at, face in faces {
-    invariant around.size == point_count
-    invariant every point, edges in around { edges == listed_at(faces[..at], point) }
-
-    list_edges(edit around, face, at)
-  }
+  for at, face in faces { list_edges(edit around, face, at) }
 
   FaceIndex { faces, around }
 }

@@ -91,6 +91,7 @@ fn smallest(
   var fillings = List<List<Filling?>>()
   fillings.push(List.filled(border.size - 1, some(Filling { area: 0.0, faces: [] })))
   for length in 2..border.size {
+    // The prover can find these itself, but only by a long search.
     invariant fillings.size == length - 1 and fill_stretches(fillings, border)
     invariant every row in fillings {
       every filling in row {

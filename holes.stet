@@ -98,14 +98,6 @@ fn put_in_order(edit borders: List<List<Int>>, edges: [(Int, Int)], point_count:
   var rank = List.filled(point_count, 0)
   for at, (from, _) in reverse edges { rank[from] = at }
   for at in 0..borders.size {
-    invariant every border in borders {
-      border.size >= 3 and is_simple(border) and is_among(border, point_count)
-    }
-
-    invariant every from: Int, to: Int {
-      times_along(borders, from, to) == times_along(old borders, from, to)
-    }
-
     first = borders[at].find_min_by(point => rank[point]) else continue
     proof turning_keeps_sides(borders[at], first)
     borders[at].rotate_left(first)
@@ -155,7 +147,6 @@ fn Exits.walk(edit self, start: Int, turns: Turns) -> List<Int>? {
 
     invariant (walk.first() else here) == start and is_taken_from(old @left, walk, here, @left)
     invariant every edge in @left { (old @left).has(edge) }
-    invariant walk.size > 0 or @left == old @left
 
     spec left = @left
 
@@ -168,7 +159,6 @@ fn Exits.walk(edit self, start: Int, turns: Turns) -> List<Int>? {
 
   // Any other point that the walk has come to has an edge left to leave by.
   prove surplus(@left, here) <= 0
-  prove here == start
   if walk.is_empty() { none } else { walk }
 }
 

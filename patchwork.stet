@@ -97,7 +97,6 @@ pub fn Patchwork.take_back(edit self, point: Int, earlier: ProofOnly<Patchwork>)
   claim identical(self, earlier)
 
   @is_given_up[point] = false
-  prove @is_given_up == earlier.is_given_up
 }
 
 // Whether none of the face's points has been given up.

@@ -51,9 +51,10 @@ pub fn spread(edit found: List<Int>, surface: Adjacency, links: Links, edit is_m
 
   var next = 0, others = List<Int>()
   while next < found.size {
-    invariant 0 <= next <= found.size and found.starts_with(old found)
     invariant grows_from(old found.size, found, surface.faces(), links)
     invariant marks_just(is_marked, old is_marked, found, old found.size)
+
+    // The search has gone on from each face before the next.
     invariant every done in 0..next {
       every other in 0..is_marked.size {
         not leads_to(found[done], other, surface.faces(), links) or is_marked[other]
@@ -67,13 +68,11 @@ pub fn spread(edit found: List<Int>, surface: Adjacency, links: Links, edit is_m
     for done, other in others {
       invariant found.starts_with(start)
         and grows_from(old found.size, found, surface.faces(), links)
-      invariant marks_just(is_marked, old is_marked, found, old found.size)
       invariant every i, was_so in was_marked { is_marked[i] == (was_so or others[..done].has(i)) }
       invariant is_marked.count(is_so => not is_so) + found.size
         == was_marked.count(is_so => not is_so) + start.size
 
       if is_marked[other] { continue }
-      proof one_more_grows(old found.size, found, next, other, surface.faces(), links)
       is_marked[other] = true
       found.push(other)
     }
@@ -117,7 +116,6 @@ pub fn mark_large(surface: Adjacency, fewest: Int) -> List<Bool> {
   (count, no_links) = (surface.faces().size, Links())
   var is_seen = List.filled(count, false), is_large = List.filled(count, false)
   for first in 0..count {
-    invariant marks_whole_pieces(is_seen, surface.faces()) and every i in 0..first { is_seen[i] }
     invariant every i in 0..count {
       not is_seen[i] or is_large[i] == not is_in_speck(surface.faces()[i], surface.faces(), fewest)
     }

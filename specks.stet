@@ -77,7 +77,6 @@ fn mark_staying(surface: Adjacency, borders: [List<Int>], fewest: Int) -> List<B
   var found = links.keys().filter(at => stays[at])
   spec (is_large, first) = (stays, found.size)
   prove marks_whole_pieces(is_large, surface.faces())
-  prove every i in 0..first { is_large[found[i]] }
   spread(edit found, surface, links, edit stays)
   prove every at in 0..found.size {
     not must_go(surface.faces()[found[at]], surface.faces(), borders, fewest)

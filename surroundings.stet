@@ -80,8 +80,6 @@ pub fn Surroundings.add_obstacles(edit self, filling: [Triangle]) -> Bool {
     probe = Probe.of(triangle, @axes)
     hits = @all.find_all(box => probe.may_meet(box), at => @is_hit(at, probe))
     for at in hits {
-      invariant @unhit + Int(is_any_new) <= old @unhit
-
       if @add_obstacle(at) { is_any_new = true }
     }
   }

@@ -49,8 +49,6 @@ proof fn turning_keeps_outline(border: [Int], at: Int) {
       == net_around(border, from, to)
   }
 
-  prove border[at + 1..] + border[..at] + [border[at]] == border[at + 1..] + border[..at + 1]
-
   if at + 1 < border.size { turning_keeps_sides(border, at + 1) }
 }
 

@@ -11,13 +11,6 @@ pub spec fn marks_just(after: [Bool], before: [Bool], found: [Int], first: Int) 
     and every later in max(first, 0)..found.size { not before[found[later]] }
 }
 
-proof fn one_more_grows(first: Int, found: [Int], from: Int, to: Int, faces: [Face], links: Links) {
-  require grows_from(first, found, faces, links), 0 <= from < found.size
-  require leads_to(found[from], to, faces, links), not found.has(to)
-
-  claim grows_from(first, found + [to], faces, links)
-}
-
 pub spec fn marks_whole_pieces(is_seen: [Bool], faces: [Face]) -> Bool {
   is_seen.size == faces.size and every i, one in faces {
     every j, other in faces { not share_an_edge(one, other) or is_seen[i] == is_seen[j] }
