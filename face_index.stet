@@ -1,29 +1,16 @@
-// A list of faces that can be searched by point. A face's place is its index in the
-// list.
+// A list of faces that can be searched by point. A face's place is its index in the list.
 
 part proofs/face_index
 
 import ./geometry { Face }
 
-// around[point] has the edges that leave that point, in the order of their faces.
+// around[point] is what `edges_from` returns, in the order of the faces.
 pub type FaceIndex { pub readonly faces: List<Face>, around: List<List<(Int, Int)>> }
   claim every face in @faces { face.is_within(@around.size) }
   claim every point, edges in @around { edges == listed_at(@faces, point) }
 
 pub spec fn having(faces: [Face], point: Int) -> [Face] {
   faces.filter(face => face.has_corner(point))
-}
-
-pub spec fn are_edges_from(edges: [(Int, Int)], point: Int, faces: [Face]) -> Bool {
-  (every (to, at) in edges { 0 <= at < faces.size and faces[at].has_edge(point, to) })
-    and every at, face in faces {
-      not face.has_corner(point) or edges.has((after(point, face), at))
-    }
-}
-
-// The face's next corner.
-pub spec fn after(point: Int, face: Face) -> Int {
-  if face.a == point { face.b } else if face.b == point { face.c } else { face.a }
 }
 
 pub fn FaceIndex.of(take faces: List<Face>, point_count: Size) -> FaceIndex {

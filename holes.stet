@@ -25,6 +25,7 @@ pub spec fn net_along(faces: [Face], from: Int, to: Int) -> Int {
   faces.sum(face => Int(face.has_edge(from, to)) - Int(face.has_edge(to, from)))
 }
 
+// Returns the border of each hole in the mesh.
 pub fn borders_of(mesh: Mesh, points: [Point]) -> List<List<Int>> {
   proved require mesh.point_count() == points.size
 

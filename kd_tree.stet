@@ -8,10 +8,12 @@ const leaf_size = 16
 
 pub data Entry { index: Int, position: Vector }
 
-// A node's box holds all of the entries below it. Its descendants follow it directly, and `after`
-// is the first node past them. A leaf has entries[start..end], and any other node has none of its
-// own.
+// A node holds entries[start..end], which lie within its bounds. Its descendants follow it
+// directly, and `after` is the first node past them.
 type Node { bounds: Bounds, start: Int, end: Int, after: Int }
+
+// `at` is the node's own place in the list.
+fn Node.is_leaf(self, at: Int) -> Bool { @after == at + 1 }
 
 // Entries that are close in space tend to be close in the list.
 pub type KdTree { pub readonly entries: List<Entry>, nodes: List<Node> }
@@ -59,7 +61,6 @@ fn KdTree.add_subtree(edit self, start: Int, end: Int) {
   // allow(deep-input): each level halves a side of the box, so an F64's range bounds the depth.
   @add_subtree(start, split)
   @add_subtree(split, end)
-  @nodes[at].end = @nodes[at].start
   @nodes[at].after = @nodes.size
 }
 
@@ -122,7 +123,7 @@ fn KdTree.search(self, center: Vector, first_limit: F64, visit: fn(Entry, F64) -
   @walk((at, node) => {
     nearest = center.max(node.bounds.low).min(node.bounds.high)
     if (nearest - center).length_squared() > limit { return :past }
-    if node.after > at + 1 { return :into }
+    if not node.is_leaf(at) { return :into }
     for entry in @entries[node.start..node.end] {
       squared = (entry.position - center).length_squared()
       if squared <= limit { limit = visit(entry, squared) }
@@ -153,7 +154,7 @@ pub fn Attachments.add(edit self, tree: KdTree, position: Vector, bounds: Bounds
   tree.walk((at, node) => {
     if not node.bounds.meets(Bounds { low: position, high: position }) { return :past }
     @boxes[at] = @boxes[at].joined(bounds)
-    if node.after == at + 1 { :stop } else { :into }
+    if node.is_leaf(at) { :stop } else { :into }
   })
 }
 
@@ -163,6 +164,7 @@ pub fn Attachments.each_near(self, tree: KdTree, bounds: Bounds, visit: fn(Entry
 
   tree.walk((at, node) => {
     if not @boxes[at].meets(bounds) { return :past }
+    if not node.is_leaf(at) { return :into }
     for entry in tree.entries[node.start..node.end] { visit(entry) }
     :into
   })

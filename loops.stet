@@ -16,6 +16,7 @@ pub spec fn are_loops_of(loops: [List<Int>], walk: [Int]) -> Bool {
   }
 }
 
+// Returns the borders that a closed walk makes.
 pub fn cut(take walk: List<Int>, points: [Point]) -> List<List<Int>> {
   proved require walk.size > 0 and is_among(walk, points.size)
 

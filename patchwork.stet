@@ -1,4 +1,4 @@
-// A copy of the rolled faces that closing can change, and can search by point and by place.
+// A copy of the rolled faces that closing can change, and can search by point and by position.
 
 part proofs/patchwork
 

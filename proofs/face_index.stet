@@ -2,6 +2,18 @@
 
 part of face_index
 
+pub spec fn are_edges_from(edges: [(Int, Int)], point: Int, faces: [Face]) -> Bool {
+  (every (to, at) in edges { 0 <= at < faces.size and faces[at].has_edge(point, to) })
+    and every at, face in faces {
+      not face.has_corner(point) or edges.has((after(point, face), at))
+    }
+}
+
+// The face's next corner.
+spec fn after(point: Int, face: Face) -> Int {
+  if face.a == point { face.b } else if face.b == point { face.c } else { face.a }
+}
+
 spec fn listed_at(faces: [Face], point: Int) -> [(Int, Int)] {
   claim are_edges_from(result, point, faces)
 
