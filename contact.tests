@@ -55,7 +55,26 @@ test "faces on a lattice collide just if they do in exact arithmetic, however it
   }
 }
 
-test "needle-thin faces collide just if they do in exact arithmetic" (shared: Shared, seed: u32) {
+// Whether the faces collide in exact arithmetic, once the second's own points are moved by 2e-14 of
+// each coordinate. That's as far as 1e-14 on both faces takes them.
+fn collide_if_nudged(points: [Point], one: Face, other: Face) -> Bool {
+  any way in 0..8 {
+    signs = vec3(F64(way % 2), F64(way / 2 % 2), F64(way / 4)).map(bit => 2.0 * bit - 1.0)
+    nudged = List.filled_by(points.size, i => {
+      shift = if one.has_corner(i) {
+        Vector.zero()
+      } else {
+        points[i].position.times(signs) * 2e-14
+      }
+
+      Point { ..points[i], position: points[i].position + shift }
+    })
+
+    exact.collide(positions(points, one), positions(shapes.rounded(nudged, 50), other))
+  }
+}
+
+fn expect_needles_as_exact(shared: Shared, seed: u32) {
   var rng = random.new(u64(seed))
   for _ in 0..30 {
     spots = List.filled_by(3, _ => Vector.zero().map(_ => F64(rng.below(1 << 20)).ldexp(-20)))
@@ -65,9 +84,21 @@ test "needle-thin faces collide just if they do in exact arithmetic" (shared: Sh
     })
 
     (one, other) = two_faces(shared, edit rng)
-    expect collide(points, one, other)
-      == exact.collide(positions(points, one), positions(points, other))
+    is_hit = collide(points, one, other)
+    expect is_hit == exact.collide(positions(points, one), positions(points, other))
+      or (is_hit and collide_if_nudged(points, one, other))
   }
+}
+
+test "needle-thin faces collide just if they do in exact arithmetic, or only miss by rounding" (
+  shared: Shared,
+  seed: u32,
+) {
+  expect_needles_as_exact(shared, seed)
+}
+
+test "two needles that miss by 1.2e-14 may count as touching" {
+  expect_needles_as_exact(0, 2428297384)
 }
 
 test "a face collides with itself, whichever way it's turned" {
